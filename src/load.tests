@@ -1,0 +1,26 @@
+fn of(guests: Int, bags: Int) -> Load { Load { guests, bags } }
+
+test "the first guests carry the extra bags" {
+  expect of(3, 4).one_by_one() == [of(1, 2), of(1, 1), of(1, 1)]
+  expect of(3, 1).one_by_one() == [of(1, 1), of(1, 0), of(1, 0)]
+}
+
+test "a party that exactly fills the biggest car stays together" {
+  expect of(4, 4).carloads(8) == [of(4, 4)]
+}
+
+test "luggage alone can make a party too large" {
+  expect of(4, 5).carloads(8) == [of(3, 4), of(1, 1)]
+}
+
+test "a large party fills one car after another" {
+  expect of(14, 0).carloads(6) == [of(6, 0), of(6, 0), of(2, 0)]
+}
+
+type Few = Int where 1 <= it <= 30
+
+test "everyone keeps their own bags when a party is divided" (guests: Few, bags: Few, spare: Few) {
+  party = of(guests, bags - 1)
+  room = party.first_guest().spaces() + spare - 1
+  expect party.carloads(room).flat_map(load => load.one_by_one()) == party.one_by_one()
+}
