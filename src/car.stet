@@ -1,0 +1,75 @@
+// One elevator car. Only this module can change a car, so its claims hold under any dispatch rule.
+import ./group { Direction, Group }
+
+pub type Car {
+  pub readonly capacity: Size,
+  // While the car is between floors, this is the one that it's heading for.
+  pub readonly floor: Int,
+  pub readonly is_open: Bool,
+  pub readonly riders: List<Group>,
+}
+  // A car never holds more than its capacity.
+  claim @riders.sum(rider => rider.load.guests + rider.load.bags) <= @capacity
+
+  // It only moves while its doors are shut, and guests only come and go while they're open.
+  claim every method {
+    if @floor != old @floor { not old @is_open and not @is_open }
+  }
+  claim every method {
+    if @riders != old @riders { old @is_open and @is_open }
+  }
+
+  // Whenever it moves, every rider gets nearer to their floor, and none is carried past it.
+  claim every method {
+    every rider in old @riders {
+      old @floor <= @floor <= rider.to or rider.to <= @floor <= old @floor
+    }
+  }
+
+  claim every method { @capacity == old @capacity }
+
+pub fn Car.new(capacity: Size, floor: Int) -> Car {
+  Car { capacity, floor, is_open: false, riders: [] }
+}
+
+pub fn Car.room(self) -> Int { @capacity - @riders.sum(rider => rider.load.spaces()) }
+
+pub fn Car.can_move(self, direction: Direction) -> Bool {
+  not @is_open and @riders.all(rider => direction.distance(@floor, rider.to) > 0)
+}
+
+pub fn Car.can_board(self, group: Group) -> Bool {
+  @is_open and group.from == @floor and group.load.spaces() <= @room()
+}
+
+// Returns the position of a rider who has reached their floor.
+pub fn Car.arrived_rider(self) -> Size? { @riders.find_where(rider => rider.to == @floor) }
+
+pub fn Car.can_alight(self, rider: Size) -> Bool {
+  @is_open and rider < @riders.size and @riders[rider].to == @floor
+}
+
+pub fn Car.open(edit self) { @is_open = true }
+
+pub fn Car.close(edit self) { @is_open = false }
+
+// Moves by one floor.
+pub fn Car.move(edit self, direction: Direction) {
+  proved require @can_move(direction)
+
+  @floor += direction.step
+}
+
+pub fn Car.board(edit self, group: Group) {
+  proved require @can_board(group)
+  claim group.from == @floor
+
+  @riders.push(group)
+}
+
+pub fn Car.alight(edit self, rider: Size) -> Group {
+  proved require @can_alight(rider)
+  claim result.to == @floor
+
+  @riders.remove(rider)
+}
