@@ -5,18 +5,22 @@ import ./load { Load }
 pub const lobby = 1
 
 pub table Direction | step: Int {
-  up   | 1
-  down | -1
+  up                | 1
+  down              | -1
 }
 
-pub fn Direction.opposite(self) -> Direction { if self is :up { :down } else { :up } }
+pub fn Direction.opposite(self) -> Direction {
+  if self is :up { :down } else { :up }
+}
 
 // How many floors `to` lies beyond `from` in this direction. It's negative if `to` is behind.
 pub fn Direction.distance(self, from: Int, to: Int) -> Int {
   if self is :up { to - from } else { from - to }
 }
 
-pub fn toward(from: Int, to: Int) -> Direction { if to > from { :up } else { :down } }
+pub fn toward(from: Int, to: Int) -> Direction {
+  if to > from { :up } else { :down }
+}
 
 // Guests who step in and out together: one guest, a party, or a part of a party that was too
 // large. Nothing in a building can take a Group apart.
