@@ -40,7 +40,8 @@ pub fn Building.arrive(edit self, group: Group) {
   @arrived_count += 1
 }
 
-pub fn Building.allows(self, car: Size, action: Action) -> Bool {
+pub spec fn Building.allows(self, car: Size, action: Action) -> Bool {
+  if car >= @cars.size { return false }
   match action {
     :open | :close => true
     :move(direction) => @cars[car].can_move(direction)

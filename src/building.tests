@@ -11,10 +11,7 @@ fn lobby_with_two_guests() -> Building {
 }
 
 fn Building.run(edit self, car: Size, actions: [Action]) {
-  for action in actions {
-    expect @allows(car, action)
-    @act(car, action)
-  }
+  for action in actions { @act(car, action) }
 }
 
 test "a group goes from the landing, through a car, to its floor" {
@@ -29,8 +26,8 @@ test "a group goes from the landing, through a car, to its floor" {
 test "unsafe actions aren't allowed" {
   var building = lobby_with_two_guests()
   building.run(0, [:open, :board(0)])
-  expect not building.allows(0, :board(0))
-  expect not building.allows(0, :move(:up))
-  expect not building.allows(0, :alight(0))
-  expect not building.allows(1, :board(0))
+  claim not building.allows(0, :board(0))
+  claim not building.allows(0, :move(:up))
+  claim not building.allows(0, :alight(0))
+  claim not building.allows(1, :board(0))
 }

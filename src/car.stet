@@ -26,7 +26,16 @@ pub type Car {
     }
   }
 
+  // The riders all go the same way, so there's always a move that suits every one of them.
+  claim every rider in @riders {
+    rider.direction() == @riders[0].direction() and is_on_the_way(@floor, rider)
+  }
+
   claim every method { @capacity == old @capacity }
+
+spec fn is_on_the_way(floor: Int, rider: Group) -> Bool {
+  rider.from <= floor <= rider.to or rider.to <= floor <= rider.from
+}
 
 pub fn Car.new(capacity: Size, floor: Int) -> Car {
   Car { capacity, floor, is_open: false, riders: [] }
@@ -34,18 +43,32 @@ pub fn Car.new(capacity: Size, floor: Int) -> Car {
 
 pub fn Car.room(self) -> Int { @capacity - @riders.sum(rider => rider.load.spaces()) }
 
-pub fn Car.can_move(self, direction: Direction) -> Bool {
-  not @is_open and @riders.all(rider => direction.distance(@floor, rider.to) > 0)
-}
+// The way that its riders are going, or none if it's empty.
+pub fn Car.direction(self) -> Direction? { @riders.first().map(rider => rider.direction()) }
 
-pub fn Car.can_board(self, group: Group) -> Bool {
-  @is_open and group.from == @floor and group.load.spaces() <= @room()
+// Whether the group could board here if the doors were open.
+pub fn Car.has_place_for(self, group: Group) -> Bool {
+  group.from == @floor
+    and @direction() != group.direction().opposite()
+    and group.load.spaces() <= @room()
 }
 
 // Returns the position of a rider who has reached their floor.
 pub fn Car.arrived_rider(self) -> Size? { @riders.find_where(rider => rider.to == @floor) }
 
-pub fn Car.can_alight(self, rider: Size) -> Bool {
+// A caller has to prove these three before it moves a car or a guest.
+pub spec fn Car.can_move(self, direction: Direction) -> Bool {
+  not @is_open and every rider in @riders { (rider.to - @floor) * direction.step > 0 }
+}
+
+pub spec fn Car.can_board(self, group: Group) -> Bool {
+  @is_open
+    and group.from == @floor
+    and (@riders + [group]).sum(rider => rider.load.guests + rider.load.bags) <= @capacity
+    and every rider in @riders { rider.direction() == group.direction() }
+}
+
+pub spec fn Car.can_alight(self, rider: Size) -> Bool {
   @is_open and rider < @riders.size and @riders[rider].to == @floor
 }
 

@@ -13,25 +13,29 @@ fn car_with_rider() -> Car {
 
 test "a group boards only on its own floor, through open doors, if its bags fit too" {
   var car = car_with_rider()
-  expect car.can_board(group(2, 5, 2, 1))
-  expect not car.can_board(group(2, 5, 2, 2))
-  expect not car.can_board(group(1, 5, 1, 0))
+  claim car.can_board(group(2, 5, 2, 1))
+  claim not car.can_board(group(2, 5, 2, 2))
+  claim not car.can_board(group(1, 5, 1, 0))
   car.close()
-  expect not car.can_board(group(2, 5, 1, 0))
+  claim not car.can_board(group(2, 5, 1, 0))
+}
+
+test "nobody boards against the way that the riders are going" {
+  claim not car_with_rider().can_board(group(2, 1, 1, 0))
 }
 
 test "a car moves only when it's shut, and only toward its rider's floor" {
   var car = car_with_rider()
-  expect not car.can_move(:up)
+  claim not car.can_move(:up)
   car.close()
-  expect car.can_move(:up) and not car.can_move(:down)
+  claim car.can_move(:up) and not car.can_move(:down)
   car.move(:up)
-  expect not car.can_move(:up) and not car.can_move(:down)
+  claim not car.can_move(:up) and not car.can_move(:down)
 }
 
 test "a rider steps out on their own floor, and frees the car" {
   var car = car_with_rider()
-  expect car.arrived_rider() is none and not car.can_alight(0)
+  claim car.arrived_rider() is none and not car.can_alight(0)
   car.close()
   car.move(:up)
   car.open()

@@ -1,0 +1,49 @@
+// Decides what one car does next. This part is the same under every dispatch rule.
+import ./building { Action, Building }
+import ./dispatch { Dispatcher }
+import ./group { Direction, Group }
+
+pub data Controller {
+  car: Size,
+  heading: Direction? = none,
+  busy_until: Duration = 0s,
+  closes_at: Duration = 0s,  // Open doors wait until then for anyone else.
+  is_leaving: Bool = false,  // The doors have shut on some riders, and won't open again here.
+}
+
+// Returns none if the car has nothing to do for now.
+pub fn Controller.next_action(
+  edit self,
+  building: Building,
+  dispatcher: Dispatcher,
+  now: Duration,
+) -> Action? {
+  require @car < building.cars.size
+  claim @car == old @car
+  claim if result is some(action) { building.allows(@car, action) }
+
+  car = building.cars[@car]
+  @heading = car.direction() else dispatcher.heading(building, @car, @heading)
+
+  if car.is_open {
+    if car.arrived_rider() is some(rider) { return :alight(rider) }
+
+    // Those who have waited longest go first, but a group that doesn't fit holds nobody up.
+    boarder = building.waiting.find_where(group => {
+      car.has_place_for(group) and @is_going_the_way_of(group) and dispatcher.admits(@car, group)
+    })
+
+    if boarder is some(place) { return :board(place) }
+    return if now >= @closes_at { :close } else { none }
+  }
+
+  is_called = building.waiting.any(group => {
+    car.has_place_for(group) and @is_going_the_way_of(group) and dispatcher.stops_for(@car, group)
+  })
+
+  if car.arrived_rider() is not none or (is_called and not @is_leaving) { return :open }
+
+  :move(try @heading)
+}
+
+pub fn Controller.is_going_the_way_of(self, group: Group) -> Bool { @heading == group.direction() }
