@@ -3,18 +3,30 @@
 import ./building { Building }
 import ./car { Car }
 import ./group { Direction, Group, toward }
+import ./trip { Trip }
 
 pub table Rule  | title: Str {
+  nearest_car   | "Nearest car"
   keep_sweeping | "Keep sweeping"
 }
 
-pub type Dispatcher { rule: Rule }
+data Booking { group: Group, car: Size }
 
-pub fn Dispatcher.new(rule: Rule) -> Dispatcher { Dispatcher { rule } }
+pub type Dispatcher {
+  rule: Rule,
+  bookings: Map<Size, Booking>,  // The keys are the ids of waiting groups, in the order of booking.
+}
+
+pub fn Dispatcher.new(rule: Rule) -> Dispatcher { Dispatcher { rule, bookings: Map() } }
+
+fn Dispatcher.is_booked_on(self, car: Size, group: Group) -> Bool {
+  @bookings.get(group.id)?.car == car
+}
 
 // Whether this car makes a stop for the group.
-pub fn Dispatcher.stops_for(self, _car: Size, _group: Group) -> Bool {
+pub fn Dispatcher.stops_for(self, car: Size, group: Group) -> Bool {
   match @rule {
+    :nearest_car => @is_booked_on(car, group)
     :keep_sweeping => true
   }
 }
@@ -22,15 +34,85 @@ pub fn Dispatcher.stops_for(self, _car: Size, _group: Group) -> Bool {
 // Whether the group may step into this car, if it has stopped anyway.
 pub fn Dispatcher.admits(self, _car: Size, _group: Group) -> Bool {
   match @rule {
-    :keep_sweeping => true
+    :nearest_car | :keep_sweeping => true
   }
 }
 
 // Which way an empty car goes next, or none if it has nothing to do.
 pub fn Dispatcher.heading(self, building: Building, car: Size, previous: Direction?) -> Direction? {
   match @rule {
+    :nearest_car => @fetch_booked(car, building.cars[car].floor)
     :keep_sweeping => sweep(building.cars[car], building.waiting, previous)
   }
+}
+
+// Books cars for whoever the rule can serve now. `is_leaving` says whether a car has shut its doors
+// for good on this floor.
+pub fn Dispatcher.book(edit self, building: Building, is_leaving: fn(Size) -> Bool) {
+  match @rule {
+    :nearest_car => @answer_buttons(building.waiting, @trips(building, is_leaving))
+    :keep_sweeping => {}
+  }
+}
+
+// Ends the group's booking, once it has boarded any car.
+pub fn Dispatcher.note_boarding(edit self, group: Group) {
+  @bookings.retain((id, _) => id != group.id)
+}
+
+// Whoever a car should have collected as it leaves this floor has to call again.
+pub fn Dispatcher.note_departure(edit self, car: Size, floor: Int, direction: Direction) {
+  @bookings.retain(
+    (_, booking) => not (booking.car == car and button(booking.group) == (floor, direction))
+  )
+}
+
+fn Dispatcher.trips(self, building: Building, is_leaving: fn(Size) -> Bool) -> List<Trip> {
+  var trips =
+    List.filled_by(building.cars.size, car => Trip(car, building.cars[car], is_leaving(car)))
+  for _, booking in @bookings { trips[booking.car].add(booking.group) }
+  trips
+}
+
+fn Dispatcher.add_booking(edit self, group: Group, edit trip: Trip) {
+  @bookings[group.id] = Booking { group, car: trip.car }
+  trip.add(group)
+}
+
+// A landing has one button for each direction.
+fn button(group: Group) -> (Int, Direction) { (group.from, group.direction()) }
+
+// Sends one car for each button, however many guests are standing behind it.
+fn Dispatcher.answer_buttons(edit self, waiting: [Group], take trips: List<Trip>) {
+  var answered = Set.of(@bookings.map((_, booking) => button(booking.group)))
+  for group in waiting {
+    if answered.has(button(group)) { continue }
+    car = nearest(trips, group, _ => true) else continue
+    @add_booking(group, edit trips[car])
+    answered.add(button(group))
+  }
+}
+
+// Returns the nearest of the suitable cars that can take the group. The first car wins a tie.
+fn nearest(trips: [Trip], group: Group, suits: fn(Trip) -> Bool) -> Size? {
+  var best: Size? = none
+  for car, trip in trips {
+    if not trip.can_take(group) or not suits(trip) { continue }
+    if best is some(other) and trips[other].floors_from(group) <= trip.floors_from(group) {
+      continue
+    }
+
+    best = car
+  }
+
+  best
+}
+
+// Heads for the booked group that's furthest back, so that the others are on the way from there.
+fn Dispatcher.fetch_booked(self, car: Size, floor: Int) -> Direction? {
+  booked =
+    @bookings.filter_map((_, booking) => if booking.car == car { booking.group } else { none })
+  way_to_fetch(try booked.min_by(group => group.from * group.direction().step), floor)
 }
 
 // Keeps going for as long as there's anyone ahead who would fit, and only then turns around.

@@ -11,3 +11,30 @@ test "every sweeping car answers a call" {
   expect story(run, 0) == "1 open +0 close 2 open -0 close"
   expect story(run, 1) == "3 2"
 }
+
+test "only the nearest car answers a button" {
+  run = run_scene(:nearest_car, "floors 6;car 4;car 4 floor 6;guests 2 at 0 from 4 to 3")
+  expect story(run, 0) == ""
+  expect story(run, 1) == "5 4 open +0 +1 close 3 open -0 -1 close"
+}
+
+test "the nearest car isn't sent if it's carrying riders the other way" {
+  scene = "floors 6;car 4;car 4 floor 6;guests 1 at 0 to 3;guests 1 at 1 from 2 to 1"
+  run = run_scene(:nearest_car, scene)
+  expect story(run, 0) == "open +0 close 2 3 open -0 close"
+  expect story(run, 1) == "5 4 3 2 open +1 close 1 open -1 close"
+}
+
+test "a second car is only called once the first is full" {
+  run = run_scene(:nearest_car, "floors 3;car 2;car 2;guests 3 at 0 to 3")
+  expect run.events.first_where(event => event.car == 1)?.start == 2s
+  expect story(run, 1) == "open +2 close 2 3 open -2 close"
+}
+
+test "a guest calls again if their car fills up on its way" {
+  scene =
+    "floors 6;car 2;car 2 floor 6;guests 1 at 0 to 6;guests 1 at 0 from 2 to 3;guests 1 at 2 to 6"
+  run = run_scene(:nearest_car, scene)
+  expect story(run, 0) == "open +0 +2 close 2 3 4 5 6 open -0 -2 close"
+  expect story(run, 1).ends_with("2 open +1 close 3 open -1 close")
+}

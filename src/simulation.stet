@@ -45,6 +45,12 @@ fn Simulation.let_in(edit self, groups: [Group]) {
   while groups.get(@building.arrived_count) is some(group) and group.arrives <= @now {
     @building.arrive(group)
   }
+
+  @book()
+}
+
+fn Simulation.book(edit self) {
+  @dispatcher.book(@building, car => @controllers[car].is_leaving)
 }
 
 // Lets each car that isn't busy start something. Returns whether any did.
@@ -54,6 +60,7 @@ fn Simulation.take_turns(edit self) -> Bool {
     if @controllers[turn].busy_until > @now { continue }
     action = @controllers[turn].next_action(@building, @dispatcher, @now) else continue
     @perform(@controllers[turn].car, action)
+    @book()
     has_acted = true
   }
 
@@ -73,7 +80,10 @@ fn Simulation.perform(edit self, car: Size, action: Action) {
     :alight(rider) => :alighted(@building.cars[car].riders[rider])
   }
 
+  floor = @building.cars[car].floor
   @building.act(car, action)
+  if action is :move(direction) { @dispatcher.note_departure(car, floor, direction) }
+  if what is :boarded(group) { @dispatcher.note_boarding(group) }
 
   end = @now + time_taken(what, @times)
   @events.push(Event { car, start: @now, end, what })

@@ -1,0 +1,43 @@
+// What a car has promised to do: carry its riders, and fetch the groups that are booked on it.
+import ./car { Car }
+import ./group { Direction, Group }
+
+pub type Trip {
+  pub readonly car: Size,
+  floor: Int,
+  room: Int,  // Spaces are set aside for a group as soon as it's booked.
+  directions: Set<Direction>,
+  destinations: Set<Int>,
+  start: Int?,  // The car won't go back beyond this floor for anyone. It's none if the car is free.
+}
+
+pub fn Trip.new(number: Size, car: Car, is_leaving: Bool) -> Trip {
+  Trip {
+    car: number,
+    floor: car.floor,
+    room: car.room(),
+    directions: Set.of(car.riders.map(rider => rider.direction())),
+    destinations: Set.of(car.riders.map(rider => rider.to)),
+    start: car.direction().map(way => if is_leaving { car.floor + way.step } else { car.floor }),
+  }
+}
+
+// Groups have to be added in the order that they were booked.
+pub fn Trip.add(edit self, group: Group) {
+  @room -= group.load.spaces()
+  @directions.add(group.direction())
+  @destinations.add(group.to)
+  @start = @start else group.from
+}
+
+pub fn Trip.is_free(self) -> Bool { @start is none }
+
+// Whether the car has room for the group, and is either free or will pass it going its way.
+pub fn Trip.can_take(self, group: Group) -> Bool {
+  if group.load.spaces() > @room { return false }
+  start = @start else return true
+  way = group.direction()
+  not @directions.has(way.opposite()) and way.distance(start, group.from) >= 0
+}
+
+pub fn Trip.floors_from(self, group: Group) -> Int { (@floor - group.from).abs() }
