@@ -5,9 +5,10 @@ import ./car { Car }
 import ./group { Direction, Group, toward }
 import ./trip { Trip }
 
-pub table Rule  | title: Str {
-  nearest_car   | "Nearest car"
-  keep_sweeping | "Keep sweeping"
+pub table Rule   | title: Str {
+  nearest_car    | "Nearest car"
+  keep_sweeping  | "Keep sweeping"
+  by_destination | "Group by destination"
 }
 
 data Booking { group: Group, car: Size }
@@ -26,22 +27,23 @@ fn Dispatcher.is_booked_on(self, car: Size, group: Group) -> Bool {
 // Whether this car makes a stop for the group.
 pub fn Dispatcher.stops_for(self, car: Size, group: Group) -> Bool {
   match @rule {
-    :nearest_car => @is_booked_on(car, group)
+    :nearest_car | :by_destination => @is_booked_on(car, group)
     :keep_sweeping => true
   }
 }
 
 // Whether the group may step into this car, if it has stopped anyway.
-pub fn Dispatcher.admits(self, _car: Size, _group: Group) -> Bool {
+pub fn Dispatcher.admits(self, car: Size, group: Group) -> Bool {
   match @rule {
     :nearest_car | :keep_sweeping => true
+    :by_destination => @is_booked_on(car, group)
   }
 }
 
 // Which way an empty car goes next, or none if it has nothing to do.
 pub fn Dispatcher.heading(self, building: Building, car: Size, previous: Direction?) -> Direction? {
   match @rule {
-    :nearest_car => @fetch_booked(car, building.cars[car].floor)
+    :nearest_car | :by_destination => @fetch_booked(car, building.cars[car].floor)
     :keep_sweeping => sweep(building.cars[car], building.waiting, previous)
   }
 }
@@ -52,6 +54,7 @@ pub fn Dispatcher.book(edit self, building: Building, is_leaving: fn(Size) -> Bo
   match @rule {
     :nearest_car => @answer_buttons(building.waiting, @trips(building, is_leaving))
     :keep_sweeping => {}
+    :by_destination => @group_by_destination(building.waiting, @trips(building, is_leaving))
   }
 }
 
@@ -91,6 +94,39 @@ fn Dispatcher.answer_buttons(edit self, waiting: [Group], take trips: List<Trip>
     @add_booking(group, edit trips[car])
     answered.add(button(group))
   }
+}
+
+// Gives each guest a car that already stops at their floor, or else a free car, in the order that
+// they came. Any room that's left goes to those whose floors are closest to a car's stops.
+fn Dispatcher.group_by_destination(edit self, waiting: [Group], take trips: List<Trip>) {
+  var left_over = List<Group>()
+  for group in waiting {
+    if @bookings.has(group.id) { continue }
+    choice = nearest(trips, group, trip => trip.stops_at(group.to))
+      else nearest(trips, group, trip => trip.is_free())
+    if choice is some(car) { @add_booking(group, edit trips[car]) } else { left_over.push(group) }
+  }
+
+  while closest_match(left_over, trips) is some(found) {
+    @add_booking(left_over.remove(found.place), edit trips[found.car])
+  }
+}
+
+data Match { place: Size, car: Size, gap: Int }
+
+// Finds the group and the car whose destinations are closest. The earlier group wins a tie.
+fn closest_match(groups: [Group], trips: [Trip]) -> Match? {
+  var best: Match? = none
+  for place, group in groups {
+    for car, trip in trips {
+      if not trip.can_take(group) { continue }
+      gap = trip.gap_to(group.to) else continue
+      if best is some(other) and other.gap <= gap { continue }
+      best = Match { place, car, gap }
+    }
+  }
+
+  best
 }
 
 // Returns the nearest of the suitable cars that can take the group. The first car wins a tie.

@@ -38,3 +38,28 @@ test "a guest calls again if their car fills up on its way" {
   expect story(run, 0) == "open +0 +2 close 2 3 4 5 6 open -0 -2 close"
   expect story(run, 1).ends_with("2 open +1 close 3 open -1 close")
 }
+
+test "guests for the same floor share a car, whatever order they came in" {
+  scene = "floors 3;car 4;car 4;guests 1 at 0 to 2;guests 1 at 0 to 3;guests 1 at 0 to 2;guests 1 at 0 to 3"
+  run = run_scene(:by_destination, scene)
+  expect story(run, 0) == "open +0 +2 close 2 open -0 -2 close"
+  expect story(run, 1) == "open +1 +3 close 2 3 open -1 -3 close"
+}
+
+test "the longest wait is served first, and spare room goes to the closest floor" {
+  scene = "floors 5;car 2;guests 1 at 0 to 5;guests 1 at 0 to 2;guests 1 at 0 to 4"
+  expect story(run_scene(:by_destination, scene), 0)
+    == "open +0 +2 close 2 3 4 open -2 close 5 open -0 close 4 3 2 1 open +1 close 2 open -1 close"
+}
+
+test "guests on different floors share a car to the same destination" {
+  scene = "floors 4;car 4;car 4;guests 1 at 0 from 4 to 1;guests 1 at 0 from 2 to 1"
+  run = run_scene(:by_destination, scene)
+  expect story(run, 0) == "2 3 4 open +0 close 3 2 open +1 close 1 open -0 -1 close"
+  expect story(run, 1) == ""
+}
+
+test "nobody is booked on a car whose doors are closing" {
+  run = run_scene(:by_destination, "floors 2;car 4;car 4;guests 1 at 0 to 2;guests 1 at 3.5 to 2")
+  expect run.events.first_where(event => event.car == 1)?.start == 3.5s
+}

@@ -41,3 +41,10 @@ pub fn Trip.can_take(self, group: Group) -> Bool {
 }
 
 pub fn Trip.floors_from(self, group: Group) -> Int { (@floor - group.from).abs() }
+
+pub fn Trip.stops_at(self, floor: Int) -> Bool { @destinations.has(floor) }
+
+// How far the floor is from the closest of the car's destinations, or none if it has none.
+pub fn Trip.gap_to(self, floor: Int) -> Int? {
+  @destinations.map(stop => (stop - floor).abs()).min()
+}
