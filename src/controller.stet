@@ -2,6 +2,7 @@
 import ./building { Action, Building }
 import ./dispatch { Dispatcher }
 import ./group { Direction, Group }
+import ./passing { Passed }
 
 pub data Controller {
   car: Size,
@@ -46,4 +47,15 @@ pub fn Controller.next_action(
   :move(try @heading)
 }
 
-pub fn Controller.is_going_the_way_of(self, group: Group) -> Bool { @heading == group.direction() }
+// Returns who is passed by if the car moves off now, and why.
+pub fn Controller.left_behind(self, building: Building, dispatcher: Dispatcher) -> List<Passed> {
+  car = building.cars[@car]
+  room = car.room()
+  building.waiting.filter(group => group.from == car.floor).map(group => {
+    would_have_admitted = @is_leaving and dispatcher.admits(@car, group)
+    reason = passing.reason(group.load, room, @is_going_the_way_of(group), would_have_admitted)
+    Passed { group: group.id, reason }
+  })
+}
+
+fn Controller.is_going_the_way_of(self, group: Group) -> Bool { @heading == group.direction() }

@@ -5,10 +5,18 @@ import ./controller { Controller }
 import ./dispatch { Dispatcher, Rule }
 import ./group { Group }
 import ./hotel { Hotel, Times }
+import ./passing { Passed }
 
 pub type Happening = opened | closed | moved(to: Int) | boarded(Group) | alighted(Group)
 
-pub data Event { car: Size, start: Duration, end: Duration, what: Happening }
+pub data Event {
+  car: Size,
+  start: Duration,
+  end: Duration,
+  what: Happening,
+  // For a move, this is everyone who is left waiting on the floor that it leaves.
+  passed: List<Passed>,
+}
 
 // The events are in the order that they start.
 pub data Run { rule: Rule, events: List<Event> }
@@ -80,13 +88,19 @@ fn Simulation.perform(edit self, car: Size, action: Action) {
     :alight(rider) => :alighted(@building.cars[car].riders[rider])
   }
 
+  passed = if action is :move(_) {
+    @controllers[car].left_behind(@building, @dispatcher)
+  } else {
+    []
+  }
+
   floor = @building.cars[car].floor
   @building.act(car, action)
   if action is :move(direction) { @dispatcher.note_departure(car, floor, direction) }
   if what is :boarded(group) { @dispatcher.note_boarding(group) }
 
   end = @now + time_taken(what, @times)
-  @events.push(Event { car, start: @now, end, what })
+  @events.push(Event { car, start: @now, end, what, passed })
 
   edit controller = @controllers[car]
   controller.busy_until = end

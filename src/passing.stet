@@ -1,0 +1,24 @@
+// Why a car leaves a floor without someone who is waiting there.
+import ./load { Load }
+
+// If several apply, the first is the one that's given.
+pub table Reason | label: Str {
+  other_way      | "going the other way"
+  full           | "car full"
+  bags           | "no room for bags"
+  party          | "party won't split"
+  just_missed    | "doors closing"
+  not_their_car  | "not their car"
+}
+
+pub data Passed { group: Size, reason: Reason }
+
+// `room` is the car's free spaces. `would_have_admitted` says that it stopped here, and that the
+// dispatch rule lets these guests ride in it.
+pub fn reason(load: Load, room: Int, is_their_way: Bool, would_have_admitted: Bool) -> Reason {
+  if not is_their_way { return :other_way }
+  if room == 0 { return :full }
+  if load.guests > room { return :party }
+  if load.spaces() > room { return :bags }
+  if would_have_admitted { :just_missed } else { :not_their_car }
+}
