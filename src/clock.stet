@@ -20,9 +20,11 @@ pub fn parse(text: Str) -> Duration? {
   time + Duration.from_ms(Int(try digits.pad_end(3, '0').to_u64()))
 }
 
+pub fn nearest_second(time: Duration) -> Int { (time + 500ms).seconds() }
+
 // Writes a time to the nearest second, as 0:07, 12:30 or 1:02:03.
 pub fn show(time: Duration) -> Text {
-  seconds = (time + 500ms).seconds()
+  seconds = nearest_second(time)
   minutes = seconds / 60
   tail = (seconds % 60).zero_pad(2)
   if minutes < 60 { return "{minutes}:{tail}" }
