@@ -24,11 +24,16 @@ fn Dispatcher.is_booked_on(self, car: Size, group: Group) -> Bool {
   @bookings.get(group.id)?.car == car
 }
 
-// Whether this car makes a stop for the group.
+fn Dispatcher.is_other_car_coming(self, car: Size, group: Group) -> Bool {
+  @bookings.any((_, booking) => booking.car != car and button(booking.group) == button(group))
+}
+
+// Whether this car makes a stop for the group, if it's going their way and has room.
 pub fn Dispatcher.stops_for(self, car: Size, group: Group) -> Bool {
   match @rule {
-    :nearest_car | :by_destination => @is_booked_on(car, group)
+    :nearest_car => not @is_other_car_coming(car, group)
     :keep_sweeping => true
+    :by_destination => @is_booked_on(car, group)
   }
 }
 

@@ -25,6 +25,12 @@ test "the nearest car isn't sent if it's carrying riders the other way" {
   expect story(run, 1) == "5 4 3 2 open +1 close 1 open -1 close"
 }
 
+test "a car on its way to one button stops for another that no car has answered" {
+  scene = "floors 4;car 4 floor 4;guests 1 at 0 to 2;guests 1 at 0 from 3 to 1"
+  expect story(run_scene(:nearest_car, scene), 0)
+    == "3 open +1 close 2 1 open -1 +0 close 2 open -0 close"
+}
+
 test "a second car is only called once the first is full" {
   run = run_scene(:nearest_car, "floors 3;car 2;car 2;guests 3 at 0 to 3")
   expect run.events.first_where(event => event.car == 1)?.start == 2s
