@@ -1,4 +1,5 @@
 // Reads the manager's description of a hotel. README.md gives the format.
+import ./bus { Bus }
 import ./group { lobby }
 import ./hotel { Arrival, CarPlan, Hotel, Times }
 import ./line { Line, Mistake }
@@ -9,7 +10,7 @@ const max_count = 1_000_000
 const max_clock_time = 1000h
 const max_step_time = 1h
 
-type Keyword = hotel | floors | times | car | guests | party
+type Keyword = hotel | floors | times | car | guests | party | bus
 
 // Lines can come in any order, so each kind is read after the kinds that it's checked against.
 pub fn parse(text: Str) -> Hotel {
@@ -45,7 +46,7 @@ pub fn parse(text: Str) -> Hotel {
 table stage(keyword: Keyword) -> Int {
   :hotel or :floors or :times => 0
   :car                        => 1
-  :guests or :party           => 2
+  :guests or :party or :bus   => 2
 }
 
 fn unknown_keyword(line: Line) -> Mistake {
@@ -61,6 +62,7 @@ fn read_into(edit hotel: Hotel, keyword: Keyword, edit line: Line) {
     :car => hotel.cars.push(read_car(edit line, hotel.floors))
     :guests => hotel.arrivals.push(read_arrival(edit line, hotel, is_party: false))
     :party => hotel.arrivals.push(read_arrival(edit line, hotel, is_party: true))
+    :bus => hotel.arrivals.append(read_bus(edit line, hotel).unload(hotel.floors))
   }
 }
 
@@ -98,6 +100,17 @@ fn read_arrival(edit line: Line, building: Hotel, is_party: Bool) -> Arrival {
   name =
     line.text("named") else "{if is_party { "the party" } else { "a guest" }} on line {line.number}"
   Arrival { name, at, from, to, load, is_party }
+}
+
+fn read_bus(edit line: Line, building: Hotel) -> Bus {
+  Bus {
+    load: read_load(edit line, building),
+    at: line.time("at", max_clock_time) else fail line.missing("at"),
+    over: line.time("over", max_clock_time) else 30s,
+    largest_party: line.count("parties", 1, max_count) else 4,
+    seed: line.count("seed", 0, max_count) else 1,
+    name: line.text("named") else "the bus on line {line.number}",
+  }
 }
 
 fn read_load(edit line: Line, building: Hotel) -> Load {

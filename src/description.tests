@@ -37,6 +37,13 @@ test "every kind of line is read, in any order" {
   }
 }
 
+test "a bus becomes its passengers" {
+  hotel = parse("floors 9\ncar 8\nbus 20 at 5 over 1:00 bags 12 parties 3 seed 7 named Alpine")
+  load = Load { guests: 20, bags: 12 }
+  expect hotel.arrivals
+    == Bus { name: "Alpine", at: 5s, over: 1m, load, largest_party: 3, seed: 7 }.unload(9)
+}
+
 test "a file from a Windows editor is read" {
   expect parse("\u{feff}floors 2\r\ncar 1\r\n") == parse("floors 2\ncar 1")
 }

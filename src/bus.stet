@@ -1,0 +1,41 @@
+// Makes up the passengers of a tour bus, so that a manager needn't list them.
+import random
+import ./group { lobby }
+import ./hotel { Arrival }
+import ./load { Load }
+
+pub data Bus {
+  name: Text,
+  at: Duration,
+  over: Duration,  // how long it takes to unload
+  load: Load,
+  largest_party: Int,
+  seed: Int,
+} where largest_party >= 1
+
+// The passengers walk into the lobby at a steady rate, in parties of random sizes, and each party
+// has a room on a random floor. The same seed always gives the same passengers.
+pub fn Bus.unload(self, floors: Int) -> List<Arrival> {
+  require floors > lobby
+
+  var rng = random.new(@seed), passengers = @load.one_by_one()
+  rng.shuffle(edit passengers)
+
+  var arrivals = List<Arrival>(), unloaded = 0
+  while unloaded < passengers.size {
+    guests = min(1 + rng.below(@largest_party), passengers.size - unloaded)
+    bags = passengers[unloaded..unloaded + guests].sum(passenger => passenger.bags)
+    arrivals.push(Arrival {
+      name: "{@name}, party {arrivals.size + 1}",
+      at: @at + Duration.from_ms(@over.ms() * unloaded / passengers.size),
+      from: lobby,
+      to: lobby + 1 + rng.below(floors - lobby),
+      load: Load { guests, bags },
+      is_party: true,
+    })
+
+    unloaded += guests
+  }
+
+  arrivals
+}

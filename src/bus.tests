@@ -1,0 +1,31 @@
+type Count = Int where 1 <= it <= 60
+
+fn bus(guests: Int, bags: Int, largest_party: Int, seed: Int) -> Bus {
+  Bus { name: "Alpine", at: 10s, over: 30s, load: Load { guests, bags }, largest_party, seed }
+}
+
+test "every guest and bag gets off in time, bound for a floor of the hotel" (
+  guests: Count,
+  bags: u8,
+  largest: Count,
+  seed: u16,
+) {
+  full = bus(guests, bags, largest, seed)
+  arrivals = full.unload(4)
+  expect arrivals.sum(arrival => arrival.load.guests) == guests
+  expect arrivals.sum(arrival => arrival.load.bags) == bags
+  for arrival in arrivals {
+    expect 10s <= arrival.at < 40s and arrival.from == 1 and 2 <= arrival.to <= 4
+    expect arrival.load.guests <= largest
+    expect arrival.load.first_guest().bags <= full.load.first_guest().bags
+  }
+}
+
+test "passengers get off at a steady rate" {
+  expect bus(3, 0, 1, 1).unload(2).map(arrival => arrival.at) == [10s, 20s, 30s]
+}
+
+test "the seed decides who is on the bus" {
+  expect bus(40, 30, 4, 1).unload(9) == bus(40, 30, 4, 1).unload(9)
+  expect bus(40, 30, 4, 1).unload(9) != bus(40, 30, 4, 2).unload(9)
+}
