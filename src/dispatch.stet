@@ -28,12 +28,18 @@ fn Dispatcher.is_other_car_coming(self, car: Size, group: Group) -> Bool {
   @bookings.any((_, booking) => booking.car != car and button(booking.group) == button(group))
 }
 
+// A group with no car may take one that will have dropped it off by that car's first pickup.
+fn Dispatcher.can_ride_along(self, car: Size, group: Group) -> Bool {
+  if @bookings.has(group.id) { return false }
+  @first_pickup(car) is some(first) and group.direction().distance(group.to, first.from) >= 0
+}
+
 // Whether this car makes a stop for the group, if it's going their way and has room.
 pub fn Dispatcher.stops_for(self, car: Size, group: Group) -> Bool {
   match @rule {
     :nearest_car => not @is_other_car_coming(car, group)
     :keep_sweeping => true
-    :by_destination => @is_booked_on(car, group)
+    :by_destination => @is_booked_on(car, group) or @can_ride_along(car, group)
   }
 }
 
@@ -41,14 +47,14 @@ pub fn Dispatcher.stops_for(self, car: Size, group: Group) -> Bool {
 pub fn Dispatcher.admits(self, car: Size, group: Group) -> Bool {
   match @rule {
     :nearest_car | :keep_sweeping => true
-    :by_destination => @is_booked_on(car, group)
+    :by_destination => @is_booked_on(car, group) or @can_ride_along(car, group)
   }
 }
 
 // Which way an empty car goes next, or none if it has nothing to do.
 pub fn Dispatcher.heading(self, building: Building, car: Size, previous: Direction?) -> Direction? {
   match @rule {
-    :nearest_car | :by_destination => @fetch_booked(car, building.cars[car].floor)
+    :nearest_car | :by_destination => way_to_fetch(try @first_pickup(car), building.cars[car].floor)
     :keep_sweeping => sweep(building.cars[car], building.waiting, previous)
   }
 }
@@ -149,11 +155,11 @@ fn nearest(trips: [Trip], group: Group, suits: fn(Trip) -> Bool) -> Size? {
   best
 }
 
-// Heads for the booked group that's furthest back, so that the others are on the way from there.
-fn Dispatcher.fetch_booked(self, car: Size, floor: Int) -> Direction? {
+// A car starts with the booked group that's furthest back, so that the others are on its way.
+fn Dispatcher.first_pickup(self, car: Size) -> Group? {
   booked =
     @bookings.filter_map((_, booking) => if booking.car == car { booking.group } else { none })
-  way_to_fetch(try booked.min_by(group => group.from * group.direction().step), floor)
+  booked.min_by(group => group.from * group.direction().step)
 }
 
 // Keeps going for as long as there's anyone ahead who would fit, and only then turns around.

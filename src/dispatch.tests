@@ -65,6 +65,13 @@ test "guests on different floors share a car to the same destination" {
   expect story(run, 1) == ""
 }
 
+test "a guest rides along to a car's first pickup, but doesn't take it any further" {
+  scene = "floors 4;car 4 floor 4;guests 1 at 0 from 2 to 3;guests 1 at 0 from 3"
+  expect story(run_scene(:by_destination, "{scene} to 2"), 0)
+    == "3 open +1 close 2 open -1 +0 close 3 open -0 close"
+  expect story(run_scene(:by_destination, "{scene} to 1"), 0).starts_with("3 2 open +0 close")
+}
+
 test "nobody is booked on a car whose doors are closing" {
   run = run_scene(:by_destination, "floors 2;car 4;car 4;guests 1 at 0 to 2;guests 1 at 3.5 to 2")
   expect run.events.first_where(event => event.car == 1)?.start == 3.5s

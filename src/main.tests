@@ -20,11 +20,11 @@ test "the table, the longest waits and the split party are printed" with scenari
 
                              Nearest car  Keep sweeping  Group by destination
     Typical wait                    0:01           0:01                  0:01
-    9 in 10 wait at most            0:22           0:22                  0:28
-    Worst wait                      0:22           0:22                  0:28
+    9 in 10 wait at most            0:22           0:22                  0:22
+    Worst wait                      0:22           0:22                  0:22
     Typical wait and ride           0:12           0:12                  0:12
-    Worst wait and ride             0:31           0:31                  0:34
-    Last guest delivered at         0:31           0:31                  0:36
+    Worst wait and ride             0:31           0:31                  0:31
+    Last guest delivered at         0:31           0:31                  0:31
 
     Guests passed by                   3              3                     3
       going the other way              1              1                     1
@@ -32,12 +32,12 @@ test "the table, the longest waits and the split party are printed" with scenari
       no room for bags                 0              0                     0
       party won't split                0              0                     0
       doors closing                    0              0                     0
-      not their car                    0              0                     1
+      not their car                    0              0                     0
 
     Who waited longest
       Nearest car: the choir (2 guests), from floor 1 to 3, waited 0:22. Passed by: car full (1).
       Keep sweeping: the choir (2 guests), from floor 1 to 3, waited 0:22. Passed by: car full (1).
-      Group by destination: Ann (1 guest), from floor 2 to 1, waited 0:28. Passed by: going the other way (2), not their car (1).
+      Group by destination: the choir (2 guests), from floor 1 to 3, waited 0:22. Passed by: car full (1).
 
     Parties too large for any car
       the choir (5 guests with 1 bag) would need 6 spaces, and had to split into 3 + 2.
