@@ -5,10 +5,10 @@ import ./car { Car }
 import ./group { Direction, Group, toward }
 import ./trip { Trip }
 
-pub table Rule   | title: Str {
-  nearest_car    | "Nearest car"
-  keep_sweeping  | "Keep sweeping"
-  by_destination | "Group by destination"
+pub table Rule   | title: Str             | summary: Str {
+  nearest_car    | "Nearest car"          | "Each button calls the closest car that can come."
+  keep_sweeping  | "Keep sweeping"        | "Every car answers, and turns when nobody is ahead."
+  by_destination | "Group by destination" | "Guests bound for nearby floors are given one car."
 }
 
 data Booking { group: Group, car: Size }

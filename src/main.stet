@@ -2,27 +2,54 @@
 import cli
 import io
 import system
-import ./comparison
+import ./clock
+import ./comparison { Comparison }
 import ./description
+import ./picture
 import ./report
 
-// Runs three dispatch rules on a hotel's guests, and prints a table of their waits.
+type Speed = Int where 1 <= it <= 1_000_000
+type ClockTime = Text where clock.parse(it) is not none, "has to be a time such as 45 or 1:30"
+
+// Runs three dispatch rules on a hotel's guests, saves an animation of them, and prints a table of
+// the waits.
 data Options {
-  hotel: cli.File,  // the description of the hotel and its guests
+  hotel: cli.File,    // the description of the hotel and its guests
+  picture: cli.File,  // the SVG file to write
+  speed: Speed = 5,   // how many times faster than life it plays
+  still: ClockTime?,  // draw only this moment, such as 1:30
 }
 
-Options is cli.Cli { hotel as "HOTEL" }
+Options is cli.Cli {
+  hotel as "HOTEL", picture as "PICTURE", still as "--still TIME"
+}
 
 data Failure { exit_code: u8, message: Text }
 
-fn run(options: Options) {
-  text = io.read_text(options.hotel.path()) catch e {
-    fail Failure { exit_code: 2, message: "{e}" }
+fn load(file: cli.File) -> Comparison {
+  text = io.read_text(file.path()) catch e { fail Failure { exit_code: 2, message: "{e}" } }
+  comparison.compare(description.parse(text)) catch mistake {
+    place = if mistake.line is some(number) { ":{number}" } else { "" }
+    fail Failure { exit_code: 1, message: "{file.text()}{place}: {mistake.message}" }
+  }
+}
+
+fn save_picture(compared: Comparison, options: Options) {
+  if io.is_same_file(options.hotel.path(), options.picture.path()) {
+    fail Failure { exit_code: 2, message: "the picture would replace the description" }
   }
 
-  compared = comparison.compare(description.parse(text)) catch mistake {
-    place = if mistake.line is some(number) { ":{number}" } else { "" }
-    fail Failure { exit_code: 1, message: "{options.hotel.text()}{place}: {mistake.message}" }
+  still = options.still.map(text => clock.parse(text) else panic("a ClockTime is a time"))
+  io.save(
+    options.picture.path(),
+    picture.svg(compared, picture.Options { speed: options.speed, still }),
+  )
+}
+
+fn run(options: Options) {
+  compared = load(options.hotel)
+  save_picture(compared, options) catch io.Error(e) {
+    fail Failure { exit_code: 3, message: "the picture wasn't saved: {e}" }
   }
 
   io.with_stdout(print => print(report.text(compared))) catch e {

@@ -1,5 +1,5 @@
 // These tests run the real main on a simulated machine.
-import server/scenarios { CommandResult, run_command, start_command, write_file }
+import server/scenarios { CommandResult, read_file, run_command, start_command, write_file }
 
 const inn = """
   hotel The Inn
@@ -44,14 +44,14 @@ test "the table, the longest waits and the split party are printed" with scenari
 
     """
   with_tool(() => {
-    expect run_command("inn") == CommandResult { stdout: expected }
+    expect run_command("inn out.svg") == CommandResult { stdout: expected }
   })
 }
 
 test "a name can't send control characters to the terminal" with scenarios {
   with_tool(() => {
     write_file("odd", inn.replace("choir", "\u{1b}[2J"))
-    result = run_command("odd")
+    result = run_command("odd out.svg")
     expect result.exit_code == 0 and not result.stdout.contains("\u{1b}")
   })
 }
@@ -59,13 +59,13 @@ test "a name can't send control characters to the terminal" with scenarios {
 test "each failure has its message and exit code" with scenarios {
   with_tool(() => {
     write_file("bad", "floors 3\ncar 4\nparty 2 to 3")
-    expect run_command("bad")
+    expect run_command("bad out.svg")
       == CommandResult { exit_code: 1, stderr: "elevators: bad:3: `at` is missing\n" }
 
     write_file("empty", "floors 3\ncar 4")
-    expect run_command("empty")
+    expect run_command("empty out.svg")
       == CommandResult { exit_code: 1, stderr: "elevators: empty: no guests arrive\n" }
-    expect run_command("x")
+    expect run_command("x out.svg")
       == CommandResult { exit_code: 2, stderr: "elevators: \"x\": no such file or folder\n" }
     expect run_command("").exit_code == 2
     expect run_command("--help").stdout.contains("usage")
@@ -74,8 +74,36 @@ test "each failure has its message and exit code" with scenarios {
 
 test "a reader that goes away ends the tool with 141" with scenarios {
   with_tool(() => {
-    process = start_command("inn")
+    process = start_command("inn out.svg")
     process.close_output()
     expect process.wait_for_exit(1m) == 141
+  })
+}
+
+fn picture() -> Text { read_file("out.svg") else panic("no picture was saved") }
+
+test "the picture is animated, unless a still is asked for" with scenarios {
+  with_tool(() => {
+    expect run_command("inn out.svg --speed 2").exit_code == 0
+    expect picture().contains("<animate") and picture().contains("Shown at 2× speed")
+    expect run_command("inn out.svg --still 0:07").exit_code == 0
+    expect not picture().contains("<animate") and picture().contains("At 0:07")
+    expect run_command("inn out.svg {each("--still soon", "--speed 0")}").exit_code == 2
+  })
+}
+
+test "a run that fails leaves the files as they were" with scenarios {
+  with_tool(() => {
+    expect run_command("inn ./inn") == CommandResult {
+      exit_code: 2,
+      stderr: "elevators: the picture would replace the description\n",
+    }
+
+    expect read_file("inn") == inn
+
+    write_file("out.svg", "old")
+    write_file("bad", "floors 0")
+    expect run_command("bad out.svg").exit_code == 1 and picture() == "old"
+    expect run_command("inn missing/out.svg").exit_code == 3
   })
 }

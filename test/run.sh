@@ -19,11 +19,11 @@ expect_text() {
 }
 
 printf 'floors 3\ncar 4\nparty 5 at 0 to 3 named the choir\n' > hotel.txt
-expect_exit 0 "$PROGRAM" hotel.txt
+expect_exit 0 "$PROGRAM" hotel.txt hotel.svg
 expect_text out 'Worst wait'
 expect_text out 'the choir (5 guests) would need 5 spaces, and had to split into 4 + 1.'
 
-expect_exit 2 "$PROGRAM" missing
+expect_exit 2 "$PROGRAM" missing hotel.svg
 expect_text err 'no such file or folder'
 
 expect_exit 0 "$PROGRAM" --help

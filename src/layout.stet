@@ -1,0 +1,100 @@
+// Where things are in one building's cutaway, in pixels from its top left corner. From the left, a
+// floor has its number, its landing, the shafts and a corridor to the rooms. All the buildings in a
+// picture share one layout, which has room for the worst crowd in any of them.
+import ./comparison { Comparison }
+import ./crowd { Spot }
+import ./group { lobby }
+
+// A guest or a bag takes one cell.
+pub const cell_width = 9
+pub const row_depth = 17
+pub const car_height = 44
+pub const roof_height = 22
+pub const label_width = 22
+
+const min_columns = 24
+const min_floor_height = 50
+const headroom = 22  // above the back row of a landing, for a caption
+const shaft_gap = 6
+const corridor_width = 34
+
+pub data Point { x: Int, y: Int }
+pub data Shaft { left: Int, width: Int, columns: Int }
+pub data Floor { top: Int, level: Int, rows: Int }  // Guests and cars stand on `level`.
+
+pub type Layout {
+  pub readonly columns: Size,
+  pub readonly shafts: List<Shaft>,
+  pub readonly landing_right: Int,
+  pub readonly width: Int,
+  floors: List<Floor>,  // from the top down
+}
+
+pub fn Layout.new(comparison: Comparison) -> Layout {
+  columns = landing_columns(comparison)
+  landing_right = label_width + (columns + 1) * cell_width
+
+  var shafts = List<Shaft>(), right = landing_right
+  for car in comparison.hotel.cars {
+    car_columns = car.spaces.ceil_div(2)  // Riders stand in two rows.
+    width = max(car_columns, 2) * cell_width + 10
+    shafts.push(Shaft { left: right + shaft_gap, width, columns: car_columns })
+    right += shaft_gap + width
+  }
+
+  var floors = List<Floor>(), top = roof_height
+  for rows in rows_needed(comparison, columns).reversed() {
+    level = top + max(min_floor_height, rows * row_depth + headroom)
+    floors.push(Floor { top, level, rows })
+    top = level
+  }
+
+  Layout { columns, shafts, landing_right, width: right + corridor_width, floors }
+}
+
+// A landing is wide enough for any group, and grows with the crowd so that it isn't too deep.
+fn landing_columns(comparison: Comparison) -> Size {
+  var columns = min_columns
+  for group in comparison.guests.groups { columns = max(columns, group.load.spaces()) }
+  for outcome in comparison.outcomes {
+    for count in crowd.headcounts(outcome.journeys) {
+      columns = max(columns, (4 * count.guests).isqrt())
+    }
+  }
+
+  columns
+}
+
+// Returns a number for each floor, from the lobby up.
+fn rows_needed(comparison: Comparison, columns: Size) -> List<Int> {
+  var rows = List.filled(comparison.hotel.floors, 1)
+  for outcome in comparison.outcomes {
+    for id, spot in crowd.spots(outcome.journeys, columns, comparison.hotel.times) {
+      edit needed = rows[comparison.guests.groups[id].from - lobby]
+      needed = max(needed, spot.row + 1)
+    }
+  }
+
+  rows
+}
+
+pub fn Layout.floor(self, number: Int) -> Floor { @floors[@floors.size - 1 - (number - lobby)] }
+
+pub fn Layout.ground(self) -> Int { @floor(lobby).level }
+
+// Where the feet go in one of a waiting group's cells. Every other row is set off by half a cell.
+pub fn Layout.on_landing(self, floor: Int, spot: Spot, cell: Int) -> Point {
+  Point {
+    x: @landing_right - (spot.column + cell) * cell_width - 4 - spot.row % 2 * 4,
+    y: @floor(floor).level - 4 - spot.row * row_depth,
+  }
+}
+
+// Where the feet go in one of a car's cells. The front row comes first.
+pub fn Layout.in_car(self, car: Size, floor: Int, cell: Int) -> Point {
+  shaft = @shafts[car]
+  Point {
+    x: shaft.left + 9 + cell % shaft.columns * cell_width,
+    y: @floor(floor).level - 4 - cell / shaft.columns * row_depth,
+  }
+}

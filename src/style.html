@@ -1,0 +1,20 @@
+<style>
+text { font: 12px Helvetica, Arial, sans-serif; fill: #2b2d42 }
+.paper { fill: #f6f1e7 }
+.title { font: bold 26px Georgia, serif }
+.rule { font: bold 18px Georgia, serif }
+.note { fill: #666a7a }
+.wall { fill: #fffdf8 }
+.carpet { fill: #f0e7d6 }
+.room { fill: #c9a97c; stroke: #a8875a }
+.pillar { fill: #e3d7bf }
+.slab { stroke: #b3a488; stroke-width: 2 }
+.floor { font-size: 11px; font-weight: bold; text-anchor: middle; fill: #7a6c50 }
+.shaft { fill: #565d72 }
+.cable { stroke: #7d849a }
+.trim { fill: #2b2d42 }
+.outline { fill: none; stroke: #2b2d42; stroke-width: 2 }
+.plate { font-size: 10px; font-weight: bold; text-anchor: middle; fill: #fff }
+.car { fill: #fff6cf; stroke: #e0b84c; stroke-width: 2 }
+.door { fill: #8fb4d4; fill-opacity: .3; stroke: #3f5873 }
+</style>
