@@ -7,13 +7,13 @@ import ./group { lobby }
 
 // A guest or a bag takes one cell.
 pub const cell_width = 9
-pub const row_depth = 17
-pub const car_height = 44
+pub const row_depth = 21
+pub const car_height = 46
 pub const roof_height = 22
 pub const label_width = 22
 
 const min_columns = 24
-const min_floor_height = 50
+const min_floor_height = 52
 const headroom = 22  // above the back row of a landing, for a caption
 const shaft_gap = 6
 const corridor_width = 34
@@ -97,4 +97,9 @@ pub fn Layout.in_car(self, car: Size, floor: Int, cell: Int) -> Point {
     x: shaft.left + 9 + cell % shaft.columns * cell_width,
     y: @floor(floor).level - 4 - cell / shaft.columns * row_depth,
   }
+}
+
+// Where a rider from this cell of a car goes. Neighbors get different places.
+pub fn Layout.in_corridor(self, floor: Int, cell: Int) -> Point {
+  Point { x: @width - 7 - cell % 4 * 7, y: @floor(floor).level - 4 }
 }

@@ -7,6 +7,7 @@ import ./cutaway
 import ./clock
 import ./report
 import ./crowd
+import ./figures
 
 const style: Html = embed "style.html"
 
@@ -41,7 +42,7 @@ pub fn svg(comparison: Comparison, options: Options) -> Text {
   page: Html = """
     <svg xmlns="http://www.w3.org/2000/svg" viewBox="0 0 {width} {height}">
     <title>{comparison.hotel.name}</title>
-    {style}<defs><g id="shell">{shell}</g></defs>
+    {style}<defs>{figures.symbols}<g id="shell">{shell}</g></defs>
     <rect class="paper" width="{width}" height="{height}"/>
     <text class="title" x="{margin}" y="42">{comparison.hotel.name}</text>
     <text class="note" x="{margin}" y="62">{report.overview(comparison)}. {pace}.</text>
@@ -72,11 +73,18 @@ fn film_of(comparison: Comparison, options: Options) -> Film {
 fn panel(comparison: Comparison, outcome: Outcome, layout: Layout, film: Film) -> Html {
   rule = outcome.run.rule
   cars = cutaway.cars(comparison.hotel, outcome.run, layout, film)
+  times = comparison.hotel.times
+  spots = crowd.spots(outcome.journeys, layout.columns, times)
+  stage = figures.Stage { layout, film, times, journeys: outcome.journeys, spots }
+  captions = outcome.journeys.map(
+    journey => report.describe_journey(comparison.guests.names[journey.group.id], journey)
+  )
   """
     <text class="rule" y="14">{rule.title}</text>
     <text class="note" y="31">{rule.summary}</text>
     <g transform="translate(0 {rule_heading_height})"><use href="#shell"/>
     <g class="cars">{cars.backs}</g>
+    <g class="guests">{figures.draw(stage, outcome.run.events, captions)}</g>
     <g class="doors">{cars.doors}</g></g>
     """
 }

@@ -10,11 +10,13 @@ text { font: 12px Helvetica, Arial, sans-serif; fill: #2b2d42 }
 .pillar { fill: #e3d7bf }
 .slab { stroke: #b3a488; stroke-width: 2 }
 .floor { font-size: 11px; font-weight: bold; text-anchor: middle; fill: #7a6c50 }
-.shaft { fill: #565d72 }
+.shaft { fill: #565d72; fill-opacity: .38 }
 .cable { stroke: #7d849a }
 .trim { fill: #2b2d42 }
 .outline { fill: none; stroke: #2b2d42; stroke-width: 2 }
 .plate { font-size: 10px; font-weight: bold; text-anchor: middle; fill: #fff }
 .car { fill: #fff6cf; stroke: #e0b84c; stroke-width: 2 }
-.door { fill: #8fb4d4; fill-opacity: .3; stroke: #3f5873 }
+.party { stroke: #2b2d42; stroke-width: 1.4; stroke-linecap: round }
+.doors { pointer-events: none }
+.door { fill: #a9c4f5; fill-opacity: .35; stroke: #3f5873 }
 </style>

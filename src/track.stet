@@ -61,3 +61,8 @@ pub fn Track.value_at(self, time: Duration) -> Value {
   for i, edit number in value.numbers { number += (after.value.numbers[i] - number) * share }
   value
 }
+
+// Returns a track that stops changing at this time.
+pub fn Track.until(self, time: Duration) -> Track {
+  Track { keys: @keys.filter(key => key.at < time) + [Key { at: time, value: @value_at(time) }] }
+}

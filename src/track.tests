@@ -15,3 +15,9 @@ test "a change to the same value adds no keys" {
 
 expect color(0, 16, 255).text() == "#0010ff"
 expect width(0.5).text() == "0.5 1" and visible.text() == "1"
+
+test "a track can be stopped partway through a glide" {
+  var place = Track(0s, position(0, 0))
+  place.glide(0s, 4s, position(8, 0))
+  expect [1s, 3s, 9s].map(time => place.until(3s).value_at(time).text()) == ["2 0", "6 0", "6 0"]
+}

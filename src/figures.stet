@@ -1,0 +1,150 @@
+// Draws the guests and their bags. Each is one shape for the whole film, which walks from the
+// landing into a car, rides with it and walks off to its room.
+import markup
+import ./crowd { Spot }
+import ./film { Film }
+import ./group { Group }
+import ./hotel { Times }
+import ./journey { Journey }
+import ./layout { Layout, Point, cell_width }
+import ./simulation { Event }
+import ./track { Track, hidden, visible }
+
+pub const symbols: Html = """
+  <g id="guest"><circle cy="-14.6" r="2.7"/><path d="M-3.7 -4.6v-4.4q0 -2.6 2.6 -2.6h2.2q2.6 0 2.6 2.6v4.4h-1.2v4.6h-2v-4h-1v4h-2v-4.6z"/></g>
+  <g id="bag"><path d="M-1.3 -7v-3h2.6v3" fill="none" stroke="#6b5636" stroke-width=".8"/><rect x="-3.2" y="-7.2" width="6.4" height="7" rx="1.2" fill="#b99b6b"/></g>
+  """
+
+// The same wait has the same color in every picture.
+pub const fully_red = 2m
+
+// Guests walk up before their wait starts, and walk away after their ride is over.
+const walk_time = 2s
+
+// Returns the color of a guest who arrives at this time and is never collected.
+pub fn reddening(arrives: Duration) -> Track {
+  var color = Track(arrives, track.color(104, 138, 170))
+  color.glide(arrives, arrives + fully_red / 2, track.color(232, 132, 104))
+  color.glide(arrives + fully_red / 2, arrives + fully_red, track.color(204, 8, 28))
+  color
+}
+
+type Kind = guest | bag
+
+data Figure { kind: Kind, place: Track, seat: Int = 0 }
+
+// One building's guests, and what they need to find their way.
+pub data Stage { layout: Layout, film: Film, times: Times, journeys: [Journey], spots: [Spot] }
+
+// `captions` has a text for each group, which is shown when the pointer is over it.
+pub fn draw(stage: Stage, events: [Event], captions: [Text]) -> List<Html> {
+  figures = choreograph(stage, events)
+
+  // Those at the back of a landing are drawn first.
+  back_to_front =
+    stage.journeys.map(journey => journey.group.id).sorted_by(id => -stage.spots[id].row)
+  back_to_front.map(id => draw_group(stage, stage.journeys[id], figures[id], captions[id]))
+}
+
+fn draw_group(stage: Stage, journey: Journey, figures: [Figure], caption: Str) -> Html {
+  film = stage.film
+  arrives = journey.group.arrives
+  shapes = figures.map(figure => film.follow(figure.place, match figure.kind {
+    :guest => "<use href=\"#guest\"/>"
+    :bag => "<use href=\"#bag\"/>"
+  }))
+
+  var opacity = Track(film.start, hidden)
+  opacity.glide(arrives - walk_time, arrives, visible)
+  opacity.glide(journey.delivered, journey.delivered + walk_time, hidden)
+
+  colored = film.follow(reddening(arrives).until(journey.boards), "{shapes}")
+  group = film.follow(opacity, "<title>{caption}</title>{party_bar(stage, journey)}{colored}")
+  "{group}\n"
+}
+
+// A line under a waiting party shows who insists on riding together.
+fn party_bar(stage: Stage, journey: Journey) -> Html {
+  group = journey.group
+  if group.load.guests == 1 { return "" }
+
+  first = stage.layout.on_landing(group.from, stage.spots[group.id], 0)
+  length = (group.load.spaces() - 1) * cell_width + 4
+  bar: Html = "<path class=\"party\" d=\"M{first.x + 2} {first.y + 1}h-{length}\"/>"
+  stage.film.during(group.arrives, journey.boards, bar)
+}
+
+// Returns the figures of each group, with the paths that they take.
+fn choreograph(stage: Stage, events: [Event]) -> List<List<Figure>> {
+  layout = stage.layout
+  var figures = stage.journeys.map(journey => walk_in(stage, journey.group))
+  var cabins = layout.shafts.map(shaft => Cabin { is_taken: List.filled(2 * shaft.columns, false) })
+
+  for event in events {
+    edit cabin = cabins[event.car]
+    match event.what {
+      :boarded(group) => {
+        cabin.groups.push(group.id)
+        for edit figure in figures[group.id] { figure.seat = cabin.take_seat() }
+        file_through(
+          edit figures[group.id],
+          event.start,
+          stage.times,
+          seat => layout.in_car(event.car, group.from, seat),
+        )
+      }
+      :moved(to) => for id in cabin.groups {
+        for edit figure in figures[id] {
+          figure.walk(event.start, event.end, layout.in_car(event.car, to, figure.seat))
+        }
+      }
+      :alighted(group) => {
+        cabin.groups.retain(id => id != group.id)
+        for figure in figures[group.id] { cabin.is_taken[figure.seat] = false }
+        file_through(
+          edit figures[group.id],
+          event.start,
+          stage.times,
+          seat => layout.in_corridor(group.to, seat),
+        )
+      }
+      :opened | :closed => {}
+    }
+  }
+
+  figures
+}
+
+data Cabin { groups: List<Size> = [], is_taken: List<Bool> }
+
+fn Cabin.take_seat(edit self) -> Size {
+  seat = @is_taken.find(false) else panic("a car never holds more than its capacity")
+  @is_taken[seat] = true
+  seat
+}
+
+// Each guest is followed by their own bags.
+fn walk_in(stage: Stage, group: Group) -> List<Figure> {
+  kinds = group.load.one_by_one().flat_map(one => [Kind.guest] + List.filled(one.bags, Kind.bag))
+  List.filled_by(kinds.size, cell => {
+    spot = stage.layout.on_landing(group.from, stage.spots[group.id], cell)
+    start = track.position(spot.x - 2 * cell_width, spot.y)
+    var figure = Figure { kind: kinds[cell], place: Track(stage.film.start, start) }
+    figure.walk(group.arrives - walk_time, group.arrives, spot)
+    figure
+  })
+}
+
+// Sends a group's figures through a car's doors, one after another.
+fn file_through(edit figures: [Figure], start: Duration, times: Times, goal: fn(Int) -> Point) {
+  var now = start
+  for edit figure in figures {
+    step = if figure.kind is :guest { times.guest } else { times.bag }
+    figure.walk(now, now + step, goal(figure.seat))
+    now += step
+  }
+}
+
+fn Figure.walk(edit self, start: Duration, end: Duration, to: Point) {
+  @place.glide(start, end, track.position(to.x, to.y))
+}

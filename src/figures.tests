@@ -1,0 +1,56 @@
+import arrays
+import ./comparison
+import ./hotels { Sample }
+import ./layout { car_height }
+
+fn point_at(figure: Figure, time: Duration) -> Point {
+  [x, y, _] = arrays.map(
+    figure.place.value_at(time).numbers,
+    number => number.to_int() else panic("it's finite"),
+  )
+  Point { x, y }
+}
+
+test "riders travel inside their car, each in a cell of their own" (sample: Sample) {
+  compared = comparison.compare(sample.hotel()) catch _ { return }
+  layout = Layout(compared)
+  times = compared.hotel.times
+  film = Film { start: -1m, end: 1000h, speed: 1, poster: 0s, is_still: false }
+  for outcome in compared.outcomes {
+    spots = crowd.spots(outcome.journeys, layout.columns, times)
+    stage = Stage { layout, film, times, journeys: outcome.journeys, spots }
+    figures = choreograph(stage, outcome.run.events)
+
+    var riders = layout.shafts.map(_ => List<Group>())
+    for event in outcome.run.events {
+      match event.what {
+        :boarded(group) => riders[event.car].push(group)
+        :alighted(group) => riders[event.car].retain(rider => rider != group)
+        :moved(to) => {
+          shaft = layout.shafts[event.car]
+          level = layout.floor(to).level
+          points = riders[event.car].flat_map(
+            rider => figures[rider.id].map(figure => point_at(figure, event.end - 1us))
+          )
+          expect Set.of(points).size == riders[event.car].sum(rider => rider.load.spaces())
+          for point in points {
+            expect shaft.left < point.x < shaft.left + shaft.width
+              and level - car_height < point.y < level
+          }
+        }
+        :opened | :closed => {}
+      }
+    }
+  }
+}
+
+test "a guest only ever gets redder while waiting" {
+  color = reddening(10s)
+  redness = List.filled_by(131, second => {
+    [red, green, blue] = color.value_at(1s * second).numbers
+    red - (green + blue) / 2.0
+  })
+
+  expect redness[0] == redness[10]
+  for second in 10..130 { expect redness[second] < redness[second + 1] }
+}
