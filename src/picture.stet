@@ -8,6 +8,7 @@ import ./clock
 import ./report
 import ./crowd
 import ./figures
+import ./marks
 
 const style: Html = embed "style.html"
 
@@ -85,6 +86,8 @@ fn panel(comparison: Comparison, outcome: Outcome, layout: Layout, film: Film) -
     <g transform="translate(0 {rule_heading_height})"><use href="#shell"/>
     <g class="cars">{cars.backs}</g>
     <g class="guests">{figures.draw(stage, outcome.run.events, captions)}</g>
+    <g class="dots">{outcome.journeys.map(journey => marks.dots(stage, journey))}</g>
+    <g class="captions">{marks.captions(stage, outcome.run.events)}</g>
     <g class="doors">{cars.doors}</g></g>
     """
 }

@@ -17,6 +17,8 @@ text { font: 12px Helvetica, Arial, sans-serif; fill: #2b2d42 }
 .plate { font-size: 10px; font-weight: bold; text-anchor: middle; fill: #fff }
 .car { fill: #fff6cf; stroke: #e0b84c; stroke-width: 2 }
 .party { stroke: #2b2d42; stroke-width: 1.4; stroke-linecap: round }
-.doors { pointer-events: none }
+.dots { stroke: #fff; stroke-width: .8 }
+.captions text { font-size: 9px; font-weight: bold }
+.doors, .dots, .captions { pointer-events: none }
 .door { fill: #a9c4f5; fill-opacity: .35; stroke: #3f5873 }
 </style>
