@@ -36,17 +36,17 @@ data Figure { kind: Kind, place: Track, seat: Int = 0 }
 // One building's guests, and what they need to find their way.
 pub data Stage { layout: Layout, film: Film, times: Times, journeys: [Journey], spots: [Spot] }
 
-// `captions` has a text for each group, which is shown when the pointer is over it.
-pub fn draw(stage: Stage, events: [Event], captions: [Text]) -> List<Html> {
+// `stories` has a text for each group, which is shown when the pointer is over it.
+pub fn draw(stage: Stage, events: [Event], stories: [Text]) -> List<Html> {
   figures = choreograph(stage, events)
 
   // Those at the back of a landing are drawn first.
   back_to_front =
     stage.journeys.map(journey => journey.group.id).sorted_by(id => -stage.spots[id].row)
-  back_to_front.map(id => draw_group(stage, stage.journeys[id], figures[id], captions[id]))
+  back_to_front.map(id => draw_group(stage, stage.journeys[id], figures[id], stories[id]))
 }
 
-fn draw_group(stage: Stage, journey: Journey, figures: [Figure], caption: Str) -> Html {
+fn draw_group(stage: Stage, journey: Journey, figures: [Figure], story: Str) -> Html {
   film = stage.film
   arrives = journey.group.arrives
   shapes = figures.map(figure => film.follow(figure.place, match figure.kind {
@@ -59,7 +59,7 @@ fn draw_group(stage: Stage, journey: Journey, figures: [Figure], caption: Str) -
   opacity.glide(journey.delivered, journey.delivered + walk_time, hidden)
 
   colored = film.follow(reddening(arrives).until(journey.boards), "{shapes}")
-  group = film.follow(opacity, "<title>{caption}</title>{party_bar(stage, journey)}{colored}")
+  group = film.follow(opacity, "<title>{story}</title>{party_bar(stage, journey)}{colored}")
   "{group}\n"
 }
 

@@ -107,3 +107,13 @@ test "a run that fails leaves the files as they were" with scenarios {
     expect run_command("inn missing/out.svg").exit_code == 3
   })
 }
+
+test "the picture reports the split party, and escapes names" with scenarios {
+  with_tool(() => {
+    write_file("odd", inn.replace("the choir", "<b>Tom & Jo</b>"))
+    expect run_command("odd out.svg").exit_code == 0
+    expect picture()
+      .contains("Too large for any car:</tspan> &lt;b&gt;Tom &amp; Jo&lt;/b&gt; (5 guests")
+    expect not picture().contains("<b>")
+  })
+}

@@ -21,4 +21,13 @@ text { font: 12px Helvetica, Arial, sans-serif; fill: #2b2d42 }
 .captions text { font-size: 9px; font-weight: bold }
 .doors, .dots, .captions { pointer-events: none }
 .door { fill: #a9c4f5; fill-opacity: .35; stroke: #3f5873 }
+.area { fill: #e88468; fill-opacity: .75 }
+.axis { stroke: #8b8fa0 }
+.tick { font-size: 10px; text-anchor: middle; fill: #666a7a }
+.playhead { stroke: #2b2d42; stroke-width: 1.5 }
+.ruled { stroke: #e3d7bf }
+.cell { text-anchor: end }
+.done { font-weight: bold }
+.best { font-weight: bold; fill: #0d7a45 }
+.warning { font-weight: bold; fill: #cc081c }
 </style>
