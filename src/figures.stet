@@ -60,7 +60,7 @@ fn draw_group(stage: Stage, journey: Journey, figures: [Figure], story: Str) -> 
 
   colored = film.follow(reddening(arrives).until(journey.boards), "{shapes}")
   group = film.follow(opacity, "<title>{story}</title>{party_bar(stage, journey)}{colored}")
-  "{group}\n"
+  "{film.during(arrives - walk_time, journey.delivered + walk_time, group)}\n"
 }
 
 // A line under a waiting party shows who insists on riding together.

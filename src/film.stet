@@ -1,6 +1,6 @@
 // Turns tracks into SVG animation, which browsers play with no script.
 import markup
-import ./track { Key, Track, hidden, short, visible }
+import ./track { Key, Track, absent, present, short }
 
 pub data Film {
   start: Duration,
@@ -13,7 +13,7 @@ pub data Film {
 // Wraps `content` in a group that follows the track.
 pub fn Film.follow(self, track: Track, content: Html) -> Html {
   value = track.value_at(@poster)
-  if @is_still and value == hidden { return "" }
+  if @is_still and value == absent { return "" }
 
   shown = value.text()
   animation: Html = if @is_still or track.keys.size == 1 { "" } else { @animation(track) }
@@ -21,14 +21,16 @@ pub fn Film.follow(self, track: Track, content: Html) -> Html {
     :position => "<g transform=\"translate({shown})\">{animation}{content}</g>"
     :width => "<g transform=\"scale({shown})\">{animation}{content}</g>"
     :opacity => "<g opacity=\"{shown}\">{animation}{content}</g>"
+    :presence if value == absent => "<g display=\"none\">{animation}{content}</g>"
+    :presence => "<g display=\"inline\">{animation}{content}</g>"
     :color => "<g fill=\"{shown}\">{animation}{content}</g>"
   }
 }
 
 pub fn Film.during(self, from: Duration, until: Duration, content: Html) -> Html {
-  var shown = Track(@start, hidden)
-  shown.jump(from, visible)
-  if until < @end { shown.jump(until, hidden) }
+  var shown = Track(@start, absent)
+  shown.jump(from, present)
+  if until < @end { shown.jump(until, absent) }
   @follow(shown, content)
 }
 
@@ -47,10 +49,11 @@ fn Film.animation(self, track: Track) -> Html {
     :position => `animateTransform attributeName="transform" type="translate"`
     :width => `animateTransform attributeName="transform" type="scale"`
     :opacity => `animate attributeName="opacity"`
+    :presence => `animate attributeName="display" calcMode="discrete"`
     :color => `animate attributeName="fill"`
   }
 
-  // A template can't fill in an animation's values. Only numbers go into this one.
+  // A template can't fill in an animation's values. Only numbers and fixed words go into this one.
   timing = "dur=\"{short(length / F64(@speed), 9)}s\" repeatCount=\"indefinite\""
   markup.any_html("<{element} {timing} keyTimes=\"{times}\" values=\"{values}\"/>")
 }

@@ -13,9 +13,9 @@ test "an animation spans the whole film, and falls back on the poster" {
       + ` values="0 0;0 0;0 0;10 0;10 0"/>x</g>`
 }
 
-test "a still has no animation, and leaves out what's hidden" {
+test "a still has no animation, and leaves out what's absent" {
   still = Film { ..film, is_still: true }
   expect still.follow(slide(), "x").text() == `<g transform="translate(5 0)">x</g>`
-  expect still.during(3s, 4s, "x").text() == `<g opacity="1">x</g>`
+  expect still.during(3s, 4s, "x").text() == `<g display="inline">x</g>`
   expect still.during(2s, 3s, "x").text() == ""
 }

@@ -1,6 +1,6 @@
 // How one property of a shape changes over time, as keyframes with straight lines between them.
 
-pub type Property = position | width | opacity | color
+pub type Property = position | width | opacity | color | presence
 
 // A value holds nothing but numbers, so its text is safe anywhere in a picture.
 pub data Value { property: Property, numbers: [F64; 3] }
@@ -19,10 +19,15 @@ pub fn color(red: u8, green: u8, blue: u8) -> Value {
 pub const hidden = Value { property: :opacity, numbers: [0.0, 0.0, 0.0] }
 pub const visible = Value { property: :opacity, numbers: [1.0, 0.0, 0.0] }
 
+// Unlike a shape that's only hidden, one that's absent doesn't catch the pointer.
+pub const absent = Value { property: :presence, numbers: [0.0, 0.0, 0.0] }
+pub const present = Value { property: :presence, numbers: [1.0, 0.0, 0.0] }
+
 pub fn Value.text(self) -> Text {
   match @property {
     :position | :width => "{short(@numbers[0], 2)} {short(@numbers[1], 2)}"
     :opacity => short(@numbers[0], 2)
+    :presence => if self == absent { "none" } else { "inline" }
     :color => "#{@numbers.map(channel => channel.round().to_int_clamped(0, 255).hex(2)).join("")}"
   }
 }
