@@ -19,3 +19,24 @@
 6. The comparison is fair: all three rules get the same guests, and the same description always
    gives the same result.
 7. The table and the picture show what really happened, including why a guest was passed by.
+
+## Other rules that a user would notice
+- Those who have waited longest board first, but a group that doesn't fit holds nobody up. So a large
+  party can wait while later guests go.
+- A party that's too large fills the biggest car, and then the next, so 12 may ride as 8 + 4. Each
+  part then stays together.
+- Bags are shared as evenly as they can be among a line's guests, and stay with their owners.
+- A bus's parties insist on riding together like any other, and are split and reported in the same way.
+- The rules know how much room a group needs, so no car is sent for a group that it can't hold.
+- Doors that have started to close on riders don't open again on that floor.
+- Riders step out before anyone steps in, and nobody boards a car that's going the other way.
+- A car with nothing to do stays where it is. Every floor takes the same time to travel.
+- Cars are lettered in the description's order, and the earlier one wins a tie.
+- A guest is passed by whenever a car leaves or goes past their floor while they wait. If several
+  reasons apply, the first in the table is given. The table counts a guest once under each reason.
+- With an even number of guests, the typical wait is the lower of the middle two. Times are shown to
+  the nearest second.
+- A guest is fully red after two minutes, in every picture, and keeps their color once they board.
+- A description with no guests is refused, and so is a picture that would replace its description.
+- So that no sum overflows, a count is at most 1,000,000, `at` and `over` at most 1,000 hours, and
+  each of the `times` at most an hour. `travel` has to be more than 0.
