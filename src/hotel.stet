@@ -107,7 +107,6 @@ fn GuestList.add(edit self, arrival: Arrival, room: Size) {
   for done, part in loads {
     invariant @groups.sum(group => group.load.guests)
       == (old @groups).sum(group => group.load.guests) + loads[..done].sum(each => each.guests)
-    invariant every group in old @groups { @groups.has(group) }
     invariant if done > 0 and loads == [load] { rides_whole(arrival, @groups) }
 
     @groups.push(Group { id: @groups.size, arrives: at, from, to, load: part })

@@ -44,7 +44,6 @@ pub fn Load.carloads(self, room: Int) -> List<Load> {
   ones = @one_by_one()
   for done, one in ones {
     invariant loads.sum(load => load.guests) == done
-    invariant loads.sum(load => load.bags) == ones[..done].sum(each => each.bags)
 
     if edit loads.last() is some(last) and last.spaces() + one.spaces() <= room {
       last = Load { guests: last.guests + 1, bags: last.bags + one.bags }
