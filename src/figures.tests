@@ -1,14 +1,10 @@
-import arrays
 import ./comparison
 import ./hotels { Sample }
 import ./layout { car_height }
 
 fn point_at(figure: Figure, time: Duration) -> Point {
-  [x, y, _] = arrays.map(
-    figure.place.value_at(time).numbers,
-    number => number.to_int() else panic("it's finite"),
-  )
-  Point { x, y }
+  [x, y, _] = figure.place.value_at(time).numbers
+  Point { x: x.to_int() else panic("x is finite"), y: y.to_int() else panic("y is finite") }
 }
 
 test "riders travel inside their car, each in a cell of their own" (sample: Sample) {

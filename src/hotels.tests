@@ -1,5 +1,4 @@
 // Small, crowded hotels for tests with generated inputs.
-import arrays
 import ./hotel { Arrival, CarPlan, Hotel, Times }
 import ./load { Load }
 
@@ -46,7 +45,8 @@ pub fn Sample.hotel(self) -> Hotel {
     }
   })
 
-  [travel, open, hold, close, guest, bag] = arrays.map(@times, count => 500ms * count)
+  [travel, open, hold, close, guest, bag] =
+    @times.map(count => 500ms * count) else panic("there are six")
   times = Times { travel: travel + 500ms, open, hold, close, guest, bag }
   Hotel { name: "Sample", floors: 5, cars, times, arrivals }
 }
