@@ -60,7 +60,7 @@ Proved of the simulated building, whatever the dispatch rule does:
 - A car moves only with its doors shut, and guests come and go only while they're open.
 - Every move takes each rider nearer to their floor, and never past it.
 - A party that fits the biggest car is kept as one group, and groups board whole. A party that
-  doesn't is put on the list to report, and is divided into loads that fit, with no guest or bag lost.
+  doesn't is put on the list to report. No guest or bag is lost as the groups are formed.
 
 Checked on every run: the cars don't come to rest while a guest is undelivered.
 

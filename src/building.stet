@@ -54,6 +54,12 @@ pub fn Building.act(edit self, car: Size, action: Action) {
   require car < @cars.size
   proved require @allows(car, action)
 
+  // A group boards whole, and on the floor where it was waiting.
+  claim if action is :board(place) {
+    @cars[car].riders == old @cars[car].riders + [(old @waiting)[place]]
+      and (old @waiting)[place].from == @cars[car].floor
+  }
+
   // A group is only ever delivered to the floor that it asked for.
   claim @delivered == old @delivered or any rider in old @cars[car].riders {
     rider.to == @cars[car].floor and @delivered == old @delivered + [rider]

@@ -74,8 +74,9 @@ pub fn Hotel.guest_list(self) -> GuestList {
     if party.is_party { is_kept_or_reported(party, biggest_car(@cars), result) }
   }
 
-  // The list has as many guests as the description.
+  // The list has as many guests and bags as the description.
   claim result.groups.sum(group => group.load.guests) == @arrivals.sum(each => each.load.guests)
+  claim result.groups.sum(group => group.load.bags) == @arrivals.sum(each => each.load.bags)
 
   room = biggest_car(@cars)
   in_order = @arrivals.sorted_by(arrival => arrival.at)
@@ -87,6 +88,8 @@ pub fn Hotel.guest_list(self) -> GuestList {
 
     invariant list.groups.sum(group => group.load.guests)
       == in_order[..done].sum(each => each.load.guests)
+    invariant list.groups.sum(group => group.load.bags)
+      == in_order[..done].sum(each => each.load.bags)
 
     list.add(arrival, room)
   }
@@ -100,6 +103,8 @@ fn GuestList.add(edit self, arrival: Arrival, room: Size) {
   claim every split in old @splits { @splits.has(split) }
   claim @groups.sum(group => group.load.guests)
     == (old @groups).sum(group => group.load.guests) + arrival.load.guests
+  claim @groups.sum(group => group.load.bags)
+    == (old @groups).sum(group => group.load.bags) + arrival.load.bags
 
   Arrival { name, at, from, to, load, is_party } = arrival
   loads = if is_party { load.carloads(room) } else { load.one_by_one() }
@@ -107,6 +112,8 @@ fn GuestList.add(edit self, arrival: Arrival, room: Size) {
   for done, part in loads {
     invariant @groups.sum(group => group.load.guests)
       == (old @groups).sum(group => group.load.guests) + loads[..done].sum(each => each.guests)
+    invariant @groups.sum(group => group.load.bags)
+      == (old @groups).sum(group => group.load.bags) + loads[..done].sum(each => each.bags)
     invariant if done > 0 and loads == [load] { rides_whole(arrival, @groups) }
 
     @groups.push(Group { id: @groups.size, arrives: at, from, to, load: part })
