@@ -21,8 +21,9 @@
 7. The table and the picture show what really happened, including why a guest was passed by.
 
 ## Other rules that a user would notice
-- Those who have waited longest board first, but a group that doesn't fit holds nobody up. So a large
-  party can wait while later guests go.
+- Of those whom the rule lets into a car, whoever has waited longest boards first, but a group that
+  doesn't fit holds nobody up. So a large party can wait while later guests go. Under
+  group-by-destination, so can a guest who hasn't been given that car yet.
 - A party that's too large fills the biggest car, and then the next, so 12 may ride as 8 + 4. Each
   part then stays together.
 - Bags are shared as evenly as they can be among a line's guests, and stay with their owners.
@@ -34,6 +35,8 @@
 - Cars are lettered in the description's order, and the earlier one wins a tie.
 - A guest is passed by whenever a car leaves or goes past their floor while they wait. If several
   reasons apply, the first in the table is given. The table counts a guest once under each reason.
+  "No room for bags" means that the guests would fit without them, and "party won't split" that they
+  wouldn't.
 - With an even number of guests, the typical wait is the lower of the middle two. Times are shown to
   the nearest second.
 - A guest is fully red after two minutes, in every picture, and keeps their color once they board.

@@ -1,8 +1,10 @@
 // Small, crowded hotels for tests with generated inputs.
+import random
 import ./hotel { Arrival, CarPlan, Hotel, Times }
 import ./load { Load }
 
-type Floor = Int where 1 <= it <= 5
+type Floors = Int where 2 <= it <= 12
+type Floor = Int where 0 <= it < 12  // This wraps around in a lower hotel.
 type Spaces = Int where 1 <= it <= 8
 type Few = Int where 0 <= it <= 3
 type Second = Int where 0 <= it <= 60
@@ -12,13 +14,14 @@ data SampleCar { spaces: Spaces, floor: Floor }
 data SampleGuests {
   at: Second,
   from: Floor,
-  offset: Few,
+  offset: Floor,
   guests: Spaces,
   bags: Second,
   is_party: Bool,
 }
 
 pub data Sample {
+  floors: Floors,
   car: SampleCar,
   more_cars: [SampleCar?; 3],
   arrivals: List<SampleGuests>,
@@ -28,7 +31,7 @@ pub data Sample {
 pub fn Sample.hotel(self) -> Hotel {
   cars = ([@car] + @more_cars.filter_map(car => car)).map(car => CarPlan {
     spaces: car.spaces,
-    floor: car.floor,
+    floor: car.floor % @floors + 1,
   })
 
   room = hotel.biggest_car(cars)
@@ -38,8 +41,8 @@ pub fn Sample.hotel(self) -> Hotel {
     Arrival {
       name: "guests",
       at: 1s * sample.at,
-      from: sample.from,
-      to: (sample.from + sample.offset) % 5 + 1,
+      from: sample.from % @floors + 1,
+      to: (sample.from + 1 + sample.offset % (@floors - 1)) % @floors + 1,
       load: Load { guests: sample.guests, bags },
       is_party: sample.is_party,
     }
@@ -48,5 +51,30 @@ pub fn Sample.hotel(self) -> Hotel {
   [travel, open, hold, close, guest, bag] =
     @times.map(count => 500ms * count) else panic("there are six")
   times = Times { travel: travel + 500ms, open, hold, close, guest, bag }
-  Hotel { name: "Sample", floors: 5, cars, times, arrivals }
+  Hotel { name: "Sample", floors: @floors, cars, times, arrivals }
+}
+
+// Generated samples lean toward the ends of each range. This one is drawn evenly, and its guests
+// come close together, so that cars compete for them.
+pub fn busy_sample(seed: Int) -> Sample {
+  var rng = random.new(seed)
+  floors = 2 + rng.below(11)
+  span = 1 + rng.below(60)
+  cars = List.filled_by(4, _ => SampleCar { spaces: 1 + rng.below(8), floor: rng.below(12) })
+  car_count = 1 + rng.below(4)
+  var sample = Sample { floors, car: cars[0], more_cars: [none; 3], arrivals: [], times: [0; 6] }
+  for car in 1..car_count { sample.more_cars[car - 1] = cars[car] }
+  for edit time in sample.times { time = rng.below(4) }
+  for _ in 0..rng.below(16) {
+    sample.arrivals.push(SampleGuests {
+      at: rng.below(span),
+      from: rng.below(12),
+      offset: rng.below(12),
+      guests: 1 + rng.below(4),
+      bags: rng.below(4),
+      is_party: rng.below(2) == 0,
+    })
+  }
+
+  sample
 }
