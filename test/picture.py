@@ -1,32 +1,103 @@
 #!/usr/bin/env python3
-"""Reads the example's saved picture as a browser would, and checks what it shows."""
+"""Reads saved pictures as a browser would, and checks what they show.
+
+It tries the example, and then made-up hotels with other heights, cars and times. Every time here is
+in the hotel's milliseconds.
+"""
 import os
 import pathlib
+import random
 import re
 import subprocess
 import xml.etree.ElementTree as ElementTree
+from collections import Counter, namedtuple
 
 SVG = "{http://www.w3.org/2000/svg}"
 EXAMPLE = pathlib.Path(__file__).resolve().parent.parent / "examples" / "grand-meridian.txt"
+LEAD_IN = 3000  # The film starts this long before the first guest arrives.
+
+# `figures` counts each (name, time, from, to, "#guest" or "#bag"). It's none for a bus's passengers.
+Hotel = namedtuple("Hotel", "text times cars first_arrival figures speed")
+Change = namedtuple("Change", "start end before after")
+Car = namedtuple("Car", "place door width height")
 
 
-def keys(group):
-    """Returns the (time, numbers) of the transform that animates this group."""
-    animation = group.find(SVG + "animateTransform")
-    times = map(float, animation.get("keyTimes").split(";"))
-    values = [tuple(map(float, value.split())) for value in animation.get("values").split(";")]
-    return list(zip(times, values))
+def named(parent, name):
+    return parent.findall(f".//*[@class='{name}']")
+
+
+def changes(track):
+    pairs = zip(track, track[1:])
+    return [Change(start, end, a, b) for (start, a), (end, b) in pairs if a != b]
 
 
 def value_at(track, time):
+    """At a jump, this is the value after it."""
     for (start, before), (end, after) in zip(track, track[1:]):
         if start <= time < end:
             share = (time - start) / (end - start)
             return tuple(a + (b - a) * share for a, b in zip(before, after))
 
 
-def named(parent, name):
-    return parent.findall(f".//*[@class='{name}']")
+def holds(track, value, start, end):
+    """Whether the track has this value, and no other, from the start to the end."""
+    since = None
+    for time, key in track:
+        since = None if key != value else time if since is None else since
+        if since is not None and since <= start and end <= time:
+            return True
+    return False
+
+
+class Picture:
+    def __init__(self, hotel):
+        pathlib.Path("hotel.txt").write_text(hotel.text)
+        command = [os.environ["PROGRAM"], "hotel.txt", "hotel.svg", "--speed", str(hotel.speed)]
+        self.hotel = hotel
+        self.printed = subprocess.check_output(command, text=True)
+        self.root = ElementTree.parse("hotel.svg").getroot()
+        self.panels = named(self.root, "panel")
+        self.floors = {
+            int(label.text): (float(wall.get("y")), float(wall.get("y")) + float(wall.get("height")))
+            for label, wall in zip(named(self.root, "floor"), named(self.root, "wall"))
+        }
+
+    def keys(self, group):
+        """Returns the (time, numbers) of the transform that animates this group."""
+        animation = group.find(SVG + "animateTransform")
+        if animation is None:
+            numbers = re.search(r"\((.*)\)", group.get("transform"))[1]
+            return [(time, tuple(map(float, numbers.split()))) for time in (-10**12, 10**12)]
+
+        values = [tuple(map(float, value.split())) for value in animation.get("values").split(";")]
+        return list(zip(self.key_times(animation), values))
+
+    def key_times(self, animation):
+        length = float(animation.get("dur").rstrip("s")) * 1000 * self.hotel.speed
+        start = self.hotel.first_arrival - LEAD_IN
+        return [round(start + float(share) * length) for share in animation.get("keyTimes").split(";")]
+
+    def floor_of(self, point):
+        [number] = [each for each, (top, level) in self.floors.items() if top < point[1] < level]
+        return number
+
+    def cars(self, panel):
+        cars = []
+        for back, doors in zip(named(panel, "cars")[0], named(panel, "doors")[0]):
+            left, mirror = doors.findall(SVG + "g")
+            place, door, box = self.keys(back), self.keys(left), back.find(SVG + "rect")
+            assert self.keys(doors) == place and self.keys(mirror[0]) == door
+            cars.append(Car(place, door, float(box.get("width")), float(box.get("height"))))
+        return cars
+
+    def groups(self, panel):
+        """Returns each group's story, and the kind and the steps of each of its figures."""
+        groups = []
+        for group in named(panel, "guests")[0]:
+            figures = [each for each in group.iter() if each.find(SVG + "use") is not None]
+            paths = [(each.find(SVG + "use").get("href"), changes(self.keys(each))) for each in figures]
+            groups.append((group.find(f".//{SVG}title").text, paths))
+        return groups
 
 
 def check_animations(root):
@@ -39,46 +110,109 @@ def check_animations(root):
         assert len(times) == len(animation.get("values").split(";"))
 
 
-def check_motion(panel):
-    """A car moves only with its doors shut, and nobody goes up or down a shaft without a car."""
-    cars = []
-    for back, doors in zip(named(panel, "cars")[0], named(panel, "doors")[0]):
-        place, door, box = keys(back), keys(doors.find(SVG + "g")), back.find(SVG + "rect")
-        assert keys(doors) == place
-        for (start, before), (end, after) in zip(place, place[1:]):
-            if before != after:
-                moments = [start, end] + [time for time, _ in door if start < time < end]
-                assert all(value_at(door, time)[0] == 1 for time in moments)
-        cars.append((place, float(box.get("width")), float(box.get("height"))))
-
-    def is_inside(point, time, car):
-        place, width, height = car
-        left, top = value_at(place, time)
-        return left < point[0] < left + width and top < point[1] < top + height
-
-    figures = [each for each in named(panel, "guests")[0].iter() if each.find(SVG + "use") is not None]
-    assert len(cars) == 3 and len(figures) == 83 + 59
-    for figure in figures:
-        path = keys(figure)
-        rides = [(a, b) for a, b in zip(path, path[1:]) if a[1][0] == b[1][0] and a[1] != b[1]]
-        assert len({after[1] > before[1] for (_, before), (_, after) in rides}) == 1
-        assert any(
-            all(is_inside(point, time, car) for ride in rides for time, point in ride) for car in cars
-        )
+SHUT, OPEN = (1, 1), (0, 1)
 
 
-def check_table(panel, column, printed):
+def check_cars(picture, panel):
+    """A car moves only with its doors shut, and it and its doors take the described times."""
+    cars, times = picture.cars(panel), picture.hotel.times
+    assert [picture.floor_of(car.place[0][1]) for car in cars] == [at for _, at in picture.hotel.cars]
+    for car in cars:
+        for move in changes(car.place):
+            assert holds(car.door, SHUT, move.start, move.end)
+            assert move.end - move.start == times["travel"]
+            assert abs(picture.floor_of(move.after) - picture.floor_of(move.before)) == 1
+        for swing in changes(car.door):
+            assert swing.end - swing.start == times[{OPEN: "open", SHUT: "close"}[swing.after]]
+
+
+def is_inside(point, time, car):
+    left, top = value_at(car.place, time)
+    return left < point[0] < left + car.width and top < point[1] < top + car.height
+
+
+def check_guests(picture, panel):
+    """A group steps through one car's open doors, rides in it straight to its floor, and steps out."""
+    cars, hotel = picture.cars(panel), picture.hotel
+    seen, stays = Counter(), [[] for _ in cars]
+    for story, paths in picture.groups(panel):
+        name, start, goal = re.match(r"(.*) \(\d+ guest.*\), from floor (\d+) to (\d+),", story).groups()
+        start, goal = int(start), int(goal)
+        step = 1 if goal > start else -1
+        first_ride = paths[0][1][2]
+        [number] = [n for n, car in enumerate(cars) if is_inside(first_ride.before, first_ride.start, car)]
+        car = cars[number]
+        for kind, (walk, board, *rides, alight) in paths:
+            seen[name, walk.end, start, goal, kind] += 1
+            floors = [picture.floor_of(each.after) for each in (walk, board, *rides, alight)]
+            assert floors == [start, *range(start, goal + step, step), goal]
+            assert not any(is_inside(each.after, each.end, car) for each in (walk, alight))
+            for each in board, alight:
+                assert holds(car.door, OPEN, each.start, each.end)
+                assert each.end - each.start == hotel.times[kind.lstrip("#")]
+            for ride in rides:
+                assert is_inside(ride.before, ride.start, car) and is_inside(ride.after, ride.end, car)
+            stays[number].append((board.start, alight.end))
+
+    for (spaces, _), stay in zip(hotel.cars, stays):
+        assert all(sum(start <= now < end for start, end in stay) <= spaces for now, _ in stay)
+
+    if hotel.figures is None:
+        assert seen.total() == 83 + 59
+    else:
+        assert seen == hotel.figures
+
+
+def check_table(picture, panel, column):
     """The picture's table is the one that was printed."""
-    rows = [re.split(r"\s\s+", line.strip()) for line in printed.splitlines()]
+    rows = [re.split(r"\s\s+", line.strip()) for line in picture.printed.splitlines()]
     expected = [text for row in rows if len(row) == 4 for text in (row[0], row[1 + column])]
     assert [text.text for text in named(panel, "table")[0].iter(SVG + "text")] == expected
 
 
-printed = subprocess.check_output([os.environ["PROGRAM"], EXAMPLE, "hotel.svg"], text=True)
-root = ElementTree.parse("hotel.svg").getroot()
-check_animations(root)
-panels = named(root, "panel")
-assert len(panels) == 3
-for column, panel in enumerate(panels):
-    check_motion(panel)
-    check_table(panel, column, printed)
+def example():
+    times = dict(travel=2000, open=2000, hold=2000, close=3000, guest=1000, bag=500)
+    return Hotel(EXAMPLE.read_text(), times, [(10, 1), (10, 5), (14, 8)], 0, None, 5)
+
+
+def made_up(seed):
+    """Any step but travel may take no time, which puts several keys at one moment."""
+    rng = random.Random(seed)
+    floors = rng.randint(2, 12)
+    times = {step: rng.choice([0, 1, 500, 1000, 3700]) for step in ("open", "hold", "close", "guest", "bag")}
+    times["travel"] = rng.choice([1, 500, 1000, 4300])
+    cars = [(rng.randint(1, 9), rng.randint(1, floors)) for _ in range(rng.randint(1, 4))]
+    room = max(spaces for spaces, _ in cars)
+
+    lines = [f"floors {floors}", "times " + " ".join(f"{step} {ms / 1000}" for step, ms in times.items())]
+    lines += [f"car {spaces} floor {floor}" for spaces, floor in cars]
+    figures, opening = Counter(), rng.choice([0, 33_300_000])
+    for number in range(rng.randint(1, 10)):
+        guests, at = rng.randint(1, 6), opening + 500 * rng.randint(0, 60)
+        bags = rng.randint(0, guests * min(room - 1, 2))
+        start, goal = rng.sample(range(1, floors + 1), 2)
+        keyword = rng.choice(["guests", "party"])
+        lines.append(f"{keyword} {guests} at {at / 1000} from {start} to {goal} bags {bags} named {number}")
+        figures[str(number), at, start, goal, "#guest"] = guests
+        figures[str(number), at, start, goal, "#bag"] = bags
+
+    first_arrival = min(at for _, at, *_ in figures)
+    return Hotel("\n".join(lines), times, cars, first_arrival, +figures, rng.choice([1, 5, 60]))
+
+
+def check(hotel):
+    picture = Picture(hotel)
+    check_animations(picture.root)
+    assert len(picture.panels) == 3
+    for column, panel in enumerate(picture.panels):
+        check_cars(picture, panel)
+        check_guests(picture, panel)
+        check_table(picture, panel, column)
+
+
+for hotel in [example()] + [made_up(seed) for seed in range(150)]:
+    try:
+        check(hotel)
+    except Exception:
+        print(f"in the picture of this hotel, at speed {hotel.speed}:\n{hotel.text}")
+        raise
