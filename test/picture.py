@@ -50,9 +50,9 @@ def holds(track, value, start, end):
 
 
 class Picture:
-    def __init__(self, hotel):
+    def __init__(self, hotel, *options):
         pathlib.Path("hotel.txt").write_text(hotel.text)
-        command = [os.environ["PROGRAM"], "hotel.txt", "hotel.svg", "--speed", str(hotel.speed)]
+        command = [os.environ["PROGRAM"], "hotel.txt", "hotel.svg", "--speed", str(hotel.speed), *options]
         self.hotel = hotel
         self.printed = subprocess.check_output(command, text=True)
         self.root = ElementTree.parse("hotel.svg").getroot()
@@ -163,11 +163,89 @@ def check_guests(picture, panel):
         assert seen == hotel.figures
 
 
+def clock(time):
+    minutes, seconds = divmod((time + 500) // 1000, 60)
+    return f"{minutes}:{seconds:02}" if minutes < 60 else f"{minutes // 60}:{minutes % 60:02}:{seconds:02}"
+
+
+def covering(percent, times):
+    """Returns the shortest of these times that this share of them don't exceed."""
+    return min(time for time in times if 100 * sum(each <= time for each in times) >= percent * len(times))
+
+
+def watch_times(picture, panel):
+    """Works out the table's times with a stopwatch, from the figures' motion alone."""
+    waits, totals, ends = [], [], []
+    for story, paths in picture.groups(panel):
+        arrives, boards, delivered = paths[0][1][0].end, paths[0][1][1].start, paths[-1][1][-1].end
+        assert f"waited {clock(boards - arrives)}." in story
+        guests = sum(kind == "#guest" for kind, _ in paths)
+        waits += [boards - arrives] * guests
+        totals += [delivered - arrives] * guests
+        ends.append(delivered)
+
+    return {
+        "Typical wait": clock(covering(50, waits)),
+        "9 in 10 wait at most": clock(covering(90, waits)),
+        "Worst wait": clock(max(waits)),
+        "Typical wait and ride": clock(covering(50, totals)),
+        "Worst wait and ride": clock(max(totals)),
+        "Last guest delivered at": clock(max(ends)),
+    }
+
+
+def count_dots(panel):
+    """Counts the guests who get a dot, and those whose dot ever has each color in the table."""
+    table = list(named(panel, "table")[0].iter())
+    labels = {dot.get("fill"): label.text for dot, label in zip(table, table[1:]) if dot.tag == SVG + "circle"}
+    counts = dict.fromkeys(["Guests passed by", *labels.values()], 0)
+    for dots in named(panel, "dots")[0]:
+        colored = dots.find(SVG + "g")
+        animation = colored.find(SVG + "animate")
+        colors = colored.get("fill") if animation is None else animation.get("values")
+        for label in ["Guests passed by", *(labels[color] for color in set(colors.split(";")))]:
+            counts[label] += len(colored.findall(SVG + "circle"))
+    return {label: str(count) for label, count in counts.items()}
+
+
 def check_table(picture, panel, column):
-    """The picture's table is the one that was printed."""
+    """The picture's table is the one that was printed, and it says what the picture shows."""
     rows = [re.split(r"\s\s+", line.strip()) for line in picture.printed.splitlines()]
-    expected = [text for row in rows if len(row) == 4 for text in (row[0], row[1 + column])]
-    assert [text.text for text in named(panel, "table")[0].iter(SVG + "text")] == expected
+    printed = {row[0]: row[1 + column] for row in rows if len(row) == 4}
+    drawn = [text.text for text in named(panel, "table")[0].iter(SVG + "text")]
+    assert drawn == [text for row in printed.items() for text in row]
+    assert printed == watch_times(picture, panel) | count_dots(panel)
+    assert named(panel, "rule")[0].text == rows[2][column]
+
+
+def check_captions(picture, panel):
+    """A caption names a car as it leaves that floor, and no car leaves a guest without one."""
+    departures = {
+        (chr(ord("A") + number), picture.floor_of(move.before), move.start)
+        for number, car in enumerate(picture.cars(panel))
+        for move in changes(car.place)
+    }
+
+    shown = set()
+    for caption in named(panel, "captions")[0]:
+        text, animation = caption.find(SVG + "text"), caption.find(SVG + "animate")
+        appears = picture.key_times(animation)[animation.get("values").split(";").index("inline")]
+        shown.add((text.text.split()[0], picture.floor_of((0, float(text.get("y")))), appears))
+    assert shown <= departures
+
+    for _, [(_, (walk, board, *_)), *_] in picture.groups(panel):
+        floor = picture.floor_of(walk.after)
+        assert shown >= {each for each in departures if each[1] == floor and walk.end <= each[2] < board.start}
+
+
+def check_still(picture, moment):
+    """A still has the cars and their doors where the film has them at that moment."""
+    still = Picture(picture.hotel, "--still", str(moment / 1000))
+    for panel, frozen in zip(picture.panels, still.panels):
+        for car, stopped in zip(picture.cars(panel), still.cars(frozen), strict=True):
+            for track, kept in (car.place, stopped.place), (car.door, stopped.door):
+                expected = value_at(track, moment) or track[-1][1]
+                assert all(abs(a - b) < 0.006 for a, b in zip(expected, kept[0][1]))  # It has two places.
 
 
 def example():
@@ -208,6 +286,9 @@ def check(hotel):
         check_cars(picture, panel)
         check_guests(picture, panel)
         check_table(picture, panel, column)
+        check_captions(picture, panel)
+
+    check_still(picture, hotel.first_arrival + 500 * random.Random(hotel.text).randint(0, 60))
 
 
 for hotel in [example()] + [made_up(seed) for seed in range(150)]:
