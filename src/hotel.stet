@@ -51,6 +51,29 @@ pub data GuestList {
   splits: List<Split>,
 }
 
+// Everything that the guest list says of one group, apart from its number.
+spec data Ticket { name: Text, at: Duration, from: Int, to: Int, load: Load }
+
+spec fn GuestList.tickets(self) -> [Ticket] {
+  range_list(0, min(@groups.size, @names.size)).map(id => {
+    group = @groups[id]
+    Ticket { name: @names[id], at: group.arrives, from: group.from, to: group.to, load: group.load }
+  })
+}
+
+// A party rides in as few parts as it has to, and anyone else rides alone.
+spec fn Arrival.loads(self, room: Size) -> [Load] {
+  if @is_party { @load.parts(room) } else { @load.shares() }
+}
+
+spec fn Arrival.tickets(self, room: Size) -> [Ticket] {
+  @loads(room).map(load => Ticket { name: @name, at: @at, from: @from, to: @to, load })
+}
+
+spec fn Arrival.is_too_large(self, room: Size) -> Bool {
+  @is_party and @load.guests + @load.bags > room
+}
+
 spec fn rides_whole(party: Arrival, groups: [Group]) -> Bool {
   any group in groups {
     group.load == party.load
@@ -68,7 +91,37 @@ spec fn is_kept_or_reported(party: Arrival, room: Int, list: GuestList) -> Bool 
   }
 }
 
+fn in_order_of_time(arrivals: [Arrival]) -> List<Arrival> {
+  claim is_permutation(result, arrivals)
+  claim every late in 0..result.size {
+    every early in 0..late { result[early].at <= result[late].at }
+  }
+
+  arrivals.sorted_by(arrival => arrival.at)
+}
+
+// The groups are numbered from 0, in the order that they arrive.
+pub spec fn is_in_order(groups: [Group]) -> Bool {
+  every late, group in groups {
+    group.id == late and every early in 0..late { groups[early].arrives <= group.arrives }
+  }
+}
+
 pub fn Hotel.guest_list(self) -> GuestList {
+  spec biggest = biggest_car(@cars)
+  spec by_time = in_order_of_time(@arrivals)
+
+  // Each arrival becomes groups of its own, which keep its name, its time and its two floors.
+  // There are no other groups.
+  claim result.names.size == result.groups.size
+  claim result.tickets() == by_time.flat_map(arrival => arrival.tickets(biggest))
+  claim is_in_order(result.groups)
+
+  // The parties that are too large are reported, once each, with the very loads that they ride in.
+  claim result.splits.map(split => split.party)
+    == by_time.filter(arrival => arrival.is_too_large(biggest))
+  claim every split in result.splits { split.loads == split.party.loads(biggest) }
+
   // A party is one group if any car can hold it. If none can, it's reported.
   claim every party in @arrivals {
     if party.is_party { is_kept_or_reported(party, biggest_car(@cars), result) }
@@ -79,9 +132,15 @@ pub fn Hotel.guest_list(self) -> GuestList {
   claim result.groups.sum(group => group.load.bags) == @arrivals.sum(each => each.load.bags)
 
   room = biggest_car(@cars)
-  in_order = @arrivals.sorted_by(arrival => arrival.at)
+  in_order = in_order_of_time(@arrivals)
   var list = GuestList { groups: [], names: [], splits: [] }
   for done, arrival in in_order {
+    invariant list.names.size == list.groups.size and is_in_order(list.groups)
+    invariant every group in list.groups { done > 0 and group.arrives <= in_order[done - 1].at }
+    invariant list.tickets() == in_order[..done].flat_map(each => each.tickets(room))
+    invariant list.splits.map(split => split.party)
+      == in_order[..done].filter(each => each.is_too_large(room))
+    invariant every split in list.splits { split.loads == split.party.loads(room) }
     invariant every party in in_order[..done] {
       if party.is_party { is_kept_or_reported(party, room, list) }
     }
@@ -98,6 +157,21 @@ pub fn Hotel.guest_list(self) -> GuestList {
 }
 
 fn GuestList.add(edit self, arrival: Arrival, room: Size) {
+  proved require @names.size == @groups.size and is_in_order(@groups)
+  proved require every group in @groups { group.arrives <= arrival.at }
+  claim @names.size == @groups.size and is_in_order(@groups)
+  claim every group in @groups { group.arrives <= arrival.at }
+  claim @tickets() == (old self).tickets() + arrival.tickets(room)
+  claim if arrival.is_too_large(room) {
+    @splits.size == old @splits.size + 1
+      and (old @splits).is_prefix_of(@splits)
+      and @splits.last() is some(split)
+      and split.party == arrival
+      and split.loads == arrival.loads(room)
+  } else {
+    @splits == old @splits
+  }
+
   claim if arrival.is_party { is_kept_or_reported(arrival, room, self) }
   claim every group in old @groups { @groups.has(group) }
   claim every split in old @splits { @splits.has(split) }
@@ -110,6 +184,9 @@ fn GuestList.add(edit self, arrival: Arrival, room: Size) {
   loads = if is_party { load.carloads(room) } else { load.one_by_one() }
   if is_party and load.spaces() > room { @splits.push(Split { party: arrival, loads }) }
   for done, part in loads {
+    invariant @names.size == @groups.size and is_in_order(@groups)
+    invariant every group in @groups { group.arrives <= at }
+    invariant @tickets() == (old self).tickets() + arrival.tickets(room)[..done]
     invariant @groups.sum(group => group.load.guests)
       == (old @groups).sum(group => group.load.guests) + loads[..done].sum(each => each.guests)
     invariant @groups.sum(group => group.load.bags)

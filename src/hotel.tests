@@ -29,3 +29,11 @@ test "only a party that's too large for even the biggest car is split and report
   expect list.groups.map(group => group.load.spaces()) == [6, 6, 1, 1, 1, 1, 1, 1, 1, 1]
   expect list.splits.map(split => split.party) == [choir]
 }
+
+test "two parties that are alike get their own groups and their own reports" {
+  twins = arrival("twins", 0s, 2, 0, is_party: true)
+  choir = arrival("choir", 0s, 7, 0, is_party: true)
+  list = guest_list([twins, choir, twins, choir])
+  expect list.groups.map(group => group.load.guests) == [2, 6, 1, 2, 6, 1]
+  expect list.splits.map(split => split.loads.map(load => load.guests)) == [[6, 1], [6, 1]]
+}
