@@ -18,11 +18,27 @@ pub data Bus {
 pub fn Bus.unload(self, floors: Int) -> List<Arrival> {
   require floors > lobby
 
+  // Nobody is sent to a floor that isn't there, or given more than their share of the bags.
+  claim every arrival in result {
+    arrival.from == lobby
+      and lobby < arrival.to <= floors
+      and arrival.load.first_guest().bags <= @load.first_guest().bags
+  }
+
+  // No guest or bag is left on the bus.
+  claim result.sum(arrival => arrival.load.guests) == @load.guests
+  claim result.sum(arrival => arrival.load.bags) == @load.bags
+
   var rng = random.new(@seed), passengers = @load.one_by_one()
   rng.shuffle(edit passengers)
 
   var arrivals = List<Arrival>(), unloaded = 0
   while unloaded < passengers.size {
+    invariant 0 <= unloaded <= passengers.size
+    invariant arrivals.sum(arrival => arrival.load.guests) == unloaded
+    invariant arrivals.sum(arrival => arrival.load.bags)
+      == passengers[..unloaded].sum(passenger => passenger.bags)
+
     guests = min(1 + rng.below(@largest_party), passengers.size - unloaded)
     bags = passengers[unloaded..unloaded + guests].sum(passenger => passenger.bags)
     arrivals.push(Arrival {

@@ -14,6 +14,8 @@ type Keyword = hotel | floors | times | car | guests | party | bus
 
 // Lines can come in any order, so each kind is read after the kinds that it's checked against.
 pub fn parse(text: Str) -> Hotel {
+  claim if succeeds { result.is_sound() }
+
   var lines = List<(Keyword, Line)>()
   for index, words in text.trim_prefix("\u{feff}").lines() {
     parsed = line.parse(index + 1, words) else continue
@@ -30,7 +32,10 @@ pub fn parse(text: Str) -> Hotel {
   lines.sort_by(((keyword, _)) => stage(keyword))
   var result = Hotel { name: "The hotel", floors: 0, cars: [], times: Times {}, arrivals: [] }
   var seen = Set<Keyword>()
-  for edit (keyword, each_line) in lines {
+  for done, edit (keyword, each_line) in lines {
+    invariant is_sound_so_far(result) and (result.floors > 0) == seen.has(:floors)
+    invariant seen.has(:floors) or any later in lines[done..] { later.0 is :floors }
+
     if keyword is :hotel | :floors | :times and seen.has(keyword) {
       fail each_line.mistake("there's already a `{keyword.name}` line")
     }
@@ -54,7 +59,19 @@ fn unknown_keyword(line: Line) -> Mistake {
   line.mistake("a line can't begin with `{line.keyword}`, only with one of: {known}")
 }
 
+// Until the `floors` line has been read, there can only be cars in the lobby.
+spec fn is_sound_so_far(hotel: Hotel) -> Bool {
+  if hotel.floors > 0 { return hotel.is_sound() }
+  hotel.arrivals.is_empty() and every car in hotel.cars { car.floor == lobby }
+}
+
 fn read_into(edit hotel: Hotel, keyword: Keyword, edit line: Line) {
+  proved require is_sound_so_far(hotel) and not (keyword is :floors and hotel.floors > 0)
+  claim if succeeds { is_sound_so_far(hotel) }
+  claim if succeeds {
+    if keyword is :floors { hotel.floors > 0 } else { hotel.floors == old hotel.floors }
+  }
+
   match keyword {
     :hotel => hotel.name = line.text("hotel") else fail line.missing("hotel")
     :floors => hotel.floors = own_count(edit line, 2)

@@ -1,5 +1,5 @@
 // A hotel as its manager describes it, and the groups that its guests ride in.
-import ./group { Group }
+import ./group { Group, lobby }
 import ./load { Load }
 
 pub data Times {
@@ -33,6 +33,19 @@ pub data Hotel {
   cars: List<CarPlan>,
   times: Times,
   arrivals: List<Arrival>,
+}
+
+// Its cars and guests are on its own floors, and some car holds any one guest with their bags.
+pub spec fn Hotel.is_sound(self) -> Bool {
+  every car in @cars { lobby <= car.floor <= @floors } and every arrival in @arrivals {
+    @can_serve(arrival.from, arrival.to, arrival.load.first_guest())
+  }
+}
+
+pub spec fn Hotel.can_serve(self, from: Int, to: Int, load: Load) -> Bool {
+  lobby <= from <= @floors
+    and lobby <= to <= @floors
+    and any car in @cars { load.guests + load.bags <= car.spaces }
 }
 
 pub fn biggest_car(cars: [CarPlan]) -> Size {
@@ -117,6 +130,11 @@ pub fn Hotel.guest_list(self) -> GuestList {
   claim result.tickets() == by_time.flat_map(arrival => arrival.tickets(biggest))
   claim is_in_order(result.groups)
 
+  // Every group can be carried where it's going.
+  claim if @is_sound() {
+    every group in result.groups { @can_serve(group.from, group.to, group.load) }
+  }
+
   // The parties that are too large are reported, once each, with the very loads that they ride in.
   claim result.splits.map(split => split.party)
     == by_time.filter(arrival => arrival.is_too_large(biggest))
@@ -137,6 +155,10 @@ pub fn Hotel.guest_list(self) -> GuestList {
   for done, arrival in in_order {
     invariant list.names.size == list.groups.size and is_in_order(list.groups)
     invariant every group in list.groups { done > 0 and group.arrives <= in_order[done - 1].at }
+    invariant if @is_sound() {
+      every group in list.groups { @can_serve(group.from, group.to, group.load) }
+    }
+
     invariant list.tickets() == in_order[..done].flat_map(each => each.tickets(room))
     invariant list.splits.map(split => split.party)
       == in_order[..done].filter(each => each.is_too_large(room))
@@ -156,11 +178,18 @@ pub fn Hotel.guest_list(self) -> GuestList {
   list
 }
 
+spec fn is_part_of(group: Group, arrival: Arrival, room: Size) -> Bool {
+  group.from == arrival.from
+    and group.to == arrival.to
+    and group.load.guests + group.load.bags <= max(room, 1 + arrival.load.first_guest().bags)
+}
+
 fn GuestList.add(edit self, arrival: Arrival, room: Size) {
   proved require @names.size == @groups.size and is_in_order(@groups)
   proved require every group in @groups { group.arrives <= arrival.at }
   claim @names.size == @groups.size and is_in_order(@groups)
   claim every group in @groups { group.arrives <= arrival.at }
+  claim every group in @groups { (old @groups).has(group) or is_part_of(group, arrival, room) }
   claim @tickets() == (old self).tickets() + arrival.tickets(room)
   claim if arrival.is_too_large(room) {
     @splits.size == old @splits.size + 1
@@ -186,6 +215,10 @@ fn GuestList.add(edit self, arrival: Arrival, room: Size) {
   for done, part in loads {
     invariant @names.size == @groups.size and is_in_order(@groups)
     invariant every group in @groups { group.arrives <= at }
+    invariant every group in @groups {
+      (old @groups).has(group) or is_part_of(group, arrival, room)
+    }
+
     invariant @tickets() == (old self).tickets() + arrival.tickets(room)[..done]
     invariant @groups.sum(group => group.load.guests)
       == (old @groups).sum(group => group.load.guests) + loads[..done].sum(each => each.guests)
