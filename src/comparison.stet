@@ -13,6 +13,8 @@ pub data Outcome { run: Run, journeys: List<Journey> }
 pub data Comparison { hotel: Hotel, guests: GuestList, outcomes: List<Outcome> }
 
 pub fn compare(take hotel: Hotel) -> Comparison {
+  proved require hotel.is_sound()
+
   guests = hotel.guest_list()
   if guests.groups.is_empty() { fail Mistake { line: none, message: "no guests arrive" } }
 

@@ -20,8 +20,17 @@ pub fn Controller.next_action(
   now: Duration,
 ) -> Action? {
   require @car < building.cars.size
+  proved require dispatcher.suits(building.waiting, building.cars)
   claim @car == old @car
   claim if result is some(action) { building.allows(@car, action) }
+
+  // A car only moves toward a floor that a guest is on, or has asked for.
+  claim if result is some(:move(way)) {
+    floor = building.cars[@car].floor
+    any group in building.waiting + building.cars[@car].riders {
+      way.distance(floor, group.from) > 0 or way.distance(floor, group.to) > 0
+    }
+  }
 
   car = building.cars[@car]
   @heading = car.direction() else dispatcher.heading(building, @car, @heading)

@@ -17,6 +17,25 @@ pub type Dispatcher {
   rule: Rule,
   bookings: Map<Size, Booking>,  // The keys are the ids of waiting groups, in the order of booking.
 }
+  claim every id, booking in @bookings { booking.group.id == id }
+
+// Whoever is booked is still waiting, and is booked on a car that can hold them.
+pub spec fn Dispatcher.suits(self, waiting: [Group], cars: [Car]) -> Bool {
+  every _, booking in @bookings {
+    waiting.has(booking.group)
+      and booking.car < cars.size
+      and fits(booking.group, cars[booking.car])
+  }
+}
+
+pub spec fn fits(group: Group, car: Car) -> Bool {
+  group.load.guests + group.load.bags <= car.capacity
+}
+
+spec fn are_trips_of(trips: [Trip], cars: [Car]) -> Bool {
+  trips.size == cars.size
+    and every car, trip in trips { trip.car == car and trip.room <= cars[car].capacity }
+}
 
 pub fn Dispatcher.new(rule: Rule) -> Dispatcher { Dispatcher { rule, bookings: Map() } }
 
@@ -53,6 +72,13 @@ pub fn Dispatcher.admits(self, car: Size, group: Group) -> Bool {
 
 // Which way an empty car goes next, or none if it has nothing to do.
 pub fn Dispatcher.heading(self, building: Building, car: Size, previous: Direction?) -> Direction? {
+  proved require @suits(building.waiting, building.cars)
+
+  // An empty car only ever sets off for someone who is waiting.
+  claim if result is some(way) {
+    any group in building.waiting { way == way_to_fetch(group, building.cars[car].floor) }
+  }
+
   match @rule {
     :nearest_car | :by_destination => way_to_fetch(try @first_pickup(car), building.cars[car].floor)
     :keep_sweeping => sweep(building.cars[car], building.waiting, previous)
@@ -62,10 +88,13 @@ pub fn Dispatcher.heading(self, building: Building, car: Size, previous: Directi
 // Books cars for whoever the rule can serve now. `is_leaving` says whether a car has shut its doors
 // for good on this floor.
 pub fn Dispatcher.book(edit self, building: Building, is_leaving: fn(Size) -> Bool) {
+  proved require @suits(building.waiting, building.cars)
+  claim @suits(building.waiting, building.cars)
+
   match @rule {
-    :nearest_car => @answer_buttons(building.waiting, @trips(building, is_leaving))
+    :nearest_car => @answer_buttons(building, @trips(building, is_leaving))
     :keep_sweeping => {}
-    :by_destination => @group_by_destination(building.waiting, @trips(building, is_leaving))
+    :by_destination => @group_by_destination(building, @trips(building, is_leaving))
   }
 }
 
@@ -82,6 +111,8 @@ pub fn Dispatcher.note_departure(edit self, car: Size, floor: Int, direction: Di
 }
 
 fn Dispatcher.trips(self, building: Building, is_leaving: fn(Size) -> Bool) -> List<Trip> {
+  claim are_trips_of(result, building.cars)
+
   var trips =
     List.filled_by(building.cars.size, car => Trip(car, building.cars[car], is_leaving(car)))
   for _, booking in @bookings { trips[booking.car].add(booking.group) }
@@ -97,9 +128,14 @@ fn Dispatcher.add_booking(edit self, group: Group, edit trip: Trip) {
 fn button(group: Group) -> (Int, Direction) { (group.from, group.direction()) }
 
 // Sends one car for each button, however many guests are standing behind it.
-fn Dispatcher.answer_buttons(edit self, waiting: [Group], take trips: List<Trip>) {
+fn Dispatcher.answer_buttons(edit self, building: Building, take trips: List<Trip>) {
+  proved require @suits(building.waiting, building.cars) and are_trips_of(trips, building.cars)
+  claim @suits(building.waiting, building.cars)
+
   var answered = Set.of(@bookings.map((_, booking) => button(booking.group)))
-  for group in waiting {
+  for group in building.waiting {
+    invariant @suits(building.waiting, building.cars) and are_trips_of(trips, building.cars)
+
     if answered.has(button(group)) { continue }
     car = nearest(trips, group, _ => true) else continue
     @add_booking(group, edit trips[car])
@@ -109,9 +145,14 @@ fn Dispatcher.answer_buttons(edit self, waiting: [Group], take trips: List<Trip>
 
 // Gives each guest a car that already stops at their floor, or else a free car, in the order that
 // they came. Any room that's left goes to those whose floors are closest to a car's stops.
-fn Dispatcher.group_by_destination(edit self, waiting: [Group], take trips: List<Trip>) {
+fn Dispatcher.group_by_destination(edit self, building: Building, take trips: List<Trip>) {
+  proved require @suits(building.waiting, building.cars) and are_trips_of(trips, building.cars)
+  claim @suits(building.waiting, building.cars)
+
   var left_over = List<Group>()
-  for group in waiting {
+  for group in building.waiting {
+    invariant @suits(building.waiting, building.cars) and are_trips_of(trips, building.cars)
+
     if @bookings.has(group.id) { continue }
     choice = nearest(trips, group, trip => trip.stops_at(group.to))
       else nearest(trips, group, trip => trip.is_free())
@@ -119,6 +160,9 @@ fn Dispatcher.group_by_destination(edit self, waiting: [Group], take trips: List
   }
 
   while closest_match(left_over, trips) is some(found) {
+    invariant @suits(building.waiting, building.cars) and are_trips_of(trips, building.cars)
+    invariant every group in left_over { building.waiting.has(group) }
+
     @add_booking(left_over.remove(found.place), edit trips[found.car])
   }
 }
@@ -127,6 +171,12 @@ data Match { place: Size, car: Size, gap: Int }
 
 // Finds the group and the car whose destinations are closest. The earlier group wins a tie.
 fn closest_match(groups: [Group], trips: [Trip]) -> Match? {
+  claim if result is some(found) {
+    found.place < groups.size
+      and found.car < trips.size
+      and trips[found.car].can_take(groups[found.place])
+  }
+
   var best: Match? = none
   for place, group in groups {
     for car, trip in trips {
@@ -142,6 +192,8 @@ fn closest_match(groups: [Group], trips: [Trip]) -> Match? {
 
 // Returns the nearest of the suitable cars that can take the group. The first car wins a tie.
 fn nearest(trips: [Trip], group: Group, suits: fn(Trip) -> Bool) -> Size? {
+  claim if result is some(car) { car < trips.size and trips[car].can_take(group) }
+
   var best: Size? = none
   for car, trip in trips {
     if not trip.can_take(group) or not suits(trip) { continue }

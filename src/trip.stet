@@ -5,7 +5,7 @@ import ./group { Direction, Group }
 pub type Trip {
   pub readonly car: Size,
   floor: Int,
-  room: Int,  // Spaces are set aside for a group as soon as it's booked.
+  pub readonly room: Int,  // Spaces are set aside for a group as soon as it's booked.
   directions: Set<Direction>,
   destinations: Set<Int>,
   start: Int?,  // The car won't go back beyond this floor for anyone. It's none if the car is free.
