@@ -12,6 +12,22 @@ pub data Controller {
   is_leaving: Bool = false,  // The doors have shut on some riders, and won't open again here.
 }
 
+// Either its doors are being held, or it's shut and empty, and has no errand.
+pub spec fn Controller.is_at_rest(
+  self,
+  building: Building,
+  dispatcher: Dispatcher,
+  now: Duration,
+) -> Bool {
+  if @car >= building.cars.size { return false }
+  car = building.cars[@car]
+  if car.is_open {
+    now < @closes_at
+  } else {
+    car.riders.is_empty() and dispatcher.leaves_idle(building, @car)
+  }
+}
+
 // Returns none if the car has nothing to do for now.
 pub fn Controller.next_action(
   edit self,
@@ -21,7 +37,8 @@ pub fn Controller.next_action(
 ) -> Action? {
   require @car < building.cars.size
   proved require dispatcher.suits(building.waiting, building.cars)
-  claim @car == old @car
+  claim self == Controller { ..old self, heading: @heading }
+  claim if result is none { @is_at_rest(building, dispatcher, now) }
   claim if result is some(action) { building.allows(@car, action) }
 
   // A car only moves toward a floor that a guest is on, or has asked for.

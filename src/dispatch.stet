@@ -32,6 +32,33 @@ pub spec fn fits(group: Group, car: Car) -> Bool {
   group.load.guests + group.load.bags <= car.capacity
 }
 
+// The rule has no errand for this car.
+pub spec fn Dispatcher.leaves_idle(self, building: Building, car: Size) -> Bool {
+  require car < building.cars.size
+
+  if @rule is :keep_sweeping {
+    every group in building.waiting { not fits(group, building.cars[car]) }
+  } else {
+    every _, booking in @bookings { booking.car != car }
+  }
+}
+
+// If every car is empty and nobody is booked, no car could hold anyone who is waiting.
+pub spec fn Dispatcher.overlooks_nobody(self, building: Building) -> Bool {
+  @rule is :keep_sweeping
+    or not @bookings.is_empty()
+    or any car in building.cars { not car.riders.is_empty() }
+    or every group in building.waiting {
+      every car in building.cars { not fits(group, car) }
+    }
+}
+
+spec fn is_refused(group: Group, trips: [Trip]) -> Bool {
+  every trip in trips {
+    not trip.is_free() or group.load.guests + group.load.bags > trip.room
+  }
+}
+
 spec fn are_trips_of(trips: [Trip], cars: [Car]) -> Bool {
   trips.size == cars.size
     and every car, trip in trips { trip.car == car and trip.room <= cars[car].capacity }
@@ -72,7 +99,9 @@ pub fn Dispatcher.admits(self, car: Size, group: Group) -> Bool {
 
 // Which way an empty car goes next, or none if it has nothing to do.
 pub fn Dispatcher.heading(self, building: Building, car: Size, previous: Direction?) -> Direction? {
+  require car < building.cars.size
   proved require @suits(building.waiting, building.cars)
+  claim if result is none { @leaves_idle(building, car) }
 
   // An empty car only ever sets off for someone who is waiting.
   claim if result is some(way) {
@@ -89,7 +118,7 @@ pub fn Dispatcher.heading(self, building: Building, car: Size, previous: Directi
 // for good on this floor.
 pub fn Dispatcher.book(edit self, building: Building, is_leaving: fn(Size) -> Bool) {
   proved require @suits(building.waiting, building.cars)
-  claim @suits(building.waiting, building.cars)
+  claim @suits(building.waiting, building.cars) and @overlooks_nobody(building)
 
   match @rule {
     :nearest_car => @answer_buttons(building, @trips(building, is_leaving))
@@ -112,6 +141,11 @@ pub fn Dispatcher.note_departure(edit self, car: Size, floor: Int, direction: Di
 
 fn Dispatcher.trips(self, building: Building, is_leaving: fn(Size) -> Bool) -> List<Trip> {
   claim are_trips_of(result, building.cars)
+  claim every number, car in building.cars {
+    if @bookings.is_empty() and car.riders.is_empty() {
+      result[number].is_free() and result[number].room == car.capacity
+    }
+  }
 
   var trips =
     List.filled_by(building.cars.size, car => Trip(car, building.cars[car], is_leaving(car)))
@@ -131,10 +165,20 @@ fn button(group: Group) -> (Int, Direction) { (group.from, group.direction()) }
 fn Dispatcher.answer_buttons(edit self, building: Building, take trips: List<Trip>) {
   proved require @suits(building.waiting, building.cars) and are_trips_of(trips, building.cars)
   claim @suits(building.waiting, building.cars)
+  claim if @bookings.is_empty() {
+    (old @bookings).is_empty() and every group in building.waiting { is_refused(group, trips) }
+  }
 
   var answered = Set.of(@bookings.map((_, booking) => button(booking.group)))
-  for group in building.waiting {
+  for done, group in building.waiting {
     invariant @suits(building.waiting, building.cars) and are_trips_of(trips, building.cars)
+    invariant if @bookings.is_empty() {
+      (old @bookings).is_empty()
+        and identical(trips, old trips)
+        and every earlier in building.waiting[..done] { is_refused(earlier, trips) }
+    }
+
+    invariant if @bookings.is_empty() { answered.is_empty() }
 
     if answered.has(button(group)) { continue }
     car = nearest(trips, group, _ => true) else continue
@@ -148,10 +192,18 @@ fn Dispatcher.answer_buttons(edit self, building: Building, take trips: List<Tri
 fn Dispatcher.group_by_destination(edit self, building: Building, take trips: List<Trip>) {
   proved require @suits(building.waiting, building.cars) and are_trips_of(trips, building.cars)
   claim @suits(building.waiting, building.cars)
+  claim if @bookings.is_empty() {
+    (old @bookings).is_empty() and every group in building.waiting { is_refused(group, trips) }
+  }
 
   var left_over = List<Group>()
-  for group in building.waiting {
+  for done, group in building.waiting {
     invariant @suits(building.waiting, building.cars) and are_trips_of(trips, building.cars)
+    invariant if @bookings.is_empty() {
+      (old @bookings).is_empty()
+        and identical(trips, old trips)
+        and every earlier in building.waiting[..done] { is_refused(earlier, trips) }
+    }
 
     if @bookings.has(group.id) { continue }
     choice = nearest(trips, group, trip => trip.stops_at(group.to))
@@ -161,6 +213,11 @@ fn Dispatcher.group_by_destination(edit self, building: Building, take trips: Li
 
   while closest_match(left_over, trips) is some(found) {
     invariant @suits(building.waiting, building.cars) and are_trips_of(trips, building.cars)
+    invariant if @bookings.is_empty() {
+      (old @bookings).is_empty()
+        and every group in building.waiting { is_refused(group, old trips) }
+    }
+
     invariant every group in left_over { building.waiting.has(group) }
 
     @add_booking(left_over.remove(found.place), edit trips[found.car])
@@ -193,6 +250,9 @@ fn closest_match(groups: [Group], trips: [Trip]) -> Match? {
 // Returns the nearest of the suitable cars that can take the group. The first car wins a tie.
 fn nearest(trips: [Trip], group: Group, suits: fn(Trip) -> Bool) -> Size? {
   claim if result is some(car) { car < trips.size and trips[car].can_take(group) }
+  claim if result is none {
+    every trip in trips { not (trip.can_take(group) and suits(trip)) }
+  }
 
   var best: Size? = none
   for car, trip in trips {

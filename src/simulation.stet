@@ -65,17 +65,54 @@ pub fn run(hotel: Hotel, groups: [Group], rule: Rule) -> Run {
     controllers: List.filled_by(hotel.cars.size, car => Controller { car }),
   }
 
-  loop {
-    simulation.let_in()
-    while simulation.take_turns() {}
-    simulation.now = simulation.next_moment() else break
-  }
-
-  if simulation.building.delivered.size != groups.size { panic("the cars left a guest stranded") }
+  simulation.play()
   Run { rule, events: simulation.events }
 }
 
+fn Simulation.play(edit self) {
+  claim @is_same_hotel(old self)
+
+  // The cars never come to rest while a guest is undelivered.
+  claim @is_finished()
+
+  loop {
+    invariant @is_same_hotel(old self)
+
+    @let_in()
+    while @take_turns() {
+      invariant @is_same_hotel(old self) and @is_up_to_date()
+    }
+
+    @now = @next_moment() else break
+  }
+}
+
+spec fn Simulation.is_same_hotel(self, before: Simulation) -> Bool {
+  @hotel == before.hotel and @groups == before.groups
+}
+
+// Whoever is due has been let in, and the rule has had its say about them.
+spec fn Simulation.is_up_to_date(self) -> Bool {
+  every group in @groups[@building.arrived_count..] { group.arrives > @now }
+    and @dispatcher.overlooks_nobody(@building)
+}
+
+// The car has nothing to start at this moment.
+spec fn Simulation.is_settled(self, car: Int) -> Bool {
+  require 0 <= car < @controllers.size
+
+  @controllers[car].busy_until > @now or @controllers[car].is_at_rest(@building, @dispatcher, @now)
+}
+
+spec fn Simulation.is_finished(self) -> Bool {
+  @building.arrived_count == @groups.size
+    and @building.waiting.is_empty()
+    and every car in @building.cars { car.riders.is_empty() and not car.is_open }
+}
+
 fn Simulation.let_in(edit self) {
+  claim @is_same_hotel(old self) and @is_up_to_date()
+
   while @groups.get(@building.arrived_count) is some(group) and group.arrives <= @now {
     @building.arrive(group)
   }
@@ -84,13 +121,27 @@ fn Simulation.let_in(edit self) {
 }
 
 fn Simulation.book(edit self) {
+  claim identical(self, Simulation { ..old self, dispatcher: @dispatcher })
+  claim @dispatcher.overlooks_nobody(@building)
+
   @dispatcher.book(@building, car => @controllers[car].is_leaving)
 }
 
 // Lets each car that isn't busy start something. Returns whether any did.
 fn Simulation.take_turns(edit self) -> Bool {
+  proved require @is_up_to_date()
+  claim @is_same_hotel(old self) and @is_up_to_date()
+  claim if not result {
+    every car in 0..@controllers.size { @is_settled(car) }
+  }
+
   var has_acted = false
   for car in 0..@controllers.size {
+    invariant @is_same_hotel(old self) and @is_up_to_date()
+    invariant if not has_acted {
+      every earlier in 0..car { @is_settled(earlier) }
+    }
+
     if @take_turn(car) { has_acted = true }
   }
 
@@ -99,6 +150,13 @@ fn Simulation.take_turns(edit self) -> Bool {
 
 fn Simulation.take_turn(edit self, car: Size) -> Bool {
   require car < @controllers.size
+  proved require @is_up_to_date()
+  claim @is_same_hotel(old self) and @is_up_to_date()
+  claim if not result {
+    every each in 0..@controllers.size {
+      if each == car or (old self).is_settled(each) { @is_settled(each) }
+    }
+  }
 
   if @controllers[car].busy_until > @now { return false }
   action = @controllers[car].next_action(@building, @dispatcher, @now) else return false
@@ -114,6 +172,9 @@ fn Simulation.perform(edit self, car: Size, action: Action) {
   proved require if action is :move(way) {
     lobby <= @building.cars[car].floor + way.step <= @hotel.floors
   }
+
+  claim @is_same_hotel(old self) and @now == old @now
+  claim @building.arrived_count == old @building.arrived_count
 
   what: Happening = match action {
     :open => :opened
@@ -154,9 +215,19 @@ fn time_taken(what: Happening, times: Times) -> Duration {
 
 // Returns when a guest next arrives or a car next has to decide, or none if all is done.
 fn Simulation.next_moment(self) -> Duration? {
+  proved require @is_up_to_date() and every car in 0..@controllers.size { @is_settled(car) }
+  claim if result is some(moment) { moment > @now } else { @is_finished() }
+
   var moments = List<Duration>()
   if @groups.get(@building.arrived_count) is some(group) { moments.push(group.arrives) }
-  for controller in @controllers {
+  for done, controller in @controllers {
+    invariant every moment in moments { moment > @now }
+    invariant if moments.is_empty() {
+      @building.arrived_count == @groups.size and every car in 0..done {
+        @controllers[car].busy_until <= @now and not @building.cars[car].is_open
+      }
+    }
+
     if controller.busy_until > @now {
       moments.push(controller.busy_until)
     } else if @building.cars[controller.car].is_open {
