@@ -5,7 +5,8 @@ import ./group { Group }
 import ./hotel { Hotel }
 import ./hotels { Sample }
 import ./passing { Reason }
-import ./simulation { Event, Run }
+import ./simulation { Run }
+import ./history { Event }
 
 type Place = landing | in_car(Size) | home
 

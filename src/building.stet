@@ -1,7 +1,7 @@
 // Where everybody is. Only this module can move a group, so its claims hold under any dispatch
 // rule.
 import ./car { Car }
-import ./group { Direction, Group }
+import ./group { Direction, Group, all_but }
 
 // Groups are numbered from 0, in the order that they arrive.
 pub type Building {
@@ -16,7 +16,7 @@ pub type Building {
       == if 0 <= id < @arrived_count { 1 } else { 0 }
   }
 
-spec fn copies(groups: [Group], id: Int) -> Int { groups.count(group => group.id == id) }
+pub spec fn copies(groups: [Group], id: Int) -> Int { groups.count(group => group.id == id) }
 
 // The things that a car can do.
 pub type Action =
@@ -50,6 +50,33 @@ pub spec fn Building.allows(self, car: Size, action: Action) -> Bool {
   }
 }
 
+proof fn only_copy(groups: [Group], place: Size) {
+  require place < groups.size, copies(groups, groups[place].id) <= 1
+  claim groups.without(place) == all_but(groups, groups[place])
+}
+
+pub spec fn Building.is_result_of(self, before: Building, car: Size, action: Action) -> Bool {
+  if not before.allows(car, action) or @cars.size != before.cars.size { return false }
+  (was, now) = (before.cars[car], @cars[car])
+  @arrived_count == before.arrived_count
+    and every other in 0..@cars.size { other == car or @cars[other] == before.cars[other] }
+    and now.capacity == was.capacity
+    and now.floor == (if action is :move(way) { was.floor + way.step } else { was.floor })
+    and now.is_open == (action is :open | :board(_) | :alight(_))
+    and match action {
+      :board(place) => now.riders == was.riders + [before.waiting[place]]
+        and @waiting == before.waiting.without(place)
+        and @waiting == all_but(before.waiting, before.waiting[place])
+        and @delivered == before.delivered
+      :alight(rider) => now.riders == was.riders.without(rider)
+        and now.riders == all_but(was.riders, was.riders[rider])
+        and @waiting == before.waiting
+        and @delivered == before.delivered + [was.riders[rider]]
+      :open | :close | :move(_) =>
+        now.riders == was.riders and @waiting == before.waiting and @delivered == before.delivered
+    }
+}
+
 pub fn Building.act(edit self, car: Size, action: Action) {
   require car < @cars.size
   proved require @allows(car, action)
@@ -65,6 +92,11 @@ pub fn Building.act(edit self, car: Size, action: Action) {
     rider.to == @cars[car].floor and @delivered == old @delivered + [rider]
   }
 
+  // Nothing else changes.
+  claim @is_result_of(old self, car, action)
+
+  proof if action is :board(place) { only_copy(@waiting, place) }
+  proof if action is :alight(rider) { only_copy(@cars[car].riders, rider) }
   match action {
     :open => @cars[car].open()
     :close => @cars[car].close()

@@ -28,6 +28,16 @@ pub spec fn Controller.is_at_rest(
   }
 }
 
+// The doors only open if they're shut, and only close once they've been held.
+pub spec fn Controller.is_due(self, building: Building, action: Action, now: Duration) -> Bool {
+  car = building.cars.get(@car) else return false
+  match action {
+    :open => not car.is_open
+    :close => car.is_open and now >= @closes_at
+    :move(_) | :board(_) | :alight(_) => true
+  }
+}
+
 // Returns none if the car has nothing to do for now.
 pub fn Controller.next_action(
   edit self,
@@ -40,12 +50,13 @@ pub fn Controller.next_action(
   claim self == Controller { ..old self, heading: @heading }
   claim if result is none { @is_at_rest(building, dispatcher, now) }
   claim if result is some(action) { building.allows(@car, action) }
+  claim if result is some(action) { @is_due(building, action, now) }
 
   // A car only moves toward a floor that a guest is on, or has asked for.
   claim if result is some(:move(way)) {
     floor = building.cars[@car].floor
     any group in building.waiting + building.cars[@car].riders {
-      way.distance(floor, group.from) > 0 or way.distance(floor, group.to) > 0
+      (group.from - floor) * way.step > 0 or (group.to - floor) * way.step > 0
     }
   }
 

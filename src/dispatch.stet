@@ -1,6 +1,6 @@
 // The dispatch rules. A rule only says which guests a car is for, and where an empty car goes, so
 // no rule can make a car do anything unsafe.
-import ./building { Building }
+import ./building { Action, Building }
 import ./car { Car }
 import ./group { Direction, Group, toward }
 import ./trip { Trip }
@@ -26,6 +26,26 @@ pub spec fn Dispatcher.suits(self, waiting: [Group], cars: [Car]) -> Bool {
       and booking.car < cars.size
       and fits(booking.group, cars[booking.car])
   }
+}
+
+pub spec fn Dispatcher.has_booked(self, group: Group) -> Bool { @bookings.has(group.id) }
+
+pub spec fn Dispatcher.has_only_bookings_of(self, before: Dispatcher) -> Bool {
+  @rule == before.rule and every id, booking in @bookings { before.bookings.get(id) == booking }
+}
+
+pub proof fn still_suits(
+  was: Dispatcher,
+  now: Dispatcher,
+  before: Building,
+  after: Building,
+  car: Size,
+  action: Action,
+) {
+  require was.suits(before.waiting, before.cars), after.is_result_of(before, car, action)
+  require now.has_only_bookings_of(was)
+  require if action is :board(place) { not now.has_booked(before.waiting[place]) }
+  claim now.suits(after.waiting, after.cars)
 }
 
 pub spec fn fits(group: Group, car: Car) -> Bool {
@@ -129,11 +149,15 @@ pub fn Dispatcher.book(edit self, building: Building, is_leaving: fn(Size) -> Bo
 
 // Ends the group's booking, once it has boarded any car.
 pub fn Dispatcher.note_boarding(edit self, group: Group) {
+  claim @has_only_bookings_of(old self) and not @has_booked(group)
+
   @bookings.retain((id, _) => id != group.id)
 }
 
 // Whoever a car should have collected as it leaves this floor has to call again.
 pub fn Dispatcher.note_departure(edit self, car: Size, floor: Int, direction: Direction) {
+  claim @has_only_bookings_of(old self)
+
   @bookings.retain(
     (_, booking) => not (booking.car == car and button(booking.group) == (floor, direction))
   )

@@ -7,8 +7,8 @@ import ./group { Group }
 import ./hotel { Times }
 import ./journey { Journey }
 import ./layout { Layout, Point, cell_width }
-import ./simulation { Event }
 import ./track { Track, hidden, visible }
+import ./history { Event }
 
 pub const symbols: Html = """
   <g id="guest"><circle cy="-14.6" r="2.7"/><path d="M-3.7 -4.6v-4.4q0 -2.6 2.6 -2.6h2.2q2.6 0 2.6 2.6v4.4h-1.2v4.6h-2v-4h-1v4h-2v-4.6z"/></g>

@@ -27,3 +27,7 @@ pub fn toward(from: Int, to: Int) -> Direction {
 pub data Group { id: Size, arrives: Duration, from: Int, to: Int, load: Load } where from != to
 
 pub fn Group.direction(self) -> Direction { toward(@from, @to) }
+
+pub spec fn all_but(groups: [Group], gone: Group) -> [Group] {
+  groups.filter(group => group.id != gone.id)
+}

@@ -5,8 +5,8 @@ import ./figures { Stage }
 import ./journey { Journey }
 import ./layout { label_width }
 import ./passing { Reason }
-import ./simulation { Event }
 import ./track { Track }
+import ./history { Event }
 
 // None of these is red, which is kept for long waits.
 pub fn color_of(reason: Reason) -> track.Value {

@@ -1,21 +1,13 @@
 // Runs one dispatch rule on a hotel's guests, and records everything that happens.
-import ./building { Action, Building }
+import ./building { Action, Building, copies }
 import ./car { Car }
 import ./controller { Controller }
 import ./dispatch { Dispatcher, Rule }
 import ./group { Group, lobby }
 import ./hotel { Hotel, Times, is_in_order }
-import ./passing { Passed }
-
-pub type Happening = opened | closed | moved(to: Int) | boarded(Group) | alighted(Group)
-
-pub data Event {
-  car: Size,
-  start: Duration,
-  end: Duration,
-  what: Happening,
-  // For a move, this is everyone who is left waiting on the floor that it leaves.
-  passed: List<Passed>,
+import ./history {
+  Cab, Event, Happening, alightings, boardings, cab_after, is_complete, is_lawful, may_follow,
+  waiting_at, yet_to_board,
 }
 
 // The events are in the order that they start.
@@ -48,6 +40,28 @@ type Simulation {
 
   claim @dispatcher.suits(@building.waiting, @building.cars)
 
+  // The events keep the rules, and replaying them gives this very building.
+  claim is_lawful(@hotel, @groups, @events) and every event in @events { event.start <= @now }
+  claim every car, plan in @hotel.cars {
+    cab_after(@events, car, plan.floor) == as_cab(@building.cars[car], @controllers[car])
+  }
+  claim @building.waiting == yet_to_board(@groups[..@building.arrived_count], @events)
+  claim every id: Int { alightings(@events, id) == copies(@building.delivered, id) }
+  claim every id: Int {
+    boardings(@events, id) + copies(@building.waiting, id)
+      == if 0 <= id < @building.arrived_count { 1 } else { 0 }
+  }
+  claim every group in @groups[..@building.arrived_count] { group.arrives <= @now }
+  claim every car, controller in @controllers {
+    if @building.cars[car].is_open {
+      controller.closes_at == controller.busy_until + @hotel.times.hold
+    }
+  }
+
+spec fn as_cab(car: Car, controller: Controller) -> Cab {
+  Cab { floor: car.floor, is_open: car.is_open, riders: car.riders, free_at: controller.busy_until }
+}
+
 pub spec fn is_guest_list_of(hotel: Hotel, groups: [Group]) -> Bool {
   is_in_order(groups)
     and every group in groups { hotel.can_serve(group.from, group.to, group.load) }
@@ -56,6 +70,10 @@ pub spec fn is_guest_list_of(hotel: Hotel, groups: [Group]) -> Bool {
 // `groups` come from the hotel's guest list.
 pub fn run(hotel: Hotel, groups: [Group], rule: Rule) -> Run {
   proved require hotel.is_sound() and is_guest_list_of(hotel, groups)
+  claim result.rule == rule
+
+  // The record keeps every rule of the building, and has every group's whole ride.
+  claim is_lawful(hotel, groups, result.events) and is_complete(groups, result.events)
 
   var simulation = Simulation {
     hotel,
@@ -165,17 +183,58 @@ fn Simulation.take_turn(edit self, car: Size) -> Bool {
   true
 }
 
+spec fn Simulation.may_start(self, car: Size, action: Action) -> Bool {
+  @building.allows(car, action)
+    and @is_up_to_date()
+    and @controllers[car].busy_until <= @now
+    and @controllers[car].is_due(@building, action, @now)
+    and (if action is :move(way) {
+      lobby <= @building.cars[car].floor + way.step <= @hotel.floors
+    } else {
+      true
+    })
+}
+
 // The building changes as an action starts, and the car is then busy for as long as that takes.
 fn Simulation.perform(edit self, car: Size, action: Action) {
   require car < @building.cars.size
-  proved require @building.allows(car, action)
-  proved require if action is :move(way) {
-    lobby <= @building.cars[car].floor + way.step <= @hotel.floors
+  proved require @may_start(car, action)
+  claim @is_same_hotel(old self) and @now == old @now
+  claim @building.is_result_of(old @building, car, action)
+
+  event = @event_for(car, action)
+  proof history.add_event(@hotel, @groups, @events, event)
+  proof history.only_a_boarder_leaves(@groups[..@building.arrived_count], @events, event)
+  floor = @building.cars[car].floor
+  @building.act(car, action)
+  if action is :move(direction) { @dispatcher.note_departure(car, floor, direction) }
+  if event.what is :boarded(group) { @dispatcher.note_boarding(group) }
+  proof dispatch.still_suits(old @dispatcher, @dispatcher, old @building, @building, car, action)
+
+  edit controller = @controllers[car]
+  controller.busy_until = event.end
+  controller.closes_at = event.end + @hotel.times.hold
+  controller.is_leaving = action is :close and not @building.cars[car].riders.is_empty()
+  @events.push(event)
+}
+
+fn Simulation.event_for(self, car: Size, action: Action) -> Event {
+  require car < @building.cars.size
+  proved require @may_start(car, action)
+  claim may_follow(@hotel, @groups, @events, result) by {
+    unfold may_follow(@hotel, @groups, @events, result)
   }
 
-  claim @is_same_hotel(old self) and @now == old @now
-  claim @building.arrived_count == old @building.arrived_count
+  claim result.car == car and result.start == @now
+  claim match action {
+    :open => result.what is :opened
+    :close => result.what is :closed
+    :move(way) => result.what is :moved(to) and to == @building.cars[car].floor + way.step
+    :board(place) => result.what == :boarded(@building.waiting[place])
+    :alight(rider) => result.what == :alighted(@building.cars[car].riders[rider])
+  }
 
+  prove waiting_at(@groups, @events, @now) == @building.waiting
   what: Happening = match action {
     :open => :opened
     :close => :closed
@@ -190,18 +249,7 @@ fn Simulation.perform(edit self, car: Size, action: Action) {
     []
   }
 
-  floor = @building.cars[car].floor
-  @building.act(car, action)
-  if action is :move(direction) { @dispatcher.note_departure(car, floor, direction) }
-  if what is :boarded(group) { @dispatcher.note_boarding(group) }
-
-  end = @now + time_taken(what, @hotel.times)
-  @events.push(Event { car, start: @now, end, what, passed })
-
-  edit controller = @controllers[car]
-  controller.busy_until = end
-  controller.closes_at = end + @hotel.times.hold
-  controller.is_leaving = action is :close and not @building.cars[car].riders.is_empty()
+  Event { car, start: @now, end: @now + time_taken(what, @hotel.times), what, passed }
 }
 
 fn time_taken(what: Happening, times: Times) -> Duration {

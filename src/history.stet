@@ -1,0 +1,123 @@
+// The record of a run, from which the table and the picture are made, and the rules that it keeps.
+// The rules read nothing but the description and the events, so they don't rely on the simulation.
+import ./group { Group, all_but, lobby }
+import ./hotel { Hotel }
+import ./passing { Passed }
+
+pub type Happening = opened | closed | moved(to: Int) | boarded(Group) | alighted(Group)
+
+pub data Event {
+  car: Size,
+  start: Duration,
+  end: Duration,
+  what: Happening,
+  // For a move, this is everyone who is left waiting on the floor that it leaves.
+  passed: List<Passed>,
+}
+
+// Each event was possible after those before it.
+pub spec fn is_lawful(hotel: Hotel, groups: [Group], events: [Event]) -> Bool {
+  every at, event in events { may_follow(hotel, groups, events[..at], event) }
+}
+
+// Each group steps into a car once, and out of one once.
+pub spec fn is_complete(groups: [Group], events: [Event]) -> Bool {
+  every id in 0..groups.size { boardings(events, id) == 1 and alightings(events, id) == 1 }
+}
+
+pub spec fn boardings(events: [Event], id: Int) -> Int {
+  events.count(event => event.what is :boarded(group) and group.id == id)
+}
+
+pub spec fn alightings(events: [Event], id: Int) -> Int {
+  events.count(event => event.what is :alighted(group) and group.id == id)
+}
+
+// A car as the events leave it.
+pub spec data Cab { floor: Int, is_open: Bool, riders: List<Group>, free_at: Duration }
+
+pub spec fn cab_after(events: [Event], car: Int, first_floor: Int) -> Cab {
+  event = events.last()
+    else return Cab { floor: first_floor, is_open: false, riders: [], free_at: 0s }
+  before = cab_after(events[..events.size - 1], car, first_floor)
+  if event.car == car { before.after(event) } else { before }
+}
+
+pub spec fn Cab.after(self, event: Event) -> Cab {
+  cab = Cab { ..self, free_at: event.end }
+  match event.what {
+    :opened => Cab { ..cab, is_open: true }
+    :closed => Cab { ..cab, is_open: false }
+    :moved(to) => Cab { ..cab, floor: to }
+    :boarded(group) => Cab { ..cab, riders: cab.riders + [group] }
+    :alighted(group) => Cab { ..cab, riders: all_but(cab.riders, group) }
+  }
+}
+
+pub spec fn may_follow(hotel: Hotel, groups: [Group], before: [Event], event: Event) -> Bool {
+  opaque
+
+  plan = hotel.cars.get(event.car) else return false
+  cab = cab_after(before, event.car, plan.floor)
+  room = plan.spaces - cab.riders.sum(rider => rider.load.guests + rider.load.bags)
+  landing = waiting_at(groups, before, event.start).filter(group => group.from == cab.floor)
+  every earlier in before { earlier.start <= event.start }
+    and is_on_time(hotel, cab, event)
+    and is_safe(hotel, cab, room, landing, event.what)
+}
+
+// Those who have arrived by this time, and haven't stepped into a car.
+pub spec fn waiting_at(groups: [Group], events: [Event], time: Duration) -> [Group] {
+  yet_to_board(groups.filter(group => group.arrives <= time), events)
+}
+
+pub spec fn yet_to_board(groups: [Group], events: [Event]) -> [Group] {
+  groups.filter(group => boardings(events, group.id) == 0)
+}
+
+// A car does one thing at a time, each takes as long as described, and the doors are held.
+pub spec fn is_on_time(hotel: Hotel, cab: Cab, event: Event) -> Bool {
+  times = hotel.times
+  length = match event.what {
+    :opened => times.open
+    :closed => times.close
+    :moved(_) => times.travel
+    :boarded(group) | :alighted(group) =>
+      times.guest * group.load.guests + times.bag * group.load.bags
+  }
+
+  event.start >= cab.free_at
+    and event.end == event.start + length
+    and (event.what is not :closed or event.start >= cab.free_at + times.hold)
+}
+
+// `room` is the car's free spaces, and `landing` is those who are waiting on its floor.
+pub spec fn is_safe(hotel: Hotel, cab: Cab, room: Int, landing: [Group], what: Happening) -> Bool {
+  match what {
+    :opened => not cab.is_open
+    :closed => cab.is_open
+    :moved(to) => not cab.is_open
+      and (to == cab.floor + 1 or to == cab.floor - 1)
+      and lobby <= to <= hotel.floors
+      and every rider in cab.riders { cab.floor < to <= rider.to or rider.to <= to < cab.floor }
+    :boarded(group) =>
+      cab.is_open and landing.has(group) and group.load.guests + group.load.bags <= room
+    :alighted(group) => cab.is_open and cab.riders.has(group) and group.to == cab.floor
+  }
+}
+
+pub proof fn add_event(hotel: Hotel, groups: [Group], events: [Event], event: Event) {
+  require is_lawful(hotel, groups, events), may_follow(hotel, groups, events, event)
+  claim is_lawful(hotel, groups, events + [event])
+  claim every car, plan in hotel.cars {
+    before = cab_after(events, car, plan.floor)
+    cab_after(events + [event], car, plan.floor)
+      == if event.car == car { before.after(event) } else { before }
+  }
+}
+
+pub proof fn only_a_boarder_leaves(groups: [Group], events: [Event], event: Event) {
+  spec before = yet_to_board(groups, events)
+  claim yet_to_board(groups, events + [event])
+    == if event.what is :boarded(group) { all_but(before, group) } else { before }
+}
