@@ -1,5 +1,6 @@
 // Decides what one car does next. This part is the same under every dispatch rule.
 import ./building { Action, Building }
+import ./car { Car }
 import ./dispatch { Dispatcher }
 import ./group { Direction, Group }
 import ./passing { Passed }
@@ -28,14 +29,25 @@ pub spec fn Controller.is_at_rest(
   }
 }
 
-// The doors only open if they're shut, and only close once they've been held.
+// The building allows more than this, such as closing the doors before they've been held.
 pub spec fn Controller.is_due(self, building: Building, action: Action, now: Duration) -> Bool {
   car = building.cars.get(@car) else return false
   match action {
-    :open => not car.is_open
-    :close => car.is_open and now >= @closes_at
-    :move(_) | :board(_) | :alight(_) => true
+    :open => not car.is_open and not @is_leaving
+    :close => car.is_open and now >= @closes_at and has_no_arrivals(car)
+    :move(way) => @heading == way
+    :board(_) => has_no_arrivals(car)
+    :alight(_) => true
   }
+}
+
+spec fn has_no_arrivals(car: Car) -> Bool {
+  every rider in car.riders { rider.to != car.floor }
+}
+
+// A car that's leaving is shut, and has riders who are all going on.
+pub spec fn Controller.suits(self, car: Car) -> Bool {
+  not @is_leaving or (not car.is_open and not car.riders.is_empty() and has_no_arrivals(car))
 }
 
 // Returns none if the car has nothing to do for now.
@@ -46,7 +58,7 @@ pub fn Controller.next_action(
   now: Duration,
 ) -> Action? {
   require @car < building.cars.size
-  proved require dispatcher.suits(building.waiting, building.cars)
+  proved require dispatcher.suits(building.waiting, building.cars) and @suits(building.cars[@car])
   claim self == Controller { ..old self, heading: @heading }
   claim if result is none { @is_at_rest(building, dispatcher, now) }
   claim if result is some(action) { building.allows(@car, action) }

@@ -2,7 +2,7 @@
 // The rules read nothing but the description and the events, so they don't rely on the simulation.
 import ./group { Group, all_but, lobby }
 import ./hotel { Hotel }
-import ./passing { Passed }
+import ./passing { Passed, Reason }
 
 pub type Happening = opened | closed | moved(to: Int) | boarded(Group) | alighted(Group)
 
@@ -34,20 +34,25 @@ pub spec fn alightings(events: [Event], id: Int) -> Int {
 }
 
 // A car as the events leave it.
-pub spec data Cab { floor: Int, is_open: Bool, riders: List<Group>, free_at: Duration }
+pub spec data Cab {
+  floor: Int,
+  is_open: Bool = false,
+  riders: List<Group> = [],
+  free_at: Duration = 0s,
+  is_leaving: Bool = false,  // The last thing that it did was to shut its doors on riders.
+}
 
 pub spec fn cab_after(events: [Event], car: Int, first_floor: Int) -> Cab {
-  event = events.last()
-    else return Cab { floor: first_floor, is_open: false, riders: [], free_at: 0s }
+  event = events.last() else return Cab { floor: first_floor }
   before = cab_after(events[..events.size - 1], car, first_floor)
   if event.car == car { before.after(event) } else { before }
 }
 
 pub spec fn Cab.after(self, event: Event) -> Cab {
-  cab = Cab { ..self, free_at: event.end }
+  cab = Cab { ..self, free_at: event.end, is_leaving: false }
   match event.what {
     :opened => Cab { ..cab, is_open: true }
-    :closed => Cab { ..cab, is_open: false }
+    :closed => Cab { ..cab, is_open: false, is_leaving: not cab.riders.is_empty() }
     :moved(to) => Cab { ..cab, floor: to }
     :boarded(group) => Cab { ..cab, riders: cab.riders + [group] }
     :alighted(group) => Cab { ..cab, riders: all_but(cab.riders, group) }
@@ -64,6 +69,8 @@ pub spec fn may_follow(hotel: Hotel, groups: [Group], before: [Event], event: Ev
   every earlier in before { earlier.start <= event.start }
     and is_on_time(hotel, cab, event)
     and is_safe(hotel, cab, room, landing, event.what)
+    and is_in_turn(cab, event.what)
+    and tells_who_is_passed(cab, room, landing, event)
 }
 
 // Those who have arrived by this time, and haven't stepped into a car.
@@ -104,6 +111,38 @@ pub spec fn is_safe(hotel: Hotel, cab: Cab, room: Int, landing: [Group], what: H
       cab.is_open and landing.has(group) and group.load.guests + group.load.bags <= room
     :alighted(group) => cab.is_open and cab.riders.has(group) and group.to == cab.floor
   }
+}
+
+// Riders step out before anyone steps in or the doors close. Nobody joins riders who are going the
+// other way, and doors that have shut on riders don't open again on that floor.
+pub spec fn is_in_turn(cab: Cab, what: Happening) -> Bool {
+  match what {
+    :opened => not cab.is_leaving
+    :closed => every rider in cab.riders { rider.to != cab.floor }
+    :boarded(group) => every rider in cab.riders {
+      rider.to != cab.floor and (rider.to > cab.floor) == (group.to > cab.floor)
+    }
+    :moved(_) | :alighted(_) => true
+  }
+}
+
+// A move lists just those whom it leaves on the landing, each with the first reason that's true.
+pub spec fn tells_who_is_passed(cab: Cab, room: Int, landing: [Group], event: Event) -> Bool {
+  :moved(to) = event.what else return event.passed.is_empty()
+  event.passed.size == landing.size and every at, group in landing {
+    event.passed[at].group == group.id
+      and is_first_reason(event.passed[at].reason, cab, room, to, group)
+  }
+}
+
+// If the group could have ridden, the events don't say whether the dispatch rule allowed that.
+pub spec fn is_first_reason(reason: Reason, cab: Cab, room: Int, to: Int, group: Group) -> Bool {
+  (guests, bags) = (group.load.guests, group.load.bags)
+  if (group.to > cab.floor) != (to > cab.floor) { return reason is :other_way }
+  if room == 0 { return reason is :full }
+  if guests <= room < guests + bags { return reason is :bags }
+  if room < guests { return reason is :party }
+  reason is :not_their_car or (reason is :just_missed and cab.is_leaving)
 }
 
 pub proof fn add_event(hotel: Hotel, groups: [Group], events: [Event], event: Event) {

@@ -39,6 +39,7 @@ type Simulation {
   claim every car in @building.cars { lobby <= car.floor <= @hotel.floors }
 
   claim @dispatcher.suits(@building.waiting, @building.cars)
+  claim every car, controller in @controllers { controller.suits(@building.cars[car]) }
 
   // The events keep the rules, and replaying them gives this very building.
   claim is_lawful(@hotel, @groups, @events) and every event in @events { event.start <= @now }
@@ -59,7 +60,13 @@ type Simulation {
   }
 
 spec fn as_cab(car: Car, controller: Controller) -> Cab {
-  Cab { floor: car.floor, is_open: car.is_open, riders: car.riders, free_at: controller.busy_until }
+  Cab {
+    floor: car.floor,
+    is_open: car.is_open,
+    riders: car.riders,
+    free_at: controller.busy_until,
+    is_leaving: controller.is_leaving,
+  }
 }
 
 pub spec fn is_guest_list_of(hotel: Hotel, groups: [Group]) -> Bool {
@@ -249,7 +256,15 @@ fn Simulation.event_for(self, car: Size, action: Action) -> Event {
     []
   }
 
-  Event { car, start: @now, end: @now + time_taken(what, @hotel.times), what, passed }
+  event = Event { car, start: @now, end: @now + time_taken(what, @hotel.times), what, passed }
+  spec cab = as_cab(@building.cars[car], @controllers[car])
+  spec room = @hotel.cars[car].spaces - cab.riders.sum(rider => rider.load.guests + rider.load.bags)
+  spec landing = @building.waiting.filter(group => group.from == cab.floor)
+  prove history.is_on_time(@hotel, cab, event)
+  prove history.is_safe(@hotel, cab, room, landing, what)
+  prove history.is_in_turn(cab, what)
+  prove history.tells_who_is_passed(cab, room, landing, event)
+  event
 }
 
 fn time_taken(what: Happening, times: Times) -> Duration {
