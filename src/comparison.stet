@@ -1,6 +1,7 @@
 // Runs every rule on the same guests, and measures the results.
 import ./clock
 import ./dispatch { Rule }
+import ./history { is_complete, is_lawful }
 import ./hotel { GuestList, Hotel }
 import ./journey { Journey, count_guests, percentile }
 import ./line { Mistake }
@@ -14,6 +15,24 @@ pub data Comparison { hotel: Hotel, guests: GuestList, outcomes: List<Outcome> }
 
 pub fn compare(take hotel: Hotel) -> Comparison {
   proved require hotel.is_sound()
+
+  // Each rule gets the described hotel and the same guests, and is measured by its own events.
+  claim if succeeds {
+    result.hotel == hotel and result.guests == hotel.guest_list()
+  }
+
+  claim if succeeds { result.outcomes.map(outcome => outcome.run.rule) == Rule.all }
+  claim if succeeds {
+    groups = result.guests.groups
+    every outcome in result.outcomes {
+      is_lawful(hotel, groups, outcome.run.events)
+        and is_complete(groups, outcome.run.events)
+        and journey.agree_with(outcome.journeys, groups, outcome.run.events)
+    }
+  }
+
+  // Only a hotel with no guests is refused.
+  claim fails == hotel.arrivals.is_empty()
 
   guests = hotel.guest_list()
   if guests.groups.is_empty() { fail Mistake { line: none, message: "no guests arrive" } }

@@ -1,5 +1,6 @@
 // A run as each group lived it.
 import ./group { Group }
+import ./history { Event, is_complete }
 import ./passing { Reason }
 import ./simulation { Run }
 
@@ -20,32 +21,137 @@ pub fn Journey.times_passed(self, reason: Reason) -> Int {
   @passes.count(pass => pass.reason == reason)
 }
 
-// Returns a journey for each group, in the same order. A run always delivers every group.
-pub fn all_of(run: Run, groups: [Group]) -> List<Journey> {
-  var journeys = groups.map(group => Journey { group, passes: [], boards: 0s, delivered: 0s })
-  for event in run.events {
-    for passed in event.passed {
-      journeys[passed.group].passes.push(Pass { at: event.start, reason: passed.reason })
-    }
+// Each group has a journey, with the times and the passes that the events give it.
+pub spec fn agree_with(journeys: [Journey], groups: [Group], events: [Event]) -> Bool {
+  journeys.size == groups.size and every id, journey in journeys {
+    journey.group == groups[id]
+      and journey.passes == events.flat_map(event => passes_in(event, id))
+      and has_times_of(journey, id, events)
+  }
+}
 
+spec fn passes_in(event: Event, id: Int) -> [Pass] {
+  event.passed
+    .filter(passed => passed.group == id)
+    .map(passed => Pass { at: event.start, reason: passed.reason })
+}
+
+spec fn has_times_of(journey: Journey, id: Int, events: [Event]) -> Bool {
+  every event in events {
     match event.what {
-      :boarded(group) => journeys[group.id].boards = event.start
-      :alighted(group) => journeys[group.id].delivered = event.end
-      :opened | :closed | :moved(_) => {}
+      :boarded(group) if group.id == id => journey.boards == event.start
+      :alighted(group) if group.id == id => journey.delivered == event.end
+      else => true
+    }
+  }
+}
+
+// Returns a journey for each group, in the same order.
+pub fn all_of(run: Run, groups: [Group]) -> List<Journey> {
+  proved require is_complete(groups, run.events)
+  claim agree_with(result, groups, run.events)
+
+  var journeys = groups.map(group => Journey { group, passes: [], boards: 0s, delivered: 0s })
+  for done, event in run.events {
+    invariant agree_with(journeys, groups, run.events[..done])
+
+    note(edit journeys, event)
+    prove every id, journey in journeys { has_times_of(journey, id, run.events[..done + 1]) } by {
+      happens_once(run.events, done, id)
     }
   }
 
   journeys
 }
 
+proof fn happens_once(events: [Event], at: Size, id: Int) {
+  require at < events.size, history.boardings(events, id) == 1, history.alightings(events, id) == 1
+  claim if events[at].what is :boarded(group) and group.id == id {
+    history.boardings(events[..at], id) == 0
+  }
+
+  claim if events[at].what is :alighted(group) and group.id == id {
+    history.alightings(events[..at], id) == 0
+  }
+}
+
+fn note(edit journeys: [Journey], event: Event) {
+  claim every id, was in old journeys {
+    now = journeys[id]
+    now.group == was.group
+      and now.passes == was.passes + passes_in(event, id)
+      and now.boards
+        == (if event.what is :boarded(group) and group.id == id { event.start } else { was.boards })
+      and now.delivered
+        == (if event.what is :alighted(group) and group.id == id {
+          event.end
+        } else {
+          was.delivered
+        })
+  }
+
+  for done, passed in event.passed {
+    invariant every id, was in old journeys {
+      now = journeys[id]
+      now.group == was.group
+        and now.boards == was.boards
+        and now.delivered == was.delivered
+        and now.passes
+          == was.passes + event.passed[..done]
+            .filter(each => each.group == id)
+            .map(each => Pass { at: event.start, reason: each.reason })
+    }
+
+    journeys[passed.group].passes.push(Pass { at: event.start, reason: passed.reason })
+  }
+
+  match event.what {
+    :boarded(group) => journeys[group.id].boards = event.start
+    :alighted(group) => journeys[group.id].delivered = event.end
+    :opened | :closed | :moved(_) => {}
+  }
+}
+
 // Returns the shortest time that this share of the guests didn't exceed. Each member of a party
 // counts.
 pub fn percentile(journeys: [Journey], percent: Int, time_of: fn(Journey) -> Duration) -> Duration {
   require not journeys.is_empty(), 1 <= percent <= 100
+  spec share = percent * guests_in(journeys)
+  claim 100 * guests_in(journeys.filter(journey => time_of(journey) <= result)) >= share
+  claim 100 * guests_in(journeys.filter(journey => time_of(journey) < result)) < share
 
-  times =
-    journeys.flat_map(journey => List.filled(journey.group.load.guests, time_of(journey))).sorted()
-  times[(times.size * percent).ceil_div(100) - 1]
+  var times = List<Duration>()
+  for done, journey in journeys {
+    invariant times.size == guests_in(journeys[..done])
+    invariant every limit: Duration {
+      times.count(time => time <= limit)
+        == guests_in(journeys[..done].filter(each => time_of(each) <= limit))
+    }
+
+    invariant every limit: Duration {
+      times.count(time => time < limit)
+        == guests_in(journeys[..done].filter(each => time_of(each) < limit))
+    }
+
+    times.append(List.filled(journey.group.load.guests, time_of(journey)))
+  }
+
+  nth_shortest(times, (times.size * percent).ceil_div(100))
+}
+
+spec fn guests_in(journeys: [Journey]) -> Int { journeys.sum(journey => journey.group.load.guests) }
+
+fn nth_shortest(times: [Duration], n: Size) -> Duration {
+  require 1 <= n <= times.size
+  claim times.count(time => time < result) < n <= times.count(time => time <= result)
+
+  in_order = times.sorted()
+  found = in_order[n - 1]
+  prove in_order[..n].count(time => time <= found) == n
+  prove in_order[n - 1..].count(time => time < found) == 0
+  prove in_order == in_order[..n] + in_order[n..]
+    and in_order == in_order[..n - 1] + in_order[n - 1..]
+  found
 }
 
 pub fn count_guests(journeys: [Journey], counts: fn(Journey) -> Bool) -> Int {
