@@ -10,6 +10,8 @@ import ./history {
   waiting_at, yet_to_board,
 }
 
+part proofs/simulation
+
 // The events are in the order that they start.
 pub data Run { rule: Rule, events: List<Event> }
 
@@ -59,21 +61,6 @@ type Simulation {
     }
   }
 
-spec fn as_cab(car: Car, controller: Controller) -> Cab {
-  Cab {
-    floor: car.floor,
-    is_open: car.is_open,
-    riders: car.riders,
-    free_at: controller.busy_until,
-    is_leaving: controller.is_leaving,
-  }
-}
-
-pub spec fn is_guest_list_of(hotel: Hotel, groups: [Group]) -> Bool {
-  is_in_order(groups)
-    and every group in groups { hotel.can_serve(group.from, group.to, group.load) }
-}
-
 // `groups` come from the hotel's guest list.
 pub fn run(hotel: Hotel, groups: [Group], rule: Rule) -> Run {
   proved require hotel.is_sound() and is_guest_list_of(hotel, groups)
@@ -110,29 +97,6 @@ fn Simulation.play(edit self) {
 
     @now = @next_moment() else break
   }
-}
-
-spec fn Simulation.is_same_hotel(self, before: Simulation) -> Bool {
-  @hotel == before.hotel and @groups == before.groups
-}
-
-// Whoever is due has been let in, and the rule has had its say about them.
-spec fn Simulation.is_up_to_date(self) -> Bool {
-  every group in @groups[@building.arrived_count..] { group.arrives > @now }
-    and @dispatcher.overlooks_nobody(@building)
-}
-
-// The car has nothing to start at this moment.
-spec fn Simulation.is_settled(self, car: Int) -> Bool {
-  require 0 <= car < @controllers.size
-
-  @controllers[car].busy_until > @now or @controllers[car].is_at_rest(@building, @dispatcher, @now)
-}
-
-spec fn Simulation.is_finished(self) -> Bool {
-  @building.arrived_count == @groups.size
-    and @building.waiting.is_empty()
-    and every car in @building.cars { car.riders.is_empty() and not car.is_open }
 }
 
 fn Simulation.let_in(edit self) {
@@ -188,18 +152,6 @@ fn Simulation.take_turn(edit self, car: Size) -> Bool {
   @perform(car, action)
   @book()
   true
-}
-
-spec fn Simulation.may_start(self, car: Size, action: Action) -> Bool {
-  @building.allows(car, action)
-    and @is_up_to_date()
-    and @controllers[car].busy_until <= @now
-    and @controllers[car].is_due(@building, action, @now)
-    and (if action is :move(way) {
-      lobby <= @building.cars[car].floor + way.step <= @hotel.floors
-    } else {
-      true
-    })
 }
 
 // The building changes as an action starts, and the car is then busy for as long as that takes.
