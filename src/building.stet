@@ -18,6 +18,13 @@ pub type Building {
 
 pub spec fn copies(groups: [Group], id: Int) -> Int { groups.count(group => group.id == id) }
 
+pub proof fn has_no_namesake(building: Building, one: Group, other: Group) {
+  require building.waiting.has(one), building.waiting.has(other), one.id == other.id
+  claim one == other
+
+  prove copies(building.waiting, one.id) <= 1
+}
+
 // The things that a car can do.
 pub type Action =
   | open

@@ -1,6 +1,6 @@
 // The dispatch rules. A rule only says which guests a car is for, and where an empty car goes, so
 // no rule can make a car do anything unsafe.
-import ./building { Action, Building }
+import ./building { Action, Building, has_no_namesake }
 import ./car { Car }
 import ./group { Direction, Group, toward }
 import ./trip { Trip }
@@ -21,6 +21,15 @@ pub type Dispatcher {
 }
   claim every id, booking in @bookings { booking.group.id == id }
 
+  // Under nearest-car, a button calls one car.
+  claim if @rule is :nearest_car {
+    every _, one in @bookings {
+      every _, other in @bookings {
+        one.car == other.car or button(one.group) != button(other.group)
+      }
+    }
+  }
+
 pub fn Dispatcher.new(rule: Rule) -> Dispatcher { Dispatcher { rule, bookings: Map() } }
 
 fn Dispatcher.is_booked_on(self, car: Size, group: Group) -> Bool {
@@ -39,6 +48,11 @@ fn Dispatcher.can_ride_along(self, car: Size, group: Group) -> Bool {
 
 // Whether this car makes a stop for the group, if it's going their way and has room.
 pub fn Dispatcher.stops_for(self, car: Size, group: Group) -> Bool {
+  claim if @is_errand(car, group) { result }
+
+  // A car doesn't stop for someone whom it would then refuse.
+  claim if result { @lets_in(car, group) }
+
   match @rule {
     :nearest_car => not @is_other_car_coming(car, group)
     :keep_sweeping => true
@@ -48,6 +62,8 @@ pub fn Dispatcher.stops_for(self, car: Size, group: Group) -> Bool {
 
 // Whether the group may step into this car, if it has stopped anyway.
 pub fn Dispatcher.admits(self, car: Size, group: Group) -> Bool {
+  claim result == @lets_in(car, group)
+
   match @rule {
     :nearest_car | :keep_sweeping => true
     :by_destination => @is_booked_on(car, group) or @can_ride_along(car, group)
@@ -58,6 +74,7 @@ pub fn Dispatcher.admits(self, car: Size, group: Group) -> Bool {
 pub fn Dispatcher.heading(self, building: Building, car: Size, previous: Direction?) -> Direction? {
   require car < building.cars.size
   proved require @suits(building.waiting, building.cars)
+  claim result == @plan(building.waiting, empty_car(building, car), previous)
   claim if result is none { @leaves_idle(building, car) }
 
   // An empty car only ever sets off for someone who is waiting.
@@ -76,6 +93,7 @@ pub fn Dispatcher.heading(self, building: Building, car: Size, previous: Directi
 pub fn Dispatcher.book(edit self, building: Building, is_leaving: fn(Size) -> Bool) {
   proved require @suits(building.waiting, building.cars)
   claim @suits(building.waiting, building.cars) and @overlooks_nobody(building)
+  claim @has_only_added_to(old self)
 
   match @rule {
     :nearest_car => @answer_buttons(building, @trips(building, is_leaving))
@@ -94,6 +112,7 @@ pub fn Dispatcher.note_boarding(edit self, group: Group) {
 // Whoever a car should have collected as it leaves this floor has to call again.
 pub fn Dispatcher.note_departure(edit self, car: Size, floor: Int, direction: Direction) {
   claim @has_only_bookings_of(old self)
+  claim identical(self, old self) or (old self).has_booked_at(car, floor, direction)
 
   @bookings.retain(
     (_, booking) => not (booking.car == car and button(booking.group) == (floor, direction))
@@ -115,6 +134,9 @@ fn Dispatcher.trips(self, building: Building, is_leaving: fn(Size) -> Bool) -> L
 }
 
 fn Dispatcher.add_booking(edit self, group: Group, edit trip: Trip) {
+  proved require @rule is not :nearest_car
+    or every _, booking in @bookings { button(booking.group) != button(group) }
+
   @bookings[group.id] = Booking { group, car: trip.car }
   trip.add(group)
 }
@@ -125,7 +147,7 @@ fn button(group: Group) -> (Int, Direction) { (group.from, group.direction()) }
 // Sends one car for each button, however many guests are standing behind it.
 fn Dispatcher.answer_buttons(edit self, building: Building, take trips: List<Trip>) {
   proved require @suits(building.waiting, building.cars) and are_trips_of(trips, building.cars)
-  claim @suits(building.waiting, building.cars)
+  claim @suits(building.waiting, building.cars) and @has_only_added_to(old self)
   claim if @bookings.is_empty() {
     (old @bookings).is_empty() and every group in building.waiting { is_refused(group, trips) }
   }
@@ -133,6 +155,7 @@ fn Dispatcher.answer_buttons(edit self, building: Building, take trips: List<Tri
   var answered = Set.of(@bookings.map((_, booking) => button(booking.group)))
   for done, group in building.waiting {
     invariant @suits(building.waiting, building.cars) and are_trips_of(trips, building.cars)
+    invariant @rule == old @rule and @has_only_added_to(old self)
     invariant if @bookings.is_empty() {
       (old @bookings).is_empty()
         and identical(trips, old trips)
@@ -140,8 +163,13 @@ fn Dispatcher.answer_buttons(edit self, building: Building, take trips: List<Tri
     }
 
     invariant if @bookings.is_empty() { answered.is_empty() }
+    invariant every _, booking in @bookings { answered.has(button(booking.group)) }
 
     if answered.has(button(group)) { continue }
+    proof if @bookings.get(group.id) is some(booking) {
+      has_no_namesake(building, group, booking.group)
+    }
+
     car = nearest(trips, group, _ => true) else continue
     @add_booking(group, edit trips[car])
     answered.add(button(group))
@@ -151,8 +179,9 @@ fn Dispatcher.answer_buttons(edit self, building: Building, take trips: List<Tri
 // Gives each guest a car that already stops at their floor, or else a free car, in the order that
 // they came. Any room that's left goes to those whose floors are closest to a car's stops.
 fn Dispatcher.group_by_destination(edit self, building: Building, take trips: List<Trip>) {
+  proved require @rule is :by_destination
   proved require @suits(building.waiting, building.cars) and are_trips_of(trips, building.cars)
-  claim @suits(building.waiting, building.cars)
+  claim @suits(building.waiting, building.cars) and @has_only_added_to(old self)
   claim if @bookings.is_empty() {
     (old @bookings).is_empty() and every group in building.waiting { is_refused(group, trips) }
   }
@@ -160,11 +189,15 @@ fn Dispatcher.group_by_destination(edit self, building: Building, take trips: Li
   var left_over = List<Group>()
   for done, group in building.waiting {
     invariant @suits(building.waiting, building.cars) and are_trips_of(trips, building.cars)
+    invariant @rule == old @rule and @has_only_added_to(old self)
     invariant if @bookings.is_empty() {
       (old @bookings).is_empty()
         and identical(trips, old trips)
         and every earlier in building.waiting[..done] { is_refused(earlier, trips) }
     }
+
+    invariant @booking_count() > (old self).booking_count()
+      or every each in left_over { not @has_booked(each) }
 
     if @bookings.has(group.id) { continue }
     choice = nearest(trips, group, trip => trip.stops_at(group.to))
@@ -174,12 +207,15 @@ fn Dispatcher.group_by_destination(edit self, building: Building, take trips: Li
 
   while closest_match(left_over, trips) is some(found) {
     invariant @suits(building.waiting, building.cars) and are_trips_of(trips, building.cars)
+    invariant @rule == old @rule and @has_only_added_to(old self)
     invariant if @bookings.is_empty() {
       (old @bookings).is_empty()
         and every group in building.waiting { is_refused(group, old trips) }
     }
 
     invariant every group in left_over { building.waiting.has(group) }
+    invariant @booking_count() > (old self).booking_count()
+      or every each in left_over { not @has_booked(each) }
 
     @add_booking(left_over.remove(found.place), edit trips[found.car])
   }
@@ -230,6 +266,8 @@ fn nearest(trips: [Trip], group: Group, suits: fn(Trip) -> Bool) -> Size? {
 
 // A car starts with the booked group that's furthest back, so that the others are on its way.
 fn Dispatcher.first_pickup(self, car: Size) -> Group? {
+  claim result == @target(car)
+
   booked =
     @bookings.filter_map((_, booking) => if booking.car == car { booking.group } else { none })
   booked.min_by(group => group.from * group.direction().step)

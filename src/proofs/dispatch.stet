@@ -65,3 +65,119 @@ spec fn are_trips_of(trips: [Trip], cars: [Car]) -> Bool {
   trips.size == cars.size
     and every car, trip in trips { trip.car == car and trip.room <= cars[car].capacity }
 }
+
+// All that a rule looks at in an empty car.
+pub spec data EmptyCar { number: Size, capacity: Int, floor: Int }
+
+pub spec fn empty_car(building: Building, number: Size) -> EmptyCar {
+  require number < building.cars.size
+
+  EmptyCar { number, capacity: building.cars[number].capacity, floor: building.cars[number].floor }
+}
+
+pub spec fn EmptyCar.holds(self, group: Group) -> Bool {
+  group.load.guests + group.load.bags <= @capacity
+}
+
+pub spec fn EmptyCar.meets(self, group: Group, way: Direction) -> Bool {
+  group.from == @floor and group.direction() == way and @holds(group)
+}
+
+spec fn EmptyCar.way_to(self, group: Group) -> Direction {
+  if group.from == @floor { group.direction() } else if group.from > @floor { :up } else { :down }
+}
+
+// This is what `first_pickup` returns.
+spec fn Dispatcher.target(self, car: Size) -> Group? {
+  claim if result is some(group) { @bookings.get(group.id) == Booking { group, car } }
+  claim if result is none {
+    every _, booking in @bookings { booking.car != car }
+  }
+
+  entries = @bookings.entry_list().filter(entry => entry.value.car == car)
+  entries.map(entry => entry.value.group).min_by(group => group.from * group.direction().step)
+}
+
+// This is what `heading` returns.
+pub spec fn Dispatcher.plan(
+  self,
+  waiting: [Group],
+  car: EmptyCar,
+  previous: Direction?,
+) -> Direction? {
+  if @rule is not :keep_sweeping { return car.way_to(try @target(car.number)) }
+
+  if previous is some(way)
+      and any group in waiting { car.holds(group) and car.way_to(group) == way } {
+    return way
+  }
+
+  held = waiting.filter(group => car.holds(group))
+  car.way_to(try (held.first_where(group => group.from == car.floor) else held.first()))
+}
+
+// This is what `admits` returns.
+pub spec fn Dispatcher.lets_in(self, car: Size, group: Group) -> Bool {
+  if @rule is not :by_destination { return true }
+  if @bookings.get(group.id) is some(booking) { return booking.car == car }
+  @target(car) is some(first) and (first.from - group.to) * group.direction().step >= 0
+}
+
+// The car has to stop for this group.
+pub spec fn Dispatcher.is_errand(self, car: Size, group: Group) -> Bool {
+  @rule is :keep_sweeping or @bookings.get(group.id) == Booking { group, car }
+}
+
+pub spec fn Dispatcher.has_errand_here(
+  self,
+  waiting: [Group],
+  car: EmptyCar,
+  way: Direction,
+) -> Bool {
+  any group in waiting { car.meets(group, way) and @is_errand(car.number, group) }
+}
+
+// Asking again changes nothing.
+pub proof fn plan_is_steady(
+  dispatcher: Dispatcher,
+  waiting: [Group],
+  car: EmptyCar,
+  previous: Direction?,
+) {
+  spec first = dispatcher.plan(waiting, car, previous)
+  claim dispatcher.plan(waiting, car, first) == first
+}
+
+// No rule dithers. Until an empty car reaches someone whom it has to stop for, it keeps going.
+pub proof fn keeps_going(dispatcher: Dispatcher, building: Building, number: Size, way: Direction) {
+  require number < building.cars.size, dispatcher.suits(building.waiting, building.cars)
+
+  spec car = empty_car(building, number)
+  spec moved = EmptyCar { ..car, floor: car.floor + way.step }
+
+  require dispatcher.plan(building.waiting, car, way) == way
+  require not dispatcher.has_errand_here(building.waiting, car, way)
+
+  claim dispatcher.plan(building.waiting, moved, way) is some(next)
+    and (next == way or dispatcher.has_errand_here(building.waiting, moved, next))
+}
+
+pub spec fn Dispatcher.booking_count(self) -> Int { @bookings.size }
+
+// Either it's as it was, or it has booked someone new.
+pub spec fn Dispatcher.has_only_added_to(self, before: Dispatcher) -> Bool {
+  identical(self, before) or @booking_count() > before.booking_count()
+}
+
+pub proof fn books_nobody_twice(dispatcher: Dispatcher, building: Building) {
+  require dispatcher.suits(building.waiting, building.cars)
+  claim dispatcher.booking_count() <= building.waiting.size
+
+  pigeonhole(dispatcher.bookings.entry_list(), entry => entry.value.group, building.waiting)
+}
+
+pub spec fn Dispatcher.has_booked_at(self, car: Size, floor: Int, way: Direction) -> Bool {
+  any _, booking in @bookings {
+    booking.car == car and booking.group.from == floor and booking.group.direction() == way
+  }
+}
