@@ -1,7 +1,7 @@
 // Decides what one car does next. This part is the same under every dispatch rule.
 import ./building { Action, Building }
 import ./car { Car }
-import ./dispatch { Dispatcher }
+import ./dispatch { Dispatcher, empty_car }
 import ./group { Direction, Group }
 import ./passing { Passed }
 
@@ -24,10 +24,11 @@ pub fn Controller.next_action(
 ) -> Action? {
   require @car < building.cars.size
   proved require dispatcher.suits(building.waiting, building.cars) and @suits(building.cars[@car])
-  claim self == Controller { ..old self, heading: @heading }
+  claim @follows_plan(old self, building, dispatcher)
   claim if result is none { @is_at_rest(building, dispatcher, now) }
   claim if result is some(action) { building.allows(@car, action) }
   claim if result is some(action) { @is_due(building, action, now) }
+  claim if result is some(action) { @has_reason_to(action, building, dispatcher) }
 
   // A car only moves toward a floor that a guest is on, or has asked for.
   claim if result is some(:move(way)) {
@@ -37,6 +38,7 @@ pub fn Controller.next_action(
     }
   }
 
+  proof dispatch.plan_is_steady(dispatcher, building.waiting, empty_car(building, @car), @heading)
   car = building.cars[@car]
   @heading = car.direction() else dispatcher.heading(building, @car, @heading)
 

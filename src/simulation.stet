@@ -9,6 +9,7 @@ import ./history {
   Cab, Event, Happening, alightings, boardings, cab_after, is_complete, is_lawful, may_follow,
   waiting_at, yet_to_board,
 }
+import ./progress { State }
 
 part proofs/simulation
 
@@ -66,6 +67,9 @@ pub fn run(hotel: Hotel, groups: [Group], rule: Rule) -> Run {
   proved require hotel.is_sound() and is_guest_list_of(hotel, groups)
   claim result.rule == rule
 
+  // A run ends, even if doors and guests take no time.
+  claim terminates
+
   // The record keeps every rule of the building, and has every group's whole ride.
   claim is_lawful(hotel, groups, result.events) and is_complete(groups, result.events)
 
@@ -82,17 +86,29 @@ pub fn run(hotel: Hotel, groups: [Group], rule: Rule) -> Run {
 }
 
 fn Simulation.play(edit self) {
+  claim terminates
   claim @is_same_hotel(old self)
 
   // The cars never come to rest while a guest is undelivered.
   claim @is_finished()
 
   loop {
+    // On a pass in which nobody arrives and no car acts, the clock moves on toward its limit.
     invariant @is_same_hotel(old self)
+    decreases (
+      @groups.size - @building.arrived_count,
+      @work().0,
+      @work().1,
+      @work().2,
+      @work().3,
+      (1 << 60) - @now.micros(),
+    )
 
+    spec before = self
     @let_in()
     while @take_turns() {
-      invariant @is_same_hotel(old self) and @is_up_to_date()
+      invariant @is_same_hotel(old self) and @is_up_to_date() and @is_no_further_from_end(before)
+      decreases (@work().0, @work().1, @work().2, @work().3)
     }
 
     @now = @next_moment() else break
@@ -101,8 +117,11 @@ fn Simulation.play(edit self) {
 
 fn Simulation.let_in(edit self) {
   claim @is_same_hotel(old self) and @is_up_to_date()
+  claim @is_no_further_from_end(old self)
 
   while @groups.get(@building.arrived_count) is some(group) and group.arrives <= @now {
+    invariant @building.arrived_count > old @building.arrived_count or identical(self, old self)
+
     @building.arrive(group)
   }
 
@@ -112,21 +131,25 @@ fn Simulation.let_in(edit self) {
 fn Simulation.book(edit self) {
   claim identical(self, Simulation { ..old self, dispatcher: @dispatcher })
   claim @dispatcher.overlooks_nobody(@building)
+  claim @work() <= (old self).work()
 
   @dispatcher.book(@building, car => @controllers[car].is_leaving)
+  proof progress.booking_adds_no_work((old self).state(), @state())
 }
 
 // Lets each car that isn't busy start something. Returns whether any did.
 fn Simulation.take_turns(edit self) -> Bool {
   proved require @is_up_to_date()
-  claim @is_same_hotel(old self) and @is_up_to_date()
+  claim @is_same_moment(old self) and @is_up_to_date()
+  claim if result { @work() < (old self).work() } else { @work() == (old self).work() }
   claim if not result {
     every car in 0..@controllers.size { @is_settled(car) }
   }
 
   var has_acted = false
   for car in 0..@controllers.size {
-    invariant @is_same_hotel(old self) and @is_up_to_date()
+    invariant @is_same_moment(old self) and @is_up_to_date()
+    invariant if has_acted { @work() < (old self).work() } else { @work() == (old self).work() }
     invariant if not has_acted {
       every earlier in 0..car { @is_settled(earlier) }
     }
@@ -140,7 +163,8 @@ fn Simulation.take_turns(edit self) -> Bool {
 fn Simulation.take_turn(edit self, car: Size) -> Bool {
   require car < @controllers.size
   proved require @is_up_to_date()
-  claim @is_same_hotel(old self) and @is_up_to_date()
+  claim @is_same_moment(old self) and @is_up_to_date()
+  claim if result { @work() < (old self).work() } else { @work() == (old self).work() }
   claim if not result {
     every each in 0..@controllers.size {
       if each == car or (old self).is_settled(each) { @is_settled(each) }
@@ -148,8 +172,9 @@ fn Simulation.take_turn(edit self, car: Size) -> Bool {
   }
 
   if @controllers[car].busy_until > @now { return false }
-  action = @controllers[car].next_action(@building, @dispatcher, @now) else return false
-  @perform(car, action)
+  action = @controllers[car].next_action(@building, @dispatcher, @now)
+  proof progress.deciding_is_free((old self).state(), @state(), car)
+  @perform(car, action else return false)
   @book()
   true
 }
@@ -158,8 +183,7 @@ fn Simulation.take_turn(edit self, car: Size) -> Bool {
 fn Simulation.perform(edit self, car: Size, action: Action) {
   require car < @building.cars.size
   proved require @may_start(car, action)
-  claim @is_same_hotel(old self) and @now == old @now
-  claim @building.is_result_of(old @building, car, action)
+  claim @is_same_moment(old self) and @work() < (old self).work()
 
   event = @event_for(car, action)
   proof history.add_event(@hotel, @groups, @events, event)
@@ -175,6 +199,7 @@ fn Simulation.perform(edit self, car: Size, action: Action) {
   controller.closes_at = event.end + @hotel.times.hold
   controller.is_leaving = action is :close and not @building.cars[car].riders.is_empty()
   @events.push(event)
+  proof progress.acting_lessens_work((old self).state(), @state(), car, action)
 }
 
 fn Simulation.event_for(self, car: Size, action: Action) -> Event {

@@ -37,3 +37,38 @@ spec fn has_no_arrivals(car: Car) -> Bool {
 pub spec fn Controller.suits(self, car: Car) -> Bool {
   not @is_leaving or (not car.is_open and not car.riders.is_empty() and has_no_arrivals(car))
 }
+
+// Only its heading has changed, and if its car is empty, that's the one that the rule gave.
+pub spec fn Controller.follows_plan(
+  self,
+  before: Controller,
+  building: Building,
+  dispatcher: Dispatcher,
+) -> Bool {
+  car = building.cars.get(@car) else return false
+  self == Controller { ..before, heading: @heading }
+    and (not car.riders.is_empty()
+      or @heading == dispatcher.plan(building.waiting, empty_car(building, @car), before.heading))
+}
+
+// An empty car opens only for someone who will board, and never leaves an errand undone.
+pub spec fn Controller.has_reason_to(
+  self,
+  action: Action,
+  building: Building,
+  dispatcher: Dispatcher,
+) -> Bool {
+  car = building.cars.get(@car) else return false
+  if action is :open and (car.is_open or @is_leaving) { return false }
+  if action is :close and not car.is_open { return false }
+  if not car.riders.is_empty() { return true }
+
+  (waiting, empty) = (building.waiting, empty_car(building, @car))
+  has_boarder = @heading is some(way) and dispatcher.has_boarder(waiting, empty, way)
+  @heading == dispatcher.plan(waiting, empty, @heading) and match action {
+    :open => has_boarder
+    :close => not has_boarder
+    :move(way) => @heading == way and not dispatcher.has_errand_here(waiting, empty, way)
+    :board(_) | :alight(_) => true
+  }
+}

@@ -181,3 +181,19 @@ pub spec fn Dispatcher.has_booked_at(self, car: Size, floor: Int, way: Direction
     booking.car == car and booking.group.from == floor and booking.group.direction() == way
   }
 }
+
+pub proof fn a_booking_is_an_errand(
+  dispatcher: Dispatcher,
+  building: Building,
+  number: Size,
+  way: Direction,
+) {
+  require number < building.cars.size, dispatcher.suits(building.waiting, building.cars)
+  claim if dispatcher.has_booked_at(number, building.cars[number].floor, way) {
+    dispatcher.has_errand_here(building.waiting, empty_car(building, number), way)
+  }
+}
+
+pub spec fn Dispatcher.has_boarder(self, waiting: [Group], car: EmptyCar, way: Direction) -> Bool {
+  any group in waiting { car.meets(group, way) and @lets_in(car.number, group) }
+}

@@ -44,9 +44,41 @@ spec fn Simulation.may_start(self, car: Size, action: Action) -> Bool {
     and @is_up_to_date()
     and @controllers[car].busy_until <= @now
     and @controllers[car].is_due(@building, action, @now)
+    and @controllers[car].has_reason_to(action, @building, @dispatcher)
     and (if action is :move(way) {
       lobby <= @building.cars[car].floor + way.step <= @hotel.floors
     } else {
       true
     })
+}
+
+spec fn Simulation.state(self) -> State {
+  State {
+    floors: @hotel.floors,
+    building: @building,
+    dispatcher: @dispatcher,
+    controllers: @controllers,
+  }
+}
+
+spec fn Simulation.work(self) -> (Int, Int, Int, Int) {
+  opaque
+
+  claim result.0 >= 0 and result.1 >= 0 and result.2 >= 0 and result.3 >= 0
+
+  progress.is_never_negative(@state())
+  @state().work()
+}
+
+spec fn Simulation.is_same_moment(self, before: Simulation) -> Bool {
+  @is_same_hotel(before)
+    and @now == before.now
+    and @building.arrived_count == before.building.arrived_count
+}
+
+// Only a guest who arrives can add to the work.
+spec fn Simulation.is_no_further_from_end(self, before: Simulation) -> Bool {
+  @now == before.now
+    and (@building.arrived_count > before.building.arrived_count
+      or (@is_same_moment(before) and @work() <= before.work()))
 }
