@@ -70,6 +70,17 @@ pub fn run(hotel: Hotel, groups: [Group], rule: Rule) -> Run {
   // A run ends, even if doors and guests take no time.
   claim terminates
 
+  // It can't crash, except by overflow in these, which the description's limits keep far away.
+  claim never panics except [
+    group.Direction.distance,
+    load.Load.spaces,
+    trip.Trip.new,
+    trip.Trip.add,
+    trip.Trip.gap_to,
+    trip.Trip.floors_from,
+    prelude.Int.abs,
+  ]
+
   // The record keeps every rule of the building, and has every group's whole ride.
   claim is_lawful(hotel, groups, result.events) and is_complete(groups, result.events)
 
