@@ -15,6 +15,7 @@ pub data Comparison { hotel: Hotel, guests: GuestList, outcomes: List<Outcome> }
 
 pub fn compare(take hotel: Hotel) -> Comparison {
   proved require hotel.is_sound()
+  claim terminates
 
   // Each rule gets the described hotel and the same guests, and is measured by its own events.
   claim if succeeds {

@@ -30,6 +30,15 @@ pub fn Controller.next_action(
   claim if result is some(action) { @is_due(building, action, now) }
   claim if result is some(action) { @has_reason_to(action, building, dispatcher) }
 
+  // Of those who may board, whoever has waited longest goes first, and the doors wait for them all.
+  claim if result is some(:board(place)) {
+    building.waiting.find_where(group => @may_take(group, building, dispatcher)) == place
+  }
+
+  claim if result is some(:close) {
+    every group in building.waiting { not @may_take(group, building, dispatcher) }
+  }
+
   // A car only moves toward a floor that a guest is on, or has asked for.
   claim if result is some(:move(way)) {
     floor = building.cars[@car].floor
@@ -65,6 +74,15 @@ pub fn Controller.next_action(
 
 // Returns who is passed by if the car moves off now, and why.
 pub fn Controller.left_behind(self, building: Building, dispatcher: Dispatcher) -> List<Passed> {
+  // A guest has only just missed a car if the rule would have let them in.
+  claim every passed in result {
+    any group in building.waiting {
+      would_have = @is_leaving and dispatcher.lets_in(@car, group)
+      group.id == passed.group
+        and passed.reason != if would_have { :not_their_car } else { :just_missed }
+    }
+  }
+
   car = building.cars[@car]
   room = car.room()
   building.waiting.filter(group => group.from == car.floor).map(group => {

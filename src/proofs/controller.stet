@@ -72,3 +72,18 @@ pub spec fn Controller.has_reason_to(
     :board(_) | :alight(_) => true
   }
 }
+
+// The group is on the car's floor, is going its way, fits with its bags, and the rule lets it in.
+pub spec fn Controller.may_take(
+  self,
+  group: Group,
+  building: Building,
+  dispatcher: Dispatcher,
+) -> Bool {
+  car = building.cars.get(@car) else return false
+  taken = car.riders.sum(rider => rider.load.guests + rider.load.bags)
+  group.from == car.floor
+    and @heading == group.direction()
+    and taken + group.load.guests + group.load.bags <= car.capacity
+    and dispatcher.lets_in(@car, group)
+}
