@@ -72,6 +72,11 @@ class Picture:
         values = [tuple(map(float, value.split())) for value in animation.get("values").split(";")]
         return list(zip(self.key_times(animation), values))
 
+    def tracks(self, group, attribute, read):
+        """Returns the (time, value) of each animation of this attribute, from the outside in."""
+        animations = group.findall(f".//{SVG}animate[@attributeName='{attribute}']")
+        return [list(zip(self.key_times(each), map(read, each.get("values").split(";")))) for each in animations]
+
     def key_times(self, animation):
         length = float(animation.get("dur").rstrip("s")) * 1000 * self.hotel.speed
         start = self.hotel.first_arrival - LEAD_IN
@@ -163,6 +168,35 @@ def check_guests(picture, panel):
         assert seen == hotel.figures
 
 
+def shade(wait):
+    """Guests go from blue through salmon to red, which they reach after two minutes."""
+    stops = [(0, (104, 138, 170)), (60_000, (232, 132, 104)), (120_000, (204, 8, 28))]
+    return value_at(stops, wait) or stops[-1][1]
+
+
+def check_looks(picture, panel):
+    """A group can be seen from arriving until it's delivered. It reddens until it boards."""
+    for group, (_, paths) in zip(named(panel, "guests")[0], picture.groups(panel)):
+        arrives, boards, delivered = milestones(paths)
+        display = picture.tracks(group, "display", str)[0]
+        [opacity] = picture.tracks(group, "opacity", float)
+        assert holds(display, "inline", arrives, delivered) and holds(opacity, 1, arrives, delivered)
+
+        # One who boards at once has a color that never changes.
+        colors = picture.tracks(group, "fill", lambda text: tuple(bytes.fromhex(text[1:])))
+        assert len(colors) == (boards > arrives)
+        for color in colors:
+            for time in [time for time, _ in color] + list(range(arrives, delivered, 5000)):
+                shown = value_at(color, time) or color[-1][1]
+                expected = shade(min(max(time, arrives), boards) - arrives)
+                assert all(abs(a - b) <= 0.51 for a, b in zip(shown, expected))  # Channels are whole.
+
+
+def milestones(paths):
+    """Returns when a group arrives, starts to step in, and has stepped out."""
+    return paths[0][1][0].end, paths[0][1][1].start, paths[-1][1][-1].end
+
+
 def clock(time):
     minutes, seconds = divmod((time + 500) // 1000, 60)
     return f"{minutes}:{seconds:02}" if minutes < 60 else f"{minutes // 60}:{minutes % 60:02}:{seconds:02}"
@@ -177,7 +211,7 @@ def watch_times(picture, panel):
     """Works out the table's times with a stopwatch, from the figures' motion alone."""
     waits, totals, ends = [], [], []
     for story, paths in picture.groups(panel):
-        arrives, boards, delivered = paths[0][1][0].end, paths[0][1][1].start, paths[-1][1][-1].end
+        arrives, boards, delivered = milestones(paths)
         assert f"waited {clock(boards - arrives)}." in story
         guests = sum(kind == "#guest" for kind, _ in paths)
         waits += [boards - arrives] * guests
@@ -285,6 +319,7 @@ def check(hotel):
     for column, panel in enumerate(picture.panels):
         check_cars(picture, panel)
         check_guests(picture, panel)
+        check_looks(picture, panel)
         check_table(picture, panel, column)
         check_captions(picture, panel)
 
