@@ -76,3 +76,30 @@ test "nobody is booked on a car whose doors are closing" {
   run = run_scene(:by_destination, "floors 2;car 4;car 4;guests 1 at 0 to 2;guests 1 at 3.5 to 2")
   expect run.events.first_where(event => event.car == 1)?.start == 3.5s
 }
+
+test "a car doesn't stop for a button that another car has answered" {
+  // Car A is going down when the second guest calls, so the distant car B is sent.
+  cars = "floors 30;car 4 floor 2;car 4 floor 30"
+  guests = "guests 1 at 0 from 2 to 1;guests 1 at 0 from 2 to 3;guests 1 at 7 to 3"
+  run = run_scene(:nearest_car, "{cars};{guests}")
+  expect story(run, 0) == "open +0 close 1 open -0 +2 close 2 3 open -2 close"
+  expect story(run, 1).ends_with("2 open +1 close 3 open -1 close")
+}
+
+test "room is set aside for a booked guest's bags" {
+  scene = "floors 3;car 3 floor 2;car 3 floor 3;guests 2 at 0 to 2 bags 2"
+  run = run_scene(:by_destination, scene)
+  expect run.events.first_where(event => event.car == 1)?.start == 0s
+}
+
+test "a car isn't given guests who are going opposite ways" {
+  scene = "floors 5;car 4 floor 3;car 4 floor 5;guests 1 at 0 from 3 to 4;guests 1 at 0 from 2 to 1"
+  run = run_scene(each(Rule.nearest_car, Rule.by_destination), scene)
+  expect story(run, 0) == "open +0 close 4 open -0 close"
+  expect run.events.first_where(event => event.car == 1)?.start == 0s
+}
+
+test "of two guests who are as close to a car's stop, the earlier gets its spare room" {
+  scene = "floors 4;car 2;guests 1 at 0 to 3;guests 1 at 0 to 4;guests 1 at 0 to 2"
+  expect story(run_scene(:by_destination, scene), 0).starts_with("open +0 +1 close")
+}
