@@ -20,6 +20,7 @@ LEAD_IN = 3000  # The film starts this long before the first guest arrives.
 Hotel = namedtuple("Hotel", "text times cars first_arrival figures speed")
 Change = namedtuple("Change", "start end before after")
 Car = namedtuple("Car", "place door width height")
+Dots = namedtuple("Dots", "floor guests appear vanish reasons")
 
 
 def named(parent, name):
@@ -76,6 +77,11 @@ class Picture:
         """Returns the (time, value) of each animation of this attribute, from the outside in."""
         animations = group.findall(f".//{SVG}animate[@attributeName='{attribute}']")
         return [list(zip(self.key_times(each), map(read, each.get("values").split(";")))) for each in animations]
+
+    def span(self, group):
+        """Returns when this group appears, and when it vanishes or the film ends."""
+        times = [time for time, value in self.tracks(group, "display", str)[0] if value == "inline"]
+        return times[0], times[-1]
 
     def key_times(self, animation):
         length = float(animation.get("dur").rstrip("s")) * 1000 * self.hotel.speed
@@ -182,6 +188,9 @@ def check_looks(picture, panel):
         [opacity] = picture.tracks(group, "opacity", float)
         assert holds(display, "inline", arrives, delivered) and holds(opacity, 1, arrives, delivered)
 
+        bars = group.findall(f".//{SVG}path[@class='party']/..")
+        assert [picture.span(bar) for bar in bars] == [(arrives, boards)] * (count_guests(paths) > 1)
+
         # One who boards at once has a color that never changes.
         colors = picture.tracks(group, "fill", lambda text: tuple(bytes.fromhex(text[1:])))
         assert len(colors) == (boards > arrives)
@@ -195,6 +204,10 @@ def check_looks(picture, panel):
 def milestones(paths):
     """Returns when a group arrives, starts to step in, and has stepped out."""
     return paths[0][1][0].end, paths[0][1][1].start, paths[-1][1][-1].end
+
+
+def count_guests(paths):
+    return sum(kind == "#guest" for kind, _ in paths)
 
 
 def clock(time):
@@ -213,7 +226,7 @@ def watch_times(picture, panel):
     for story, paths in picture.groups(panel):
         arrives, boards, delivered = milestones(paths)
         assert f"waited {clock(boards - arrives)}." in story
-        guests = sum(kind == "#guest" for kind, _ in paths)
+        guests = count_guests(paths)
         waits += [boards - arrives] * guests
         totals += [delivered - arrives] * guests
         ends.append(delivered)
@@ -228,17 +241,29 @@ def watch_times(picture, panel):
     }
 
 
-def count_dots(panel):
-    """Counts the guests who get a dot, and those whose dot ever has each color in the table."""
+def reason_labels(panel):
+    """Returns the reason that the table gives for each color."""
     table = list(named(panel, "table")[0].iter())
-    labels = {dot.get("fill"): label.text for dot, label in zip(table, table[1:]) if dot.tag == SVG + "circle"}
-    counts = dict.fromkeys(["Guests passed by", *labels.values()], 0)
+    return {dot.get("fill"): label.text for dot, label in zip(table, table[1:]) if dot.tag == SVG + "circle"}
+
+
+def read_dots(picture, panel):
+    """Returns the dots over each group that was passed by."""
+    labels, result = reason_labels(panel), []
     for dots in named(panel, "dots")[0]:
-        colored = dots.find(SVG + "g")
-        animation = colored.find(SVG + "animate")
-        colors = colored.get("fill") if animation is None else animation.get("values")
-        for label in ["Guests passed by", *(labels[color] for color in set(colors.split(";")))]:
-            counts[label] += len(colored.findall(SVG + "circle"))
+        colored, circles = dots.find(SVG + "g"), dots.findall(f".//{SVG}circle")
+        [reasons] = picture.tracks(dots, "fill", labels.get) or [[(0, labels[colored.get("fill")])]]
+        floor = picture.floor_of((0, float(circles[0].get("cy"))))
+        result.append(Dots(floor, len(circles), *picture.span(dots), {reason for _, reason in reasons}))
+    return result
+
+
+def count_dots(picture, panel):
+    """Counts the guests who get a dot, and those whose dot ever has each color in the table."""
+    counts = dict.fromkeys(["Guests passed by", *reason_labels(panel).values()], 0)
+    for dots in read_dots(picture, panel):
+        for label in ["Guests passed by", *dots.reasons]:
+            counts[label] += dots.guests
     return {label: str(count) for label, count in counts.items()}
 
 
@@ -248,28 +273,99 @@ def check_table(picture, panel, column):
     printed = {row[0]: row[1 + column] for row in rows if len(row) == 4}
     drawn = [text.text for text in named(panel, "table")[0].iter(SVG + "text")]
     assert drawn == [text for row in printed.items() for text in row]
-    assert printed == watch_times(picture, panel) | count_dots(panel)
+    assert printed == watch_times(picture, panel) | count_dots(picture, panel)
     assert named(panel, "rule")[0].text == rows[2][column]
+    assert named(panel, "cell done")[0].text == f"All delivered at {printed['Last guest delivered at']}"
+
+    # Only the first seven rows have a best cell, and only if the rules aren't all tied.
+    values = [[[int(part) for part in cell.split(":")] for cell in row[1:]] for row in rows if len(row) == 4]
+    ranks = [[(len(value), value) for value in row] for row in values]
+    best = [at < 7 and min(row) == row[column] != max(row) for at, row in enumerate(ranks)]
+    cells = list(named(panel, "table")[0].iter(SVG + "text"))[1::2]
+    assert [cell.get("class") == "cell best" for cell in cells] == best
 
 
-def check_captions(picture, panel):
-    """A caption names a car as it leaves that floor, and no car leaves a guest without one."""
-    departures = {
+def check_longest_wait(picture, panel):
+    """The printed story of the longest wait is that of a group which waited longest."""
+    waits = [(milestones(paths)[1] - milestones(paths)[0], story) for story, paths in picture.groups(panel)]
+    rule = named(panel, "rule")[0].text
+    longest = [f"  {rule}: {story}" for wait, story in waits if wait == max(waits)[0]]
+    assert set(longest) & set(picture.printed.splitlines())
+
+
+def crowds(picture, panel):
+    """Returns each moment at which someone arrives or boards, and how many are then waiting."""
+    stays = [(*milestones(paths)[:2], count_guests(paths)) for _, paths in picture.groups(panel)]
+    moments = sorted({time for stay in stays for time in stay[:2]})
+    return [(now, sum(guests for start, end, guests in stays if start <= now < end)) for now in moments]
+
+
+def check_charts(picture):
+    """The charts count the drawn guests on one scale, and an unanimated film shows the worst crowd."""
+    counts = [crowds(picture, panel) for panel in picture.panels]
+    most = max(guests for each in counts for _, guests in each)
+    for panel, expected in zip(picture.panels, counts):
+        steps = re.findall(r"H([\d.]+)V([\d.]+)", named(panel, "area")[0].get("d"))
+        playhead = panel.find(f".//{SVG}path[@class='playhead']/..")
+        sweep = picture.keys(playhead)
+        for (x, y), (time, guests) in zip(steps, expected, strict=True):
+            assert abs(float(x) - value_at(sweep, time)[0]) < 0.06  # They have one place.
+            assert abs(float(y) - (70 - 50 * guests / max(most, 1))) < 0.06
+
+        poster = float(re.search(r"\((\S+)", playhead.get("transform"))[1])
+        worst = [time for each in counts for time, guests in each if guests == most]
+        assert any(abs(poster - value_at(sweep, time)[0]) < 0.006 for time in worst)
+
+
+def departures(picture, panel):
+    """Returns the car's name, the floor and the time, for each floor that a car leaves."""
+    return {
         (chr(ord("A") + number), picture.floor_of(move.before), move.start)
         for number, car in enumerate(picture.cars(panel))
         for move in changes(car.place)
     }
 
-    shown = set()
-    for caption in named(panel, "captions")[0]:
-        text, animation = caption.find(SVG + "text"), caption.find(SVG + "animate")
-        appears = picture.key_times(animation)[animation.get("values").split(";").index("inline")]
-        shown.add((text.text.split()[0], picture.floor_of((0, float(text.get("y")))), appears))
-    assert shown <= departures
+
+def check_passes(picture, panel):
+    """A story counts the cars that left while its group waited, and its dots last until it boards."""
+    leaving, expected = departures(picture, panel), []
+    for story, paths in picture.groups(panel):
+        (arrives, boards, _), floor = milestones(paths), picture.floor_of(paths[0][1][0].after)
+        counts = re.findall(r"([a-z][a-z' ]+) \((\d+)\)", story.partition("Passed by: ")[2])
+        times = sorted(time for _, at, time in leaving if at == floor and arrives <= time <= boards)
+
+        # A car that leaves just as they board another may have been first or second.
+        assert len(times) - times.count(boards) <= sum(int(count) for _, count in counts) <= len(times)
+        if counts:
+            expected.append((floor, count_guests(paths), times[0], boards, sorted(label for label, _ in counts)))
+
+    assert sorted(expected) == sorted((*dots[:4], sorted(dots.reasons)) for dots in read_dots(picture, panel))
+
+
+def check_captions(picture, panel):
+    """A caption names a car as it leaves that floor, and no car leaves a guest without one."""
+    leaving, dots, labels = departures(picture, panel), read_dots(picture, panel), reason_labels(panel)
+    shown, next_on_floor = set(), {}
+    for caption in reversed(named(panel, "captions")[0]):
+        text, (appears, vanishes) = caption.find(SVG + "text"), picture.span(caption)
+        floor = picture.floor_of((0, float(text.get("y"))))
+        shown.add((text.text.split()[0], floor, appears))
+
+        # It can be read for two of the viewer's seconds, unless another takes its place.
+        film_end = picture.key_times(caption.find(SVG + "animate"))[-1]
+        assert vanishes == min(appears + 2000 * picture.hotel.speed, next_on_floor.get(floor, film_end))
+        next_on_floor[floor] = appears
+
+        here = [each for each in dots if each.floor == floor and each.appear <= appears <= each.vanish]
+        assert len(text) > 0
+        for reason in text:
+            assert labels[reason.get("fill")] == reason.text
+            assert any(reason.text in each.reasons for each in here)
+    assert shown <= leaving
 
     for _, [(_, (walk, board, *_)), *_] in picture.groups(panel):
         floor = picture.floor_of(walk.after)
-        assert shown >= {each for each in departures if each[1] == floor and walk.end <= each[2] < board.start}
+        assert shown >= {each for each in leaving if each[1] == floor and walk.end <= each[2] < board.start}
 
 
 def check_still(picture, moment):
@@ -321,8 +417,11 @@ def check(hotel):
         check_guests(picture, panel)
         check_looks(picture, panel)
         check_table(picture, panel, column)
+        check_longest_wait(picture, panel)
+        check_passes(picture, panel)
         check_captions(picture, panel)
 
+    check_charts(picture)
     check_still(picture, hotel.first_arrival + 500 * random.Random(hotel.text).randint(0, 60))
 
 
