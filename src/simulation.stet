@@ -286,5 +286,6 @@ fn Simulation.next_moment(self) -> Duration? {
     }
   }
 
+  proof if moments.is_empty() { nobody_is_stranded(self) }
   moments.min()
 }

@@ -55,6 +55,25 @@ pub spec fn Dispatcher.overlooks_nobody(self, building: Building) -> Bool {
     }
 }
 
+pub proof fn rests_only_when_done(
+  dispatcher: Dispatcher,
+  building: Building,
+  group: Group,
+  car: Size,
+) {
+  require dispatcher.suits(building.waiting, building.cars), dispatcher.overlooks_nobody(building)
+  require every number, each in building.cars {
+    each.riders.is_empty() and dispatcher.leaves_idle(building, number)
+  }
+
+  require car < building.cars.size, building.waiting.has(group)
+  claim not fits(group, building.cars[car])
+
+  if dispatcher.bookings.entry_list().first() is some(entry) {
+    prove dispatcher.leaves_idle(building, entry.value.car)
+  }
+}
+
 spec fn is_refused(group: Group, trips: [Trip]) -> Bool {
   every trip in trips {
     not trip.is_free() or group.load.guests + group.load.bags > trip.room

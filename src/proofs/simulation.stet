@@ -39,6 +39,26 @@ spec fn Simulation.is_finished(self) -> Bool {
     and every car in @building.cars { car.riders.is_empty() and not car.is_open }
 }
 
+// Some car could hold anyone who was waiting, and the rule would have sent it.
+proof fn nobody_is_stranded(simulation: Simulation) {
+  spec building = simulation.building
+
+  require simulation.dispatcher.overlooks_nobody(building)
+  require every number, car in building.cars {
+    car.riders.is_empty() and simulation.dispatcher.leaves_idle(building, number)
+  }
+
+  claim building.waiting.is_empty()
+
+  if building.waiting.first() is some(group) {
+    prove simulation.hotel.can_serve(group.from, group.to, group.load)
+    if simulation.hotel.cars.find_where(plan => group.load.guests + group.load.bags <= plan.spaces)
+        is some(car) {
+      dispatch.rests_only_when_done(simulation.dispatcher, building, group, car)
+    }
+  }
+}
+
 spec fn Simulation.may_start(self, car: Size, action: Action) -> Bool {
   @building.allows(car, action)
     and @is_up_to_date()
