@@ -213,12 +213,6 @@ fn GuestList.add(edit self, arrival: Arrival, room: Size) {
   loads = if is_party { load.carloads(room) } else { load.one_by_one() }
   if is_party and load.spaces() > room { @splits.push(Split { party: arrival, loads }) }
   for done, part in loads {
-    invariant @names.size == @groups.size and is_in_order(@groups)
-    invariant every group in @groups { group.arrives <= at }
-    invariant every group in @groups {
-      (old @groups).has(group) or is_part_of(group, arrival, room)
-    }
-
     invariant @tickets() == (old self).tickets() + arrival.tickets(room)[..done]
     invariant @groups.sum(group => group.load.guests)
       == (old @groups).sum(group => group.load.guests) + loads[..done].sum(each => each.guests)

@@ -56,23 +56,9 @@ pub fn all_of(run: Run, groups: [Group]) -> List<Journey> {
     invariant agree_with(journeys, groups, run.events[..done])
 
     note(edit journeys, event)
-    prove every id, journey in journeys { has_times_of(journey, id, run.events[..done + 1]) } by {
-      happens_once(run.events, done, id)
-    }
   }
 
   journeys
-}
-
-proof fn happens_once(events: [Event], at: Size, id: Int) {
-  require at < events.size, history.boardings(events, id) == 1, history.alightings(events, id) == 1
-  claim if events[at].what is :boarded(group) and group.id == id {
-    history.boardings(events[..at], id) == 0
-  }
-
-  claim if events[at].what is :alighted(group) and group.id == id {
-    history.alightings(events[..at], id) == 0
-  }
 }
 
 fn note(edit journeys: [Journey], event: Event) {
@@ -145,13 +131,7 @@ fn nth_shortest(times: [Duration], n: Size) -> Duration {
   require 1 <= n <= times.size
   claim times.count(time => time < result) < n <= times.count(time => time <= result)
 
-  in_order = times.sorted()
-  found = in_order[n - 1]
-  prove in_order[..n].count(time => time <= found) == n
-  prove in_order[n - 1..].count(time => time < found) == 0
-  prove in_order == in_order[..n] + in_order[n..]
-    and in_order == in_order[..n - 1] + in_order[n - 1..]
-  found
+  times.sorted()[n - 1]
 }
 
 pub fn count_guests(journeys: [Journey], counts: fn(Journey) -> Bool) -> Int {

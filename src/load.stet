@@ -45,7 +45,6 @@ pub fn Load.one_by_one(self) -> List<Load> {
   var ones = List<Load>()
   for guest in 0..@guests {
     invariant ones.size == guest and ones.sum(one => one.bags) == share * guest + min(guest, extra)
-    invariant ones == @shares()[..guest]
 
     ones.push(Load { guests: 1, bags: if guest < extra { share + 1 } else { share } })
   }

@@ -108,12 +108,6 @@ pub proof fn deciding_is_free(before: State, after: State, number: Size) {
   )
   claim after.work() == before.work()
 
-  dispatch.plan_is_steady(
-    before.dispatcher,
-    before.building.waiting,
-    empty_car(before.building, number),
-    before.controllers[number].heading,
-  )
   prove every car in 0..before.controllers.size {
     after.riders_in(car) == before.riders_in(car)
       and after.riding_steps(car) == before.riding_steps(car)
@@ -128,11 +122,6 @@ pub proof fn booking_adds_no_work(before: State, after: State) {
     after.controllers == before.controllers
   require after.dispatcher.has_only_added_to(before.dispatcher)
   claim after.work() <= before.work()
-
-  prove every car in 0..before.building.cars.size {
-    after.riders_in(car) == before.riders_in(car)
-      and after.riding_steps(car) == before.riding_steps(car)
-  }
 }
 
 // A car has done what its controller chose.
@@ -184,7 +173,6 @@ proof fn an_empty_car_gets_nearer(before: State, after: State, number: Size, act
   claim after.fetching_steps(number) < before.fetching_steps(number)
 
   if action is :move(way) {
-    dispatch.a_booking_is_an_errand(before.dispatcher, before.building, number, way)
     dispatch.keeps_going(before.dispatcher, before.building, number, way)
   }
 }

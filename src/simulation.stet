@@ -131,8 +131,6 @@ fn Simulation.let_in(edit self) {
   claim @is_no_further_from_end(old self)
 
   while @groups.get(@building.arrived_count) is some(group) and group.arrives <= @now {
-    invariant @building.arrived_count > old @building.arrived_count or identical(self, old self)
-
     @building.arrive(group)
   }
 
@@ -159,7 +157,7 @@ fn Simulation.take_turns(edit self) -> Bool {
 
   var has_acted = false
   for car in 0..@controllers.size {
-    invariant @is_same_moment(old self) and @is_up_to_date()
+    // A round in which any car acts leaves less to do, so the rounds at one moment come to an end.
     invariant if has_acted { @work() < (old self).work() } else { @work() == (old self).work() }
     invariant if not has_acted {
       every earlier in 0..car { @is_settled(earlier) }

@@ -68,10 +68,6 @@ pub proof fn rests_only_when_done(
 
   require car < building.cars.size, building.waiting.has(group)
   claim not fits(group, building.cars[car])
-
-  if dispatcher.bookings.entry_list().first() is some(entry) {
-    prove dispatcher.leaves_idle(building, entry.value.car)
-  }
 }
 
 spec fn is_refused(group: Group, trips: [Trip]) -> Bool {
@@ -198,18 +194,6 @@ pub proof fn books_nobody_twice(dispatcher: Dispatcher, building: Building) {
 pub spec fn Dispatcher.has_booked_at(self, car: Size, floor: Int, way: Direction) -> Bool {
   any _, booking in @bookings {
     booking.car == car and booking.group.from == floor and booking.group.direction() == way
-  }
-}
-
-pub proof fn a_booking_is_an_errand(
-  dispatcher: Dispatcher,
-  building: Building,
-  number: Size,
-  way: Direction,
-) {
-  require number < building.cars.size, dispatcher.suits(building.waiting, building.cars)
-  claim if dispatcher.has_booked_at(number, building.cars[number].floor, way) {
-    dispatcher.has_errand_here(building.waiting, empty_car(building, number), way)
   }
 }
 

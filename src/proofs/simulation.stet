@@ -51,7 +51,6 @@ proof fn nobody_is_stranded(simulation: Simulation) {
   claim building.waiting.is_empty()
 
   if building.waiting.first() is some(group) {
-    prove simulation.hotel.can_serve(group.from, group.to, group.load)
     if simulation.hotel.cars.find_where(plan => group.load.guests + group.load.bags <= plan.spaces)
         is some(car) {
       dispatch.rests_only_when_done(simulation.dispatcher, building, group, car)
