@@ -19,6 +19,7 @@
 6. The comparison is fair: all three rules get the same guests, and the same description always
    gives the same result.
 7. The table and the picture show what really happened, including why a guest was passed by.
+8. A run ends, and a car never goes below the lobby or above the top floor.
 
 ## Other rules that a user would notice
 - Of those whom the rule lets into a car, whoever has waited longest boards first, but a group that

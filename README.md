@@ -53,21 +53,52 @@ output can't be written.
 
 ## What's proved, and what's tested
 
-Proved of the simulated building, whatever the dispatch rule does:
-- Every guest who has arrived is in exactly one place: waiting, in one car, or delivered. They're
-  only ever delivered to the floor that they asked for.
+A description is read into a guest list. Each rule's run leaves a record of every move, door and
+boarding, and the table and the picture are made from that record. The proofs cover the steps from
+the hotel as it was read to each guest's times. Reading the words and drawing the results are tested.
+
+**Proved of the guest list** (src/hotel.stet):
+- Each `guests` or `party` line, and each party on a bus, becomes groups of its own, which keep its
+  name, its time and its two floors. There are no other groups, and no guest or bag is lost.
+- A party that fits the biggest car is one group. Just those that don't are listed for the report,
+  once each, with the very parts that they ride in.
+- If a description is accepted, its cars and guests are on floors that exist, and every group fits
+  some car.
+
+**Proved of the record of each of the three runs** (src/history.stet):
+- Every group steps into one car, once, on its own floor and not before it arrives. It steps out
+  once, on the floor that it asked for.
 - No car holds more than its capacity, counting bags.
 - A car moves only with its doors shut, and guests come and go only while they're open.
-- Every move takes each rider nearer to their floor, and never past it.
-- A party that fits the biggest car is kept as one group, and groups board whole. A party that
-  doesn't is put on the list to report. No guest or bag is lost as the groups are formed.
+- A car moves a floor at a time, and stays between the lobby and the top floor. Every move takes each
+  rider nearer to their floor.
+- A car does one thing at a time. Each move, door and boarding takes the described time, and the
+  doors are held for at least the described time.
+- Riders step out before anyone steps in, nobody joins riders who are going the other way, and doors
+  that have shut on riders don't open again before the car moves.
+- A move lists just those whom it leaves on the landing, each with the first reason that's true.
+  "Not their car" is what remains when no other reason is, and why the rule chose so isn't proved.
 
-Checked on every run: the cars don't come to rest while a guest is undelivered.
+**Proved of the runs themselves** (src/simulation.stet, src/progress.stet, src/comparison.stet):
+- A run ends, with everyone delivered, even if doors and guests take no time. The proof doesn't say
+  how soon, and it doesn't cover running out of memory. Nor does it rule out an overflow in the
+  arithmetic on floors and spaces, which is checked as the program runs.
+- Of those who fit, are going a car's way and are let in by the rule, whoever has waited longest
+  boards first. The doors don't close while one of them is waiting.
+- All three runs get the same hotel and the same guests. Each group's boarding time, delivery time
+  and passes are those in its run's record.
+- A percentile is the shortest time that covers its share of the guests.
 
-Only tested: that a run ends, the rules' choices, the timing, reading a description, the bus's
-passengers, the reasons for passing by, and that the table, the report of split parties and the
-picture match what happened. Generated hotels are replayed against the spec's rules by a separate
-model, and a script checks the motion in the example's saved SVG.
+**Only tested:**
+- That a description means what this page says, and who is on a bus.
+- That each rule chooses cars as it's described above, by hand-worked scenes.
+- That a car doesn't dawdle between steps, and that the same description gives the same result. A
+  separate model replays generated hotels of 2 to 12 floors to check these, and the record's rules.
+- That the right numbers reach the table's cells, and the wording of the report.
+- The picture. test/picture.py reads the saved SVG of the example and of 150 made-up hotels, with
+  other times and speeds. It checks the cars, doors, guests, colors, dots, captions and charts against
+  the description and each other, and works out the printed table again from their motion. No test
+  opens it in a browser.
 
 ## Size
 
