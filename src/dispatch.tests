@@ -103,3 +103,9 @@ test "of two guests who are as close to a car's stop, the earlier gets its spare
   scene = "floors 4;car 2;guests 1 at 0 to 3;guests 1 at 0 to 4;guests 1 at 0 to 2"
   expect story(run_scene(:by_destination, scene), 0).starts_with("open +0 +1 close")
 }
+
+test "guests step into an empty car that's standing open, though their button called another" {
+  scene = "floors 20;car 4 floor 2;car 4 floor 20;guests 1 at 0 from 2 to 1;guests 2 at 1 to 3"
+  expect story(run_scene(:nearest_car, scene), 0)
+    == "open +0 close 1 open -0 +1 +2 close 2 3 open -1 -2 close"
+}
