@@ -73,7 +73,8 @@ pub spec fn Controller.has_reason_to(
   }
 }
 
-// The group is on the car's floor, is going its way, fits with its bags, and the rule lets it in.
+// The group is on the car's floor, fits with its bags, and the rule lets it in. The car is going
+// its way, or has nowhere to go.
 pub spec fn Controller.may_take(
   self,
   group: Group,
@@ -83,7 +84,7 @@ pub spec fn Controller.may_take(
   car = building.cars.get(@car) else return false
   taken = car.riders.sum(rider => rider.load.guests + rider.load.bags)
   group.from == car.floor
-    and @heading == group.direction()
+    and (@heading is none or @heading == group.direction())
     and taken + group.load.guests + group.load.bags <= car.capacity
     and dispatcher.lets_in(@car, group)
 }
