@@ -43,7 +43,8 @@ output can't be written.
 
 - **Nearest car.** Each up or down button calls one car: the closest that has room, and is free or
   coming that way. A car also stops on its way for a button that no car has answered. Anyone going
-  its way may board, and whoever doesn't fit calls again.
+  its way may board, and so may anyone at all if it's open with nowhere to go. Whoever doesn't fit
+  calls again.
 - **Keep sweeping.** Every car answers every button. It keeps its direction while anyone is ahead,
   and then turns around.
 - **Group by destination.** Guests say where they're going, and board only the car that they're
@@ -83,8 +84,8 @@ the hotel as it was read to each guest's times. Reading the words and drawing th
 - A run ends, with everyone delivered, even if doors and guests take no time. The proof doesn't say
   how soon, and it doesn't cover running out of memory. Nor does it rule out an overflow in the
   arithmetic on floors and spaces, which is checked as the program runs.
-- Of those who fit, are going a car's way and are let in by the rule, whoever has waited longest
-  boards first. The doors don't close while one of them is waiting.
+- Of those who fit and are let in by the rule, whoever has waited longest boards first, unless the
+  car is going the other way. The doors don't close while one of them is waiting.
 - All three runs get the same hotel and the same guests. Each group's boarding time, delivery time
   and passes are those in its run's record.
 - A percentile is the shortest time that covers its share of the guests.

@@ -56,7 +56,8 @@ pub fn Controller.next_action(
 
     // Those who have waited longest go first, but a group that doesn't fit holds nobody up.
     boarder = building.waiting.find_where(group => {
-      car.has_place_for(group) and @is_going_the_way_of(group) and dispatcher.admits(@car, group)
+      would_go = @heading is none or @is_going_the_way_of(group)
+      car.has_place_for(group) and would_go and dispatcher.admits(@car, group)
     })
 
     if boarder is some(place) { return :board(place) }
