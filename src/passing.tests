@@ -18,10 +18,7 @@ test "the reasons that don't depend on the rule" {
 }
 
 test "a guest can just miss a car" {
-  expect reasons(
-    each(Rule.nearest_car, Rule.keep_sweeping),
-    "guests 1 at 0 to 3;guests 1 at 3.5 to 3",
-  ) == [:just_missed]
+  expect reasons(each(Rule.all), "guests 1 at 0 to 3;guests 1 at 3.5 to 3") == [:just_missed]
 }
 
 test "a car with room leaves a guest who was given another car" {
