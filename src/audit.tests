@@ -98,10 +98,7 @@ fn Replay.check_passed(self, event: Event) {
       :full => room == 0
       :bags => group.load.guests <= room < spaces(group)
       :party => room < group.load.guests
-      // Under group-by-destination, a latecomer may not have been allowed in this car anyway.
-      :just_missed => shut_on_riders_at is some(time)
-        and time < group.arrives
-        and (@rule != :by_destination or given == :just_missed)
+      :just_missed => shut_on_riders_at is some(time) and time < group.arrives
       :not_their_car => @rule != :keep_sweeping
     })
 

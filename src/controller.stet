@@ -11,9 +11,12 @@ pub data Controller {
   car: Size,
   heading: Direction? = none,
   busy_until: Duration = 0s,
-  closes_at: Duration = 0s,  // Open doors wait until then for anyone else.
-  is_leaving: Bool = false,  // The doors have shut on some riders, and won't open again here.
+  closes_at: Duration = 0s,   // Open doors wait until then for anyone else.
+  shut_at: Duration? = none,  // when the doors began to shut on some riders, until the car moves
 }
+
+// Doors that have shut on some riders won't open again here.
+pub fn Controller.is_leaving(self) -> Bool { @shut_at is not none }
 
 // Returns none if the car has nothing to do for now.
 pub fn Controller.next_action(
@@ -68,7 +71,7 @@ pub fn Controller.next_action(
     car.has_place_for(group) and @is_going_the_way_of(group) and dispatcher.stops_for(@car, group)
   })
 
-  if car.arrived_rider() is not none or (is_called and not @is_leaving) { return :open }
+  if car.arrived_rider() is not none or (is_called and not @is_leaving()) { return :open }
 
   :move(try @heading)
 }
@@ -78,7 +81,7 @@ pub fn Controller.left_behind(self, building: Building, dispatcher: Dispatcher) 
   // A guest has only just missed a car if the rule would have let them in.
   claim every passed in result {
     any group in building.waiting {
-      would_have = @is_leaving and dispatcher.lets_in(@car, group)
+      would_have = @is_leaving() and dispatcher.lets_in(@car, group)
       group.id == passed.group
         and passed.reason != if would_have { :not_their_car } else { :just_missed }
     }
@@ -87,7 +90,7 @@ pub fn Controller.left_behind(self, building: Building, dispatcher: Dispatcher) 
   car = building.cars[@car]
   room = car.room()
   building.waiting.filter(group => group.from == car.floor).map(group => {
-    would_have_admitted = @is_leaving and dispatcher.admits(@car, group)
+    would_have_admitted = @is_leaving() and dispatcher.admits(@car, group)
     reason = passing.reason(group.load, room, @is_going_the_way_of(group), would_have_admitted)
     Passed { group: group.id, reason }
   })

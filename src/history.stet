@@ -39,7 +39,8 @@ pub spec data Cab {
   is_open: Bool = false,
   riders: List<Group> = [],
   free_at: Duration = 0s,
-  is_leaving: Bool = false,  // The last thing that it did was to shut its doors on riders.
+  // when it began to shut its doors on riders, if it's done nothing since
+  shut_at: Duration? = none,
 }
 
 pub spec fn cab_after(events: [Event], car: Int, first_floor: Int) -> Cab {
@@ -49,10 +50,14 @@ pub spec fn cab_after(events: [Event], car: Int, first_floor: Int) -> Cab {
 }
 
 pub spec fn Cab.after(self, event: Event) -> Cab {
-  cab = Cab { ..self, free_at: event.end, is_leaving: false }
+  cab = Cab { ..self, free_at: event.end, shut_at: none }
   match event.what {
     :opened => Cab { ..cab, is_open: true }
-    :closed => Cab { ..cab, is_open: false, is_leaving: not cab.riders.is_empty() }
+    :closed => Cab {
+      ..cab,
+      is_open: false,
+      shut_at: if cab.riders.is_empty() { none } else { event.start },
+    }
     :moved(to) => Cab { ..cab, floor: to }
     :boarded(group) => Cab { ..cab, riders: cab.riders + [group] }
     :alighted(group) => Cab { ..cab, riders: all_but(cab.riders, group) }
@@ -117,7 +122,7 @@ pub spec fn is_safe(hotel: Hotel, cab: Cab, room: Int, landing: [Group], what: H
 // other way, and doors that have shut on riders don't open again on that floor.
 pub spec fn is_in_turn(cab: Cab, what: Happening) -> Bool {
   match what {
-    :opened => not cab.is_leaving
+    :opened => cab.shut_at is none
     :closed => every rider in cab.riders { rider.to != cab.floor }
     :boarded(group) => every rider in cab.riders {
       rider.to != cab.floor and (rider.to > cab.floor) == (group.to > cab.floor)
@@ -135,14 +140,15 @@ pub spec fn tells_who_is_passed(cab: Cab, room: Int, landing: [Group], event: Ev
   }
 }
 
-// If the group could have ridden, the events don't say whether the dispatch rule allowed that.
+// "Not their car" is what remains, since the events don't say what the dispatch rule allowed.
 pub spec fn is_first_reason(reason: Reason, cab: Cab, room: Int, to: Int, group: Group) -> Bool {
   (guests, bags) = (group.load.guests, group.load.bags)
   if (group.to > cab.floor) != (to > cab.floor) { return reason is :other_way }
   if room == 0 { return reason is :full }
   if guests <= room < guests + bags { return reason is :bags }
   if room < guests { return reason is :party }
-  reason is :not_their_car or (reason is :just_missed and cab.is_leaving)
+  if cab.shut_at is some(time) and time < group.arrives { return reason is :just_missed }
+  reason is :not_their_car
 }
 
 pub proof fn add_event(hotel: Hotel, groups: [Group], events: [Event], event: Event) {

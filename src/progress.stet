@@ -44,7 +44,7 @@ spec fn State.riding_steps(self, number: Int) -> Int {
   controller = @controllers.get(number) else return 0
   rider = car.riders.first() else return 0
   floors = max(rider.to - car.floor, car.floor - rider.to)
-  3 * floors + if car.is_open { 1 } else if controller.is_leaving { 0 } else { 2 }
+  3 * floors + if car.is_open { 1 } else if controller.is_leaving() { 0 } else { 2 }
 }
 
 spec fn State.fetching_steps(self, number: Int) -> Int {
@@ -138,7 +138,7 @@ pub spec fn State.is_after(self, before: State, number: Size, action: Action) ->
     and controller.has_reason_to(action, before.building, before.dispatcher)
     and lobby <= @building.cars[number].floor <= @floors
     and @controllers[number].heading == controller.heading
-    and @controllers[number].is_leaving == (action is :close and not car.riders.is_empty())
+    and @controllers[number].is_leaving() == (action is :close and not car.riders.is_empty())
     and (action is :board(_)
       or identical(@dispatcher, before.dispatcher)
       or (action is :move(way) and before.dispatcher.has_booked_at(number, car.floor, way)))

@@ -142,7 +142,7 @@ fn Simulation.book(edit self) {
   claim @dispatcher.overlooks_nobody(@building)
   claim @work() <= (old self).work()
 
-  @dispatcher.book(@building, car => @controllers[car].is_leaving)
+  @dispatcher.book(@building, car => @controllers[car].is_leaving())
   proof progress.booking_adds_no_work((old self).state(), @state())
 }
 
@@ -206,7 +206,8 @@ fn Simulation.perform(edit self, car: Size, action: Action) {
   edit controller = @controllers[car]
   controller.busy_until = event.end
   controller.closes_at = event.end + @hotel.times.hold
-  controller.is_leaving = action is :close and not @building.cars[car].riders.is_empty()
+  is_leaving = action is :close and not @building.cars[car].riders.is_empty()
+  controller.shut_at = if is_leaving { event.start } else { none }
   @events.push(event)
   proof progress.acting_lessens_work((old self).state(), @state(), car, action)
 }

@@ -21,7 +21,7 @@ pub spec fn Controller.is_at_rest(
 pub spec fn Controller.is_due(self, building: Building, action: Action, now: Duration) -> Bool {
   car = building.cars.get(@car) else return false
   match action {
-    :open => not car.is_open and not @is_leaving
+    :open => not car.is_open and not @is_leaving()
     :close => car.is_open and now >= @closes_at and has_no_arrivals(car)
     :move(way) => @heading == way
     :board(_) => has_no_arrivals(car)
@@ -35,7 +35,7 @@ spec fn has_no_arrivals(car: Car) -> Bool {
 
 // A car that's leaving is shut, and has riders who are all going on.
 pub spec fn Controller.suits(self, car: Car) -> Bool {
-  not @is_leaving or (not car.is_open and not car.riders.is_empty() and has_no_arrivals(car))
+  not @is_leaving() or (not car.is_open and not car.riders.is_empty() and has_no_arrivals(car))
 }
 
 // Only its heading has changed, and if its car is empty, that's the one that the rule gave.
@@ -59,7 +59,7 @@ pub spec fn Controller.has_reason_to(
   dispatcher: Dispatcher,
 ) -> Bool {
   car = building.cars.get(@car) else return false
-  if action is :open and (car.is_open or @is_leaving) { return false }
+  if action is :open and (car.is_open or @is_leaving()) { return false }
   if action is :close and not car.is_open { return false }
   if not car.riders.is_empty() { return true }
 

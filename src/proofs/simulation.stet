@@ -7,7 +7,7 @@ spec fn as_cab(car: Car, controller: Controller) -> Cab {
     is_open: car.is_open,
     riders: car.riders,
     free_at: controller.busy_until,
-    is_leaving: controller.is_leaving,
+    shut_at: controller.shut_at,
   }
 }
 
