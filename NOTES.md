@@ -37,7 +37,8 @@
 - A guest is passed by whenever a car leaves or goes past their floor while they wait. If several
   reasons apply, the first in the table is given. The table counts a guest once under each reason.
   "No room for bags" means that the guests would fit without them, and "party won't split" that they
-  wouldn't.
+  wouldn't. "Doors closing" means that they came after the doors began to shut on riders, whichever
+  car the rule would have given them.
 - With an even number of guests, the typical wait is the lower of the middle two. Times are shown to
   the nearest second.
 - A guest is fully red after two minutes, in every picture, and keeps their color once they board.

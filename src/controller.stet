@@ -77,21 +77,12 @@ pub fn Controller.next_action(
 }
 
 // Returns who is passed by if the car moves off now, and why.
-pub fn Controller.left_behind(self, building: Building, dispatcher: Dispatcher) -> List<Passed> {
-  // A guest has only just missed a car if the rule would have let them in.
-  claim every passed in result {
-    any group in building.waiting {
-      would_have = @is_leaving() and dispatcher.lets_in(@car, group)
-      group.id == passed.group
-        and passed.reason != if would_have { :not_their_car } else { :just_missed }
-    }
-  }
-
+pub fn Controller.left_behind(self, building: Building) -> List<Passed> {
   car = building.cars[@car]
   room = car.room()
   building.waiting.filter(group => group.from == car.floor).map(group => {
-    would_have_admitted = @is_leaving() and dispatcher.admits(@car, group)
-    reason = passing.reason(group.load, room, @is_going_the_way_of(group), would_have_admitted)
+    came_too_late = @shut_at is some(time) and time < group.arrives
+    reason = passing.reason(group.load, room, @is_going_the_way_of(group), came_too_late)
     Passed { group: group.id, reason }
   })
 }

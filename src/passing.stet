@@ -13,12 +13,12 @@ pub table Reason | label: Str {
 
 pub data Passed { group: Size, reason: Reason }
 
-// `room` is the car's free spaces. `would_have_admitted` says that it stopped here, and that the
-// dispatch rule lets these guests ride in it.
-pub fn reason(load: Load, room: Int, is_their_way: Bool, would_have_admitted: Bool) -> Reason {
+// `room` is the car's free spaces. `came_too_late` says that its doors had begun to shut on its
+// riders when these guests arrived.
+pub fn reason(load: Load, room: Int, is_their_way: Bool, came_too_late: Bool) -> Reason {
   if not is_their_way { return :other_way }
   if room == 0 { return :full }
   if load.guests > room { return :party }
   if load.spaces() > room { return :bags }
-  if would_have_admitted { :just_missed } else { :not_their_car }
+  if came_too_late { :just_missed } else { :not_their_car }
 }

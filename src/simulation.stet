@@ -237,11 +237,7 @@ fn Simulation.event_for(self, car: Size, action: Action) -> Event {
     :alight(rider) => :alighted(@building.cars[car].riders[rider])
   }
 
-  passed = if action is :move(_) {
-    @controllers[car].left_behind(@building, @dispatcher)
-  } else {
-    []
-  }
+  passed = if action is :move(_) { @controllers[car].left_behind(@building) } else { [] }
 
   event = Event { car, start: @now, end: @now + time_taken(what, @hotel.times), what, passed }
   spec cab = as_cab(@building.cars[car], @controllers[car])
