@@ -109,3 +109,10 @@ test "guests step into an empty car that's standing open, though their button ca
   expect story(run_scene(:nearest_car, scene), 0)
     == "open +0 close 1 open -0 +1 +2 close 2 3 open -1 -2 close"
 }
+
+test "an empty car is given a guest whom it will pass on the way to its first pickup" {
+  scene = "floors 9;car 4;car 4 floor 9;guests 1 at 0 from 4 to 5;guests 1 at 0 from 2 to 5"
+  run = run_scene(each(Rule.nearest_car, Rule.by_destination), scene)
+  expect story(run, 0) == "2 open +1 close 3 4 open +0 close 5 open -1 -0 close"
+  expect story(run, 1) == ""
+}
