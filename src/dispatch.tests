@@ -1,4 +1,5 @@
 import ./scenes { run_scene, story }
+import ./simulation { Run }
 
 test "a sweeping car collects those going its way, and only turns when nobody is ahead" {
   scene = "floors 5;car 4;guests 1 at 0 to 4;guests 1 at 1 from 2 to 1;guests 1 at 2 from 3 to 4;guests 1 at 3 from 5 to 1"
@@ -115,4 +116,54 @@ test "an empty car is given a guest whom it will pass on the way to its first pi
   run = run_scene(each(Rule.nearest_car, Rule.by_destination), scene)
   expect story(run, 0) == "2 open +1 close 3 4 open +0 close 5 open -1 -0 close"
   expect story(run, 1) == ""
+}
+
+// In these hotels everyone is bound for the same end of the shaft, and any car holds them all.
+const top = 7
+
+type Landing = Int where 1 < it < top
+type Floor = Int where 1 <= it <= top
+type Second = Int where 0 <= it <= 30
+
+fn call(at: Int, from: Int, to: Int) -> Text { "guests 1 at {at} from {from} to {to}" }
+
+// Whether the car ever moves from this floor toward that one.
+fn leaves_toward(run: Run, car: Size, first_floor: Int, from: Int, to: Int) -> Bool {
+  var floor = first_floor
+  for event in run.events {
+    if event.car != car { continue }
+    :moved(next) = event.what else continue
+    if floor == from and toward(floor, next) == toward(from, to) { return true }
+    floor = next
+  }
+
+  false
+}
+
+test "a lone car with room refuses nobody who is going its way" (
+  first_floor: Floor,
+  calls: List<(Second, Landing)>,
+) {
+  to = each(1, top)
+  lines = calls.map(((at, from)) => call(at, from, to))
+  scene = "floors {top};car {calls.size + 1} floor {first_floor};{lines.join(";")}"
+  passed = run_scene(each(Rule.all), scene).events.flat_map(event => event.passed)
+  expect passed.all(one => one.reason is :other_way | :just_missed)
+}
+
+test "a second caller is given the first one's car if it's coming their way anyway" {
+  (floors, to) = ([each(1..=top), each(1..=top)], each(1, top))
+  (first, second) = (each(2..top), each(2..top))
+  rule = each(Rule.nearest_car, Rule.by_destination)
+
+  // Watching the first caller's trip alone shows which car they get, and where it goes.
+  scene = "floors {top};car 2 floor {floors[0]};car 2 floor {floors[1]};{call(0, first, to)}"
+  alone = run_scene(rule, scene)
+  busy = alone.events[0].car
+  is_coming = leaves_toward(alone, busy, floors[busy], second, to)
+  closest = [0, 1].min_by(car => (floors[car] - second).abs())
+  shares = second == first or (is_coming and (rule is :by_destination or closest == busy))
+
+  both = run_scene(rule, "{scene};{call(0, second, to)}")
+  expect both.events.all(event => event.car == busy) == shares
 }
