@@ -27,7 +27,10 @@ pub fn Trip.add(edit self, group: Group) {
   @room -= group.load.spaces()
   @directions.add(group.direction())
   @destinations.add(group.to)
-  @start = @start else group.from
+
+  // A free car sets off from where it is, unless it has to go back for the group.
+  @start = @start
+    else if group.direction().distance(@floor, group.from) >= 0 { @floor } else { group.from }
 }
 
 pub fn Trip.is_free(self) -> Bool { @start is none }
