@@ -24,3 +24,8 @@ test "everyone keeps their own bags when a party is divided" (guests: Few, bags:
   room = party.first_guest().spaces() + spare - 1
   expect party.carloads(room).flat_map(load => load.one_by_one()) == party.one_by_one()
 }
+
+test "a party with uneven luggage isn't split more than it has to be" {
+  expect of(12, 6).carloads(9) == [of(5, 4), of(7, 2)]
+  expect of(8, 12).carloads(10) == [of(4, 6), of(4, 6)]
+}
