@@ -29,3 +29,26 @@ test "a party with uneven luggage isn't split more than it has to be" {
   expect of(12, 6).carloads(9) == [of(5, 4), of(7, 2)]
   expect of(8, 12).carloads(10) == [of(4, 6), of(4, 6)]
 }
+
+// Tries every way to seat guests who take these spaces, given each car's free spaces.
+fn can_seat(guests: [Int], free: [Int]) -> Bool {
+  guest = guests.first() else return true
+  for car, spaces in free {
+    // Cars with the same room are alike, so one of them is enough.
+    if spaces < guest or free[..car].has(spaces) { continue }
+    var after = copy free
+    after[car] -= guest
+    if can_seat(guests[1..], after) { return true }
+  }
+
+  false
+}
+
+test "no party could have ridden in fewer parts" {
+  party = of(each(1..=12), each(0..=26))
+  guests = party.one_by_one().map(one => one.spaces())
+  for room in guests[0]..=16 {
+    parts = party.carloads(room)
+    expect not can_seat(guests, List.filled(parts.size - 1, room))
+  }
+}
