@@ -25,8 +25,8 @@
 - Of those whom the rule lets into a car, whoever has waited longest boards first, but a group that
   doesn't fit holds nobody up. So a large party can wait while later guests go. Under
   group-by-destination, so can a guest who hasn't been given that car yet.
-- A party that's too large fills the biggest car, and then the next, so 12 may ride as 8 + 4. Each
-  part then stays together.
+- A party that's too large rides in as few parts as the biggest car allows. Each in turn is as full
+  as that leaves possible, so 12 may ride as 8 + 4. Each part then stays together.
 - Bags are shared as evenly as they can be among a line's guests, and stay with their owners.
 - A bus's parties insist on riding together like any other, and are split and reported in the same way.
 - The rules know how much room a group needs, so no car is sent for a group that it can't hold.

@@ -62,7 +62,8 @@ the hotel as it was read to each guest's times. Reading the words and drawing th
 - Each `guests` or `party` line, and each party on a bus, becomes groups of its own, which keep its
   name, its time and its two floors. There are no other groups, and no guest or bag is lost.
 - A party that fits the biggest car is one group. Just those that don't are listed for the report,
-  once each, with the very parts that they ride in.
+  once each, with the very parts that they ride in. That there are as few parts as there could be is
+  only tested.
 - If a description is accepted, its cars and guests are on floors that exist, and every group fits
   some car.
 

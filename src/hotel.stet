@@ -76,7 +76,7 @@ spec fn GuestList.tickets(self) -> [Ticket] {
 
 // A party rides in as few parts as it has to, and anyone else rides alone.
 spec fn Arrival.loads(self, room: Size) -> [Load] {
-  if @is_party { @load.parts(room) } else { @load.shares() }
+  if @is_party { @load.carloads(room) } else { @load.shares() }
 }
 
 spec fn Arrival.tickets(self, room: Size) -> [Ticket] {

@@ -17,23 +17,6 @@ pub spec fn Load.shares(self) -> [Load] {
   })
 }
 
-// Each of these joins the load before it if there's room, and otherwise starts another.
-spec fn packed(ones: [Load], room: Size) -> [Load] {
-  one = ones.last() else return []
-  before = packed(ones[..ones.size - 1], room)
-  if before.last() is some(last) and last.guests + last.bags + one.guests + one.bags <= room {
-    before[..before.size - 1]
-      + [Load { guests: last.guests + one.guests, bags: last.bags + one.bags }]
-  } else {
-    before + [one]
-  }
-}
-
-// The loads in which a party rides, if the biggest car has `room` spaces.
-pub spec fn Load.parts(self, room: Size) -> [Load] {
-  if @guests + @bags <= room { [self] } else { packed(@shares(), room) }
-}
-
 // Returns each guest alone, with their share of the bags.
 pub fn Load.one_by_one(self) -> List<Load> {
   claim result == @shares()
@@ -52,11 +35,15 @@ pub fn Load.one_by_one(self) -> List<Load> {
   ones
 }
 
-// Returns the loads in which a party rides, if the biggest car has `room` spaces. A party that
-// doesn't fit fills one car after another, and everyone keeps their own bags.
+// These are some of the party's guests, with their own bags.
+spec fn Load.is_some_of(self, party: Load) -> Bool {
+  @guests * (party.bags / party.guests) <= @bags <= @guests * party.bags.ceil_div(party.guests)
+}
+
+// Returns the loads in which a party rides, if the biggest car has `room` spaces. They're as few as
+// they can be, and each in turn is as full as that allows.
 pub fn Load.carloads(self, room: Size) -> List<Load> {
   require @first_guest().spaces() <= room
-  claim result == @parts(room)
 
   // A party that fits stays together.
   claim if @guests + @bags <= room { result == [self] }
@@ -65,20 +52,70 @@ pub fn Load.carloads(self, room: Size) -> List<Load> {
   claim result.sum(load => load.guests) == @guests and result.sum(load => load.bags) == @bags
   claim every load in result { load.guests + load.bags <= room }
 
-  if @spaces() <= room { return [self] }
+  // Nobody has more or fewer bags than a guest of this party does.
+  claim every load in result { load.is_some_of(self) }
 
-  var loads = List<Load>()
-  ones = @one_by_one()
-  for done, one in ones {
-    invariant loads.sum(load => load.guests) == done
-    invariant loads == packed(ones[..done], room)
+  cars = @cars_needed(room)
+  var loads = List<Load>(), rest = self
+  while rest.spaces() > room {
+    invariant loads.sum(load => load.guests) + rest.guests == @guests
+    invariant loads.sum(load => load.bags) + rest.bags == @bags
+    invariant rest.is_some_of(self)
+    invariant every load in loads { load.is_some_of(self) and load.guests + load.bags <= room }
+    invariant if @guests + @bags <= room { loads.is_empty() and rest == self }
+    decreases rest.guests
 
-    if edit loads.last() is some(last) and last.spaces() + one.spaces() <= room {
-      last = Load { guests: last.guests + 1, bags: last.bags + one.bags }
-    } else {
-      loads.push(one)
-    }
+    first = rest.fullest_carload(room, cars_after: cars - loads.size - 1)
+    loads.push(first)
+    rest = rest.without(first)
   }
 
-  loads
+  loads + [rest]
+}
+
+fn Load.without(self, part: Load) -> Load {
+  Load { guests: @guests - part.guests, bags: @bags - part.bags }
+}
+
+fn Load.cars_needed(self, room: Size) -> Int {
+  for cars in 1..@guests {
+    if @fits_in(cars, room) { return cars }
+  }
+
+  @guests
+}
+
+// Sharing the guests evenly among the cars leaves the most room that their bags can use.
+fn Load.fits_in(self, cars: Int, room: Size) -> Bool {
+  (each, extra) = (@guests / cars, @guests % cars)
+  fullest = @guests.ceil_div(cars)
+  fullest + @fewest_bags(fullest) <= room
+    and @bags <= extra * @most_bags(each + 1, room) + (cars - extra) * @most_bags(each, room)
+}
+
+// The fewest bags that this many of the guests could have.
+fn Load.fewest_bags(self, guests: Int) -> Int { guests * (@bags / @guests) }
+
+// The most bags that this many of the guests could take into a car.
+fn Load.most_bags(self, guests: Int, room: Size) -> Int {
+  min(guests * @first_guest().bags, room - guests)
+}
+
+// Fills a car as far as it can, so that those who are left still fit in `cars_after` more. The
+// fewest guests win a tie.
+fn Load.fullest_carload(self, room: Size, cars_after: Int) -> Load {
+  claim result.guests < @guests and result.bags <= @bags and result.guests + result.bags <= room
+  claim result.is_some_of(self) and @without(result).is_some_of(self)
+
+  var choices = List<Load>()
+  for guests in 1..min(@guests, room + 1) {
+    bags = min(@most_bags(guests, room), @bags - @fewest_bags(@guests - guests))
+    others_can_carry = (@guests - guests) * @first_guest().bags
+    if bags < @fewest_bags(guests) or bags + others_can_carry < @bags { continue }
+
+    choice = Load { guests, bags }
+    if @without(choice).fits_in(cars_after, room) { choices.push(choice) }
+  }
+
+  choices.max_by(choice => choice.spaces()) else panic("these guests fit in this car and the rest")
 }

@@ -22,7 +22,8 @@ type Few = Int where 1 <= it <= 30
 test "everyone keeps their own bags when a party is divided" (guests: Few, bags: Few, spare: Few) {
   party = of(guests, bags - 1)
   room = party.first_guest().spaces() + spare - 1
-  expect party.carloads(room).flat_map(load => load.one_by_one()) == party.one_by_one()
+  riders = party.carloads(room).flat_map(load => load.one_by_one())
+  expect riders.sorted_by(one => -one.bags) == party.one_by_one()
 }
 
 test "a party with uneven luggage isn't split more than it has to be" {
