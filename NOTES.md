@@ -9,6 +9,15 @@
   is refused, with the line's number.
 - **What is a "typical" wait?** The median over guests, from reaching the landing to starting to
   step into a car.
+- **Should an empty car be given a guest on its way to a caller who is going the other way?** It
+  isn't. Coming down for the lobby's up button, it passes a guest going down if another car was free
+  to be called, however far off. Taking them would shorten their wait and lengthen the lobby's.
+- **Should the picture replace a file that isn't an SVG?** It replaces any file but its own
+  description, so `a.txt b.txt` loses b.txt. It could refuse, or ask for a name that ends in .svg.
+- **Should `named Bob bags 2` be refused?** It's read as a guest called "Bob bags 2", with no bags.
+  Refusing it would catch the slip, but also names such as "the party from 3M".
+- **Is a whole day's film wanted?** A browser can't open one of several thousand guests (see
+  README.md). The film could be limited to a stretch of time, with the table still covering it all.
 
 ## Rules that must always hold
 1. Every guest is in exactly one place, and in the end that is the floor they asked for.

@@ -52,6 +52,9 @@ output can't be written.
   whose floors are closest to its stops. A guest with no car yet may ride along in one that will
   have dropped them off by its first pickup.
 
+Under the first and last rules, a car is only given a guest whose floor is on its way, and only if
+all its riders and callers are going the same way as that guest.
+
 ## What's proved, and what's tested
 
 A description is read into a guest list. Each rule's run leaves a record of every move, door and
@@ -93,7 +96,8 @@ the hotel as it was read to each guest's times. Reading the words and drawing th
 
 **Only tested:**
 - That a description means what this page says, and who is on a bus.
-- That each rule chooses cars as it's described above, by hand-worked scenes.
+- That each rule chooses cars as it's described above, by hand-worked scenes, and by trying callers
+  and cars on every floor of a small hotel.
 - That a car doesn't dawdle between steps, and that the same description gives the same result. A
   separate model replays generated hotels of 2 to 12 floors to check these, and the record's rules.
 - That the right numbers reach the table's cells, and the wording of the report.
@@ -105,5 +109,7 @@ the hotel as it was read to each guest's times. Reading the words and drawing th
 ## Size
 
 A busload takes a few milliseconds. Time and memory grow with the square of the crowd that's waiting
-at once: 5,000 guests in one lobby take about 2 seconds, and 30,000 take 20 seconds and over 2 GB.
-The SVG grows by about 5 KB a guest.
+at once: 5,000 guests with bags in one lobby take a few seconds, and 30,000 take over a minute and
+2 GB. The SVG grows by about 5 KB a guest, and a browser is the tighter limit: Chromium took 6 seconds
+to show 1,000 guests and 20 for 2,000, and hadn't shown 6,000 after two minutes. A `--still` of those
+opened at once.
