@@ -52,8 +52,8 @@ output can't be written.
   whose floors are closest to its stops. A guest with no car yet may ride along in one that will
   have dropped them off by its first pickup.
 
-Under the first and last rules, a car is only given a guest whose floor is on its way, and only if
-all its riders and callers are going the same way as that guest.
+Under the first and last rules, a busy car is only given a guest who is waiting ahead of it, and
+only if all its riders and callers are going the same way as that guest.
 
 ## What's proved, and what's tested
 
