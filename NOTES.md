@@ -1,23 +1,10 @@
 # Notes
 
 ## Open questions about the spec
-- **How much room does luggage take?** A car's capacity is counted in spaces. A guest takes one, and
-  so does each bag. Weight isn't modeled.
-- **What is "too large for any car"?** Too large for even the biggest. A party that fits only the
-  biggest car waits for that car, however many smaller ones come.
-- **What if one guest has more bags than any car holds?** A guest can't be split, so the description
-  is refused, with the line's number.
-- **What is a "typical" wait?** The median over guests, from reaching the landing to starting to
-  step into a car.
-- **Should an empty car be given a guest on its way to a caller who is going the other way?** It
-  isn't. Coming down for the lobby's up button, it passes a guest going down if another car was free
-  to be called, however far off. Taking them would shorten their wait and lengthen the lobby's.
 - **Should the picture replace a file that isn't an SVG?** It replaces any file but its own
   description, so `a.txt b.txt` loses b.txt. It could refuse, or ask for a name that ends in .svg.
 - **Should `named Bob bags 2` be refused?** It's read as a guest called "Bob bags 2", with no bags.
   Refusing it would catch the slip, but also names such as "the party from 3M".
-- **Is a whole day's film wanted?** A browser can't open one of several thousand guests (see
-  README.md). The film could be limited to a stretch of time, with the table still covering it all.
 
 ## Rules that must always hold
 1. Every guest is in exactly one place, and in the end that is the floor they asked for.
@@ -31,9 +18,19 @@
 8. A run ends, and a car never goes below the lobby or above the top floor.
 
 ## Other rules that a user would notice
+- A car's capacity is counted in spaces. A guest takes one, and so does each bag. Weight isn't modeled.
+- "Too large for any car" means too large for even the biggest. A party that fits only the biggest
+  car waits for that car, however many smaller ones come.
+- A guest can't be split, so one with more bags than any car holds is refused, with the line's number.
+- A "typical" wait is the median over guests, from reaching the landing to starting to step into a
+  car. With an even number of guests, it's the lower of the middle two.
+- An empty car may pass a guest on its way to a caller who is going the other way. Coming down for
+  the lobby's up button, it passes a guest going down if another car was free, however far off.
+- A film covers the whole run, however long or crowded that is.
 - Of those whom the rule lets into a car, whoever has waited longest boards first, but a group that
   doesn't fit holds nobody up. So a large party can wait while later guests go. Under
-  group-by-destination, so can a guest who hasn't been given that car yet.
+  group-by-destination, so can a guest who hasn't been given that car yet, and they may then board
+  it after a later guest at the same stop.
 - A party that's too large rides in as few parts as the biggest car allows. Each in turn is as full
   as that leaves possible, so 12 may ride as 8 + 4. Each part then stays together.
 - Bags are shared as evenly as they can be among a line's guests, and stay with their owners.
@@ -48,8 +45,7 @@
   "No room for bags" means that the guests would fit without them, and "party won't split" that they
   wouldn't. "Doors closing" means that they came after the doors began to shut on riders, whichever
   car the rule would have given them.
-- With an even number of guests, the typical wait is the lower of the middle two. Times are shown to
-  the nearest second.
+- Times are shown to the nearest second.
 - A guest is fully red after two minutes, in every picture, and keeps their color once they board.
 - A description with no guests is refused, and so is a picture that would replace its description.
 - So that no sum overflows, a count is at most 1,000,000, `at` and `over` at most 1,000 hours, and
