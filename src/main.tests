@@ -72,6 +72,24 @@ test "each failure has its message and exit code" with scenarios {
   })
 }
 
+test "a setting after `named` is a mistake in the description" with scenarios {
+  (lines, word) = each(
+    ("party 4 at 0 to 6 named the Okafors bags 4\nparty 2 at 0 to 4 named the Lees", "bags"),
+    ("guests 2 at 0 to 3 named a late diner from 5", "from"),
+    ("bus 20 at 0:15 bags 12 named Alpine Tours over 2:00", "over"),
+  )
+
+  with_tool(() => {
+    write_file("late", "floors 6\ncar 8\n{lines}\n")
+    expect run_command("late out.svg") == CommandResult {
+      exit_code: 1,
+      stderr: "elevators: late:3: `named` has to come last, but `{word}` follows it\n",
+    }
+
+    expect read_file("out.svg") is none
+  })
+}
+
 test "a reader that goes away ends the tool with 141" with scenarios {
   with_tool(() => {
     process = start_command("inn out.svg")
