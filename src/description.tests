@@ -1,3 +1,5 @@
+import random
+
 test "every kind of line is read, in any order" {
   text = """
     # The guests come first here.
@@ -86,4 +88,78 @@ test "a damaged description is read or refused, and never panics" (position: u16
   index = Int(position) % bytes.size
   if new_byte is some(byte) { bytes[index] = byte } else { bytes.truncate(index) }
   _ = (parse(bytes.utf8_lossy()) catch _ { return }).guest_list()
+}
+
+// Every setting that a line with a name can have.
+fn settings_of(keyword: Str) -> List<Text> {
+  if keyword == "bus" {
+    return ["at 0:15", "over 2:00", "bags 3", "parties 2", "seed 7"]
+  }
+
+  ["at 0:15", "from 2", "to 4", "bags 3"]
+}
+
+fn misplaced(word: Str) -> Text { "`named` has to come last, but `{word}` follows it" }
+
+test "wherever `named` is among the settings, none of them is lost" (seed: Int) {
+  keyword = each("guests", "party", "bus")
+  var settings = settings_of(keyword), rng = random.new(seed)
+  rng.shuffle(edit settings)
+  for place in 0..=settings.size {
+    (before, after) = (settings[..place].join(" "), settings[place..].join(" "))
+    expected = if after.is_empty() { "nothing" } else { misplaced(after.cut(' ').0) }
+    expect mistake_in("{keyword} 2 {before} named the Lees {after}") == expected
+  }
+}
+
+// Returns the name of a third line's guests.
+fn name_in(third: Str) -> Text { parse("floors 5\ncar 4\n{third}").arrivals[0].name }
+
+const values: List<Text> = [
+  "4", "0", "007", "+4", "-4", "1000001", "99999999999999999999", "-99999999999999999999", "2.5",
+  "7:30", "1:02:03.5", "1001:00:00", "99999999999999999999:00", "99999999999999999999.5",
+]
+
+const other_words: List<Text> = ["3M", "four", "4,", "4.", "1,000", "7:30pm", "1:5", "1:60", "-"]
+
+test "a name is kept as it is, unless it has a value for a setting that its line hasn't given" {
+  keyword = each("guests", "party", "bus")
+  word = each(
+    "at",
+    "from",
+    "to",
+    "bags",
+    "over",
+    "parties",
+    "seed",
+    "Bags",
+    "handbags",
+    "party",
+    "floor",
+  )
+  is_its_setting = settings_of(keyword).any(setting => setting.starts_with("{word} "))
+  full = "{keyword} 2 {settings_of(keyword).join(" ")}"
+  short =
+    "{keyword} 2 {settings_of(keyword).filter(setting => not setting.starts_with(word)).join(" ")}"
+  for next in values + other_words {
+    for name in ["{word} {next}", "the {word} {word} {next} club"] {
+      expect name_in("{full} named {name}") == name
+      if is_its_setting and values.has(next) {
+        expect mistake_in("{short} named {name}") == misplaced(word)
+      } else if is_its_setting and (word == "at" or word == "to") {
+        expect mistake_in("{short} named {name}") == "`{word}` is missing"
+      } else {
+        expect name_in("{short} named {name}") == name
+      }
+    }
+  }
+}
+
+test "a setting's word needs its value directly after it to count" {
+  name = each("4 bags", "bags of 4", "bags")
+  expect name_in("party 2 at 0 to 3 named {name}") == name
+}
+
+test "the hotel's name may have any words" {
+  expect parse("floors 2\ncar 1\nhotel Inn named at 5 floors 9").name == "Inn named at 5 floors 9"
 }
