@@ -35,9 +35,17 @@ Point at a guest for their story. A viewer that can't animate shows the most cro
 | `party` | The same, but they insist on riding together. | The same |
 | `bus` | How many walk into the lobby `over` this long, in `parties` of up to this size, bound for floors that the `seed` picks. | `over` (0:30), `bags` (0), `parties` (4), `seed` (1), `named` |
 
-A time is seconds, M:SS or H:MM:SS. `named` takes the rest of its line. The exit code is 1 for a
-mistake in the description, 2 for a wrong command line or a file that can't be read, and 3 if the
-output can't be written.
+A time is seconds, M:SS or H:MM:SS.
+
+`named` takes the rest of its line, so it has to come last. A name is refused if it has one of its
+line's setting words directly before a whole number or a time, in range or not, unless the line gave
+that setting before `named`. The words are `at`, `from`, `to` and `bags` for `guests` and `party`,
+and `at`, `over`, `bags`, `parties` and `seed` for `bus`. Only whole words in lower case count. So
+`named the Okafors bags 4` is a mistake, "the party from 3M" is a name, and so is "the couple from
+412" on a line that has its own `from`. The `hotel` line's title can be anything.
+
+The exit code is 1 for a mistake in the description, 2 for a wrong command line or a file that can't
+be read, and 3 if the output can't be written.
 
 ## The rules
 

@@ -1,22 +1,33 @@
 // Times as people write them: 45, 2.5, 1:30 or 9:15:00.
 
-// Reads seconds, with up to three decimal places, after optional hours and minutes. Returns none
-// for anything else, or for a time that's too long for a Duration.
-pub fn parse(text: Str) -> Duration? {
+// Whether the text is written as a time, however long: seconds, with up to three decimal places,
+// after optional hours and minutes.
+pub fn is_time(text: Str) -> Bool {
   (whole, fraction) = text.cut('.')
-  parts = whole.split(':').list()
-  if parts.size > 3 { return none }
+  if fraction is some(digits) and not (is_digits(digits) and digits.size <= 3) { return false }
 
+  parts = whole.split(':').list()
+  1 <= parts.size <= 3
+    and parts.all(is_digits)
+    and parts[1..].all(part => part.size == 2 and part < "60")
+}
+
+fn is_digits(text: Str) -> Bool {
+  not text.is_empty() and text.bytes.all(byte => byte.is_digit())
+}
+
+// Returns none for what isn't a time, or for a time that's too long for a Duration.
+pub fn parse(text: Str) -> Duration? {
+  if not is_time(text) { return none }
+
+  (whole, fraction) = text.cut('.')
   var seconds = 0
-  for position, part in parts {
-    number = try Int.of(try part.to_u64())
-    if position > 0 and (part.size != 2 or number >= 60) { return none }
-    seconds = try (try seconds.checked_mul(60)).checked_add(number)
+  for part in whole.split(':') {
+    seconds = try (try seconds.checked_mul(60)).checked_add(try part.to_int())
   }
 
   time = try Duration.checked_from_micros(try seconds.checked_mul(1_000_000))
   digits = fraction else return time
-  if not (1 <= digits.size <= 3) { return none }
   time + Duration.from_ms(Int(try digits.pad_end(3, '0').to_u64()))
 }
 
@@ -37,11 +48,12 @@ expect show(7499ms) == "0:07" and show(59500ms) == "1:00" and show(1h + 2m + 3s)
 
 test "what isn't a time is refused" {
   text = each("", "-1", "1:5", "1:60", ":30", "1.", ".5", "1.2345", "1:00:00:00", "2s", "1e3")
-  expect parse(text) is none
+  expect not is_time(text) and parse(text) is none
 }
 
 test "a huge time is refused" {
-  expect parse(each("9999999999999", "9".repeat(19)[..])) is none
+  text = "9".repeat(each(13, 19))
+  expect is_time(text) and parse(text) is none
 }
 
 test "a time that's shown reads back" (seconds: u32) {

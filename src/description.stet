@@ -108,6 +108,7 @@ fn read_car(edit line: Line, floors: Int) -> CarPlan {
 }
 
 fn read_arrival(edit line: Line, building: Hotel, is_party: Bool) -> Arrival {
+  line.expect_name_last(["at", "from", "to", "bags"])
   load = read_load(edit line, building)
   at = line.time("at", max_clock_time) else fail line.missing("at")
   from = line.count("from", lobby, building.floors) else lobby
@@ -120,6 +121,7 @@ fn read_arrival(edit line: Line, building: Hotel, is_party: Bool) -> Arrival {
 }
 
 fn read_bus(edit line: Line, building: Hotel) -> Bus {
+  line.expect_name_last(["at", "over", "bags", "parties", "seed"])
   Bus {
     load: read_load(edit line, building),
     at: line.time("at", max_clock_time) else fail line.missing("at"),

@@ -112,8 +112,10 @@ test "wherever `named` is among the settings, none of them is lost" (seed: Int) 
   }
 }
 
-// Returns the name of a third line's guests.
-fn name_in(third: Str) -> Text { parse("floors 5\ncar 4\n{third}").arrivals[0].name }
+// Returns the name that a third line gives, without the number that a bus adds for each party.
+fn name_in(third: Str) -> Text {
+  parse("floors 5\ncar 4\n{third}").arrivals[0].name.trim_suffix(", party 1")
+}
 
 const values: List<Text> = [
   "4", "0", "007", "+4", "-4", "1000001", "99999999999999999999", "-99999999999999999999", "2.5",

@@ -49,6 +49,27 @@ pub fn Line.time(edit self, name: Str, longest: Duration) -> Duration? {
   )
 }
 
+// A name takes the rest of its line, so it would swallow any of these settings that came after it.
+// Call this before they're read, while the line still knows which ones it gave.
+pub fn Line.expect_name_last(self, settings: [Text]) {
+  name = @unread.get("named") else return
+  words = name.words().list()
+  for at in 1..words.size {
+    word = words[at - 1]
+    if settings.has(word) and not @unread.has(word) and is_value(words[at]) {
+      fail @mistake("`named` has to come last, but `{word}` follows it")
+    }
+  }
+}
+
+// Whether the word is written as a whole number or a time, in range or not.
+fn is_value(word: Str) -> Bool { is_whole_number(word) or clock.is_time(word) }
+
+fn is_whole_number(word: Str) -> Bool {
+  _ = word.parse_int() catch reason { return reason is not :malformed }
+  true
+}
+
 pub fn Line.expect_end(self) {
   if @unread.keys().first() is some(name) { fail @mistake("a `{@keyword}` line has no `{name}`") }
 }

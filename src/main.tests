@@ -90,6 +90,50 @@ test "a setting after `named` is a mistake in the description" with scenarios {
   })
 }
 
+test "names that only look like settings are kept" with scenarios {
+  hotel = """
+    floors 5
+    car 2
+    party 2 at 0 to 3 named the party from 3M
+    party 2 at 0 from 4 to 1 named the couple from 412
+    guests 1 at 0 to 2 named top seed 2 From 9
+    party 3 at 0 to 5 named dinner at 7:30
+    """
+
+  expected = """
+    The hotel: 5 floors, 1 car, 8 guests
+
+                             Nearest car  Keep sweeping  Group by destination
+    Typical wait                    0:26           0:26                  0:26
+    9 in 10 wait at most            1:24           1:24                  1:24
+    Worst wait                      1:24           1:24                  1:24
+    Typical wait and ride           0:43           0:43                  0:43
+    Worst wait and ride             1:43           1:43                  1:43
+    Last guest delivered at         1:43           1:43                  1:43
+
+    Guests passed by                   4              4                     4
+      going the other way              0              0                     0
+      car full                         4              4                     4
+      no room for bags                 0              0                     0
+      party won't split                0              0                     0
+      doors closing                    0              0                     0
+      not their car                    0              0                     0
+
+    Who waited longest
+      Nearest car: dinner at 7:30 (2 guests), from floor 1 to 5, waited 1:24. Passed by: car full (2).
+      Keep sweeping: dinner at 7:30 (2 guests), from floor 1 to 5, waited 1:24. Passed by: car full (2).
+      Group by destination: dinner at 7:30 (2 guests), from floor 1 to 5, waited 1:24. Passed by: car full (2).
+
+    Parties too large for any car
+      dinner at 7:30 (3 guests) would need 3 spaces, and had to split into 2 + 1.
+
+    """
+  with_tool(() => {
+    write_file("names", hotel)
+    expect run_command("names out.svg") == CommandResult { stdout: expected }
+  })
+}
+
 test "a reader that goes away ends the tool with 141" with scenarios {
   with_tool(() => {
     process = start_command("inn out.svg")
