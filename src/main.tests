@@ -170,6 +170,24 @@ test "a run that fails leaves the files as they were" with scenarios {
   })
 }
 
+const before = """
+  floors 6
+  car 8
+  party 4 at 0 to 6 bags 4 named the Okafors
+  party 2 at 0 to 4 named the Lees
+  """
+
+test "a second description isn't taken for the picture" with scenarios {
+  after = before.replace("car 8", "car 12")
+  with_tool(() => {
+    write_file("before.txt", before)
+    write_file("after.txt", after)
+    result = run_command("before.txt after.txt")
+    expect read_file("after.txt") == after
+    expect result.exit_code == 2 and result.stdout == "" and result.stderr.contains(".svg")
+  })
+}
+
 test "the picture reports the split party, and escapes names" with scenarios {
   with_tool(() => {
     write_file("odd", inn.replace("the choir", "<b>Tom & Jo</b>"))
