@@ -1,5 +1,6 @@
 // The command: reads a description, runs each dispatch rule on it, and reports the waits.
 import cli
+import file_details
 import io
 import system
 import ./clock
@@ -7,6 +8,19 @@ import ./comparison { Comparison }
 import ./description
 import ./picture
 import ./report
+
+// The command only writes under a name that ends in .svg. If that's a link, so does the file's own.
+claim before io.save(path, _, _) { ends_in_svg(path.display().bytes) }
+
+claim before io.save(path, _, _) {
+  last file_details.resolve_link(path) returned target and ends_in_svg(target.display().bytes)
+}
+
+claim never uses files except [files.read, io.save]
+
+spec fn ends_in_svg(name: [u8]) -> Bool {
+  name.size >= 4 and name[name.size - 4..] is ['.', 's' | 'S', 'v' | 'V', 'g' | 'G']
+}
 
 type Speed = Int where 1 <= it <= 1_000_000
 type ClockTime = Text where clock.parse(it) is not none, "has to be a time such as 45 or 1:30"

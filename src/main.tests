@@ -188,6 +188,66 @@ test "a second description isn't taken for the picture" with scenarios {
   })
 }
 
+test "any name that ends in .svg takes the picture, whether or not it exists" with scenarios {
+  name = "{each("after", "after.txt", "")}.{each("s", "S")}{each("v", "V")}{each("g", "G")}"
+  expected = """
+    The hotel: 6 floors, 1 car, 6 guests with 4 bags
+
+                             Nearest car  Keep sweeping  Group by destination
+    Typical wait                    0:02           0:02                  0:02
+    9 in 10 wait at most            0:08           0:08                  0:08
+    Worst wait                      0:08           0:08                  0:08
+    Typical wait and ride           0:42           0:42                  0:42
+    Worst wait and ride             0:42           0:42                  0:42
+    Last guest delivered at         0:42           0:42                  0:42
+
+    Guests passed by                   0              0                     0
+      going the other way              0              0                     0
+      car full                         0              0                     0
+      no room for bags                 0              0                     0
+      party won't split                0              0                     0
+      doors closing                    0              0                     0
+      not their car                    0              0                     0
+
+    Who waited longest
+      Nearest car: the Lees (2 guests), from floor 1 to 4, waited 0:08. Never passed by.
+      Keep sweeping: the Lees (2 guests), from floor 1 to 4, waited 0:08. Never passed by.
+      Group by destination: the Lees (2 guests), from floor 1 to 4, waited 0:08. Never passed by.
+
+    """
+  with_tool(() => {
+    write_file("after.txt", before.replace("car 8", "car 12"))
+    if each(false, true) { write_file(name, "old") }
+    expect run_command("after.txt {name}") == CommandResult { stdout: expected }
+    expect read_file(name) is some(saved) and saved.starts_with("<svg")
+  })
+}
+
+test "any other name is a wrong command line, whatever the description is like" with scenarios {
+  name = each(
+    "out",
+    "svg",
+    "outsvg",
+    "out.sv",
+    "out.svgz",
+    "out.svg.txt",
+    "out.svg.",
+    "a.svg/out",
+    "öö.ſvg",
+  )
+  contents: Text? = each(none, "mine")
+  with_tool(() => {
+    write_file("bad", "floors 0")
+    if contents is some(text) { write_file(name, text) }
+    expect run_command("{each("inn", "bad", "missing")} {name}") == CommandResult {
+      exit_code: 2,
+      stderr: "elevators: the picture's name has to end in .svg\n",
+    }
+
+    expect read_file(name) == contents
+  })
+}
+
 test "the picture reports the split party, and escapes names" with scenarios {
   with_tool(() => {
     write_file("odd", inn.replace("the choir", "<b>Tom & Jo</b>"))

@@ -28,3 +28,20 @@ expect_text err 'no such file or folder'
 
 expect_exit 0 "$PROGRAM" --help
 expect_text out usage
+
+# A save follows links, so the file at the end of them needs the right name too.
+echo mine > notes.txt
+ln -s notes.txt link.svg
+ln -s link.svg chain.svg
+ln -s new.txt dangling.svg
+for name in link.svg chain.svg dangling.svg; do
+  expect_exit 2 "$PROGRAM" hotel.txt "$name"
+  expect_text err .svg
+  expect_text notes.txt mine
+  [ ! -s out ]
+  [ ! -e new.txt ]
+done
+
+ln -s linked.svg latest.svg
+expect_exit 0 "$PROGRAM" hotel.txt latest.svg
+expect_text linked.svg '</svg>'
