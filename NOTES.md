@@ -1,8 +1,7 @@
 # Notes
 
 ## Open questions about the spec
-- **Should the picture replace a file that isn't an SVG?** It replaces any file but its own
-  description, so `a.txt b.txt` loses b.txt. It could refuse, or ask for a name that ends in .svg.
+None.
 
 ## Rules that must always hold
 1. Every guest is in exactly one place, and in the end that is the floor they asked for.
@@ -16,6 +15,7 @@
 8. A run ends, and a car never goes below the lobby or above the top floor.
 9. A setting that's written once on a line is either used or refused, and never silently becomes part
    of a name.
+10. The command never writes a picture under a name that doesn't end in `.svg`, even through a link.
 
 ## Other rules that a user would notice
 - A car's capacity is counted in spaces. A guest takes one, and so does each bag. Weight isn't modeled.
@@ -49,6 +49,6 @@
 - A guest is fully red after two minutes, in every picture, and keeps their color once they board.
 - After a setting's word in a name, a whole number may have a sign and any number of digits. What
   couldn't be a time anywhere else, such as 1:5 or 1:60, isn't one there, and stays in the name.
-- A description with no guests is refused, and so is a picture that would replace its description.
+- A description with no guests is refused.
 - So that no sum overflows, a count is at most 1,000,000, `at` and `over` at most 1,000 hours, and
   each of the `times` at most an hour. `travel` has to be more than 0.

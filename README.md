@@ -8,6 +8,10 @@ of the three buildings side by side, and prints a table of typical and worst wai
     tmp/main examples/grand-meridian.txt tmp/hotel.svg --speed 10
     tmp/main examples/grand-meridian.txt tmp/jam.svg --still 1:30
 
+The picture's name has to end in `.svg`, in any mix of capitals. If it's a symbolic link, so does the
+name of the file that it leads to. Any other name is a wrong command line, and no file is made or
+changed. An existing `.svg` file is replaced, unless it's the description.
+
 Open the picture in a browser, where it loops at five times life unless you give `--speed`. Guests
 redden as they wait. When a car leaves without someone, a caption and a dot over their head say why.
 Point at a guest for their story. A viewer that can't animate shows the most crowded moment, and
@@ -102,8 +106,13 @@ the hotel as it was read to each guest's times. Reading the words and drawing th
   and passes are those in its run's record.
 - A percentile is the shortest time that covers its share of the guests.
 
+**Proved of the command** (src/main.stet):
+- It only writes under a name that ends in `.svg`. If that was a link when it looked, just before
+  saving, the file that it led to has such a name too.
+
 **Only tested:**
-- That a description means what this page says, and who is on a bus.
+- That a description means what this page says, with no setting lost in a name, and who is on a bus.
+- That every `.svg` name is accepted, and that the picture doesn't replace its description.
 - That each rule chooses cars as it's described above, by hand-worked scenes, and by trying callers
   and cars on every floor of a small hotel.
 - That a car doesn't dawdle between steps, and that the same description gives the same result. A

@@ -26,10 +26,10 @@ type Speed = Int where 1 <= it <= 1_000_000
 type ClockTime = Text where clock.parse(it) is not none, "has to be a time such as 45 or 1:30"
 
 // Runs three dispatch rules on a hotel's guests, saves an animation of them, and prints a table of
-// the waits.
+// the waits. The picture replaces any file of that name, unless it's the description.
 data Options {
   hotel: cli.File,    // the description of the hotel and its guests
-  picture: cli.File,  // the SVG file to write
+  picture: cli.File,  // the file to write, whose name has to end in .svg
   speed: Speed = 5,   // how many times faster than life it plays
   still: ClockTime?,  // draw only this moment, such as 1:30
 }
@@ -48,9 +48,18 @@ fn load(file: cli.File) -> Comparison {
   }
 }
 
+fn is_svg(path: Path) -> Bool { path.display().lower_ascii().ends_with(".svg") }
+
 fn save_picture(compared: Comparison, options: Options) {
   if io.is_same_file(options.hotel.path(), options.picture.path()) {
     fail Failure { exit_code: 2, message: "the picture would replace the description" }
+  }
+
+  if not is_svg(file_details.resolve_link(options.picture.path())) {
+    fail Failure {
+      exit_code: 2,
+      message: "the picture is a link to a file whose name doesn't end in .svg",
+    }
   }
 
   still = options.still.map(text => clock.parse(text) else panic("a ClockTime is a time"))
@@ -61,6 +70,10 @@ fn save_picture(compared: Comparison, options: Options) {
 }
 
 fn run(options: Options) {
+  if not is_svg(options.picture.path()) {
+    fail Failure { exit_code: 2, message: "the picture's name has to end in .svg" }
+  }
+
   compared = load(options.hotel)
   save_picture(compared, options) catch io.Error(e) {
     fail Failure { exit_code: 3, message: "the picture wasn't saved: {e}" }

@@ -69,6 +69,7 @@ test "each failure has its message and exit code" with scenarios {
       == CommandResult { exit_code: 2, stderr: "elevators: \"x\": no such file or folder\n" }
     expect run_command("").exit_code == 2
     expect run_command("--help").stdout.contains("usage")
+    expect run_command("--help").stdout.contains("has to end in .svg")
   })
 }
 
@@ -156,12 +157,14 @@ test "the picture is animated, unless a still is asked for" with scenarios {
 
 test "a run that fails leaves the files as they were" with scenarios {
   with_tool(() => {
-    expect run_command("inn ./inn") == CommandResult {
+    write_file("inn.svg", inn)
+    expect run_command("inn.svg ./inn.svg") == CommandResult {
       exit_code: 2,
       stderr: "elevators: the picture would replace the description\n",
     }
 
-    expect read_file("inn") == inn
+    expect read_file("inn.svg") == inn
+    expect run_command("inn ./inn").exit_code == 2 and read_file("inn") == inn
 
     write_file("out.svg", "old")
     write_file("bad", "floors 0")
