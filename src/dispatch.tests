@@ -1,3 +1,4 @@
+import random
 import ./scenes { run_scene, story }
 import ./simulation { Run }
 
@@ -166,4 +167,40 @@ test "a second caller is given the first one's car if it's coming their way anyw
 
   both = run_scene(rule, "{scene};{call(0, second, to)}")
   expect both.events.all(event => event.car == busy) == shares
+}
+
+// Seats the first `early` guests, and then whoever is closest to the floor of anyone who is seated.
+// The earlier guest wins a tie.
+fn first_carload(floors: [Int], early: Size, spaces: Int) -> List<Size> {
+  ids: List<Size> = List.filled_by(floors.size, id => id)
+  var seated = copy ids.first_items(early)
+  while seated.size < spaces {
+    pairs = ids.filter(id => not seated.has(id)).flat_map(id => seated.map(rider => (id, rider)))
+    closest = pairs.min_by(((id, rider)) => (floors[id] - floors[rider]).abs())
+      else panic("someone is left")
+    seated.push(closest.0)
+  }
+
+  seated
+}
+
+test "each spare space goes to whoever is closest to any of the car's stops" (seed: Int) {
+  // Generated lists are seldom long and varied enough to give a car a choice between several stops.
+  var rng = random.new(seed)
+  floors = List.filled_by(8, _ => 2 + rng.below(11))
+
+  // Everyone comes at once, or one or two guests have boarded by the time that the rest come.
+  (early, delay) = each((1, 0), (1, 2), (2, 3))
+  spaces = each(2..=5)
+  calls = List.filled_by(floors.size, id => call(if id < early { 0 } else { delay }, 1, floors[id]))
+  run = run_scene(:by_destination, "floors 12;car {spaces};{calls.join(";")}")
+
+  left_at = run.events.find_where(event => event.what is :moved(_)) else run.events.size
+  riders = run.events[..left_at].filter_map(event => if event.what is :boarded(group) {
+    group.id
+  } else {
+    none
+  })
+
+  expect riders.sorted() == first_carload(floors, early, spaces).sorted()
 }

@@ -14,6 +14,13 @@ fn with_tool(scene: fn()) {
   scenarios.run(main, autostart: false, files: [("inn", inn)], scene)
 }
 
+fn expect_table(hotel: Str, expected: Str) {
+  with_tool(() => {
+    write_file("hotel.txt", hotel)
+    expect run_command("hotel.txt hotel.svg") == CommandResult { stdout: expected }
+  })
+}
+
 test "the table, the longest waits and the split party are printed" with scenarios {
   expected = """
     The Inn: 3 floors, 1 car, 6 guests with 1 bag
@@ -129,10 +136,82 @@ test "names that only look like settings are kept" with scenarios {
       dinner at 7:30 (3 guests) would need 3 spaces, and had to split into 2 + 1.
 
     """
-  with_tool(() => {
-    write_file("names", hotel)
-    expect run_command("names out.svg") == CommandResult { stdout: expected }
-  })
+  expect_table(hotel, expected)
+}
+
+test "spare room goes to the closest floor, though it's below the car's stop" with scenarios {
+  hotel = """
+    floors 9
+    car 2
+    guests 1 at 0 to 5 named Ann
+    guests 1 at 0 to 9 named Ben
+    guests 1 at 0 to 4 named Cy
+    """
+
+  expected = """
+    The hotel: 9 floors, 1 car, 3 guests
+
+                             Nearest car  Keep sweeping  Group by destination
+    Typical wait                    0:03           0:03                  0:03
+    9 in 10 wait at most            0:59           0:59                  0:43
+    Worst wait                      0:59           0:59                  0:43
+    Typical wait and ride           0:36           0:36                  0:28
+    Worst wait and ride             1:14           1:14                  1:08
+    Last guest delivered at         1:14           1:14                  1:08
+
+    Guests passed by                   1              1                     1
+      going the other way              0              0                     0
+      car full                         1              1                     1
+      no room for bags                 0              0                     0
+      party won't split                0              0                     0
+      doors closing                    0              0                     0
+      not their car                    0              0                     0
+
+    Who waited longest
+      Nearest car: Cy (1 guest), from floor 1 to 4, waited 0:59. Passed by: car full (1).
+      Keep sweeping: Cy (1 guest), from floor 1 to 4, waited 0:59. Passed by: car full (1).
+      Group by destination: Ben (1 guest), from floor 1 to 9, waited 0:43. Passed by: car full (1).
+
+    """
+  expect_table(hotel, expected)
+}
+
+test "spare room goes to the floor that's closest to any of the car's stops" with scenarios {
+  hotel = """
+    floors 9
+    car 3
+    guests 1 at 0 to 2 named Ann
+    guests 1 at 0 to 9 named Ben
+    guests 1 at 1 to 5 named Cy
+    guests 1 at 1 to 8 named Di
+    """
+
+  expected = """
+    The hotel: 9 floors, 1 car, 4 guests
+
+                             Nearest car  Keep sweeping  Group by destination
+    Typical wait                    0:03           0:03                  0:03
+    9 in 10 wait at most            1:07           1:07                  1:07
+    Worst wait                      1:07           1:07                  1:07
+    Typical wait and ride           0:28           0:28                  0:34
+    Worst wait and ride             1:30           1:30                  1:24
+    Last guest delivered at         1:31           1:31                  1:25
+
+    Guests passed by                   1              1                     1
+      going the other way              0              0                     0
+      car full                         1              1                     1
+      no room for bags                 0              0                     0
+      party won't split                0              0                     0
+      doors closing                    0              0                     0
+      not their car                    0              0                     0
+
+    Who waited longest
+      Nearest car: Di (1 guest), from floor 1 to 8, waited 1:07. Passed by: car full (1).
+      Keep sweeping: Di (1 guest), from floor 1 to 8, waited 1:07. Passed by: car full (1).
+      Group by destination: Cy (1 guest), from floor 1 to 5, waited 1:07. Passed by: car full (1).
+
+    """
+  expect_table(hotel, expected)
 }
 
 test "a reader that goes away ends the tool with 141" with scenarios {
