@@ -106,6 +106,13 @@ the hotel as it was read to each guest's times. Reading the words and drawing th
   and passes are those in its run's record.
 - A percentile is the shortest time that covers its share of the guests.
 
+**Proved of spare room under group-by-destination** (src/trip.stet, src/dispatch.stet):
+- When the rule weighs up its cars, their stops are just the floors of their riders and of those who
+  are booked on them, and each new booking adds its floor.
+- The search for who gets spare room finds the closest match: of the guests and the cars that could
+  take them, no other guest's floor is closer to any stop, above or below. Which guests are searched,
+  which cars could take them, who wins a tie, and that the match is then booked are only tested.
+
 **Proved of the command** (src/main.stet):
 - It only writes under a name that ends in `.svg`. If that was a link when it looked, just before
   saving, the file that it led to has such a name too.
@@ -113,8 +120,8 @@ the hotel as it was read to each guest's times. Reading the words and drawing th
 **Only tested:**
 - That a description means what this page says, with no setting lost in a name, and who is on a bus.
 - That every `.svg` name is accepted, and that the picture doesn't replace its description.
-- That each rule chooses cars as it's described above, by hand-worked scenes, and by trying callers
-  and cars on every floor of a small hotel.
+- That each rule chooses cars as it's described above, by hand-worked scenes, by trying callers
+  and cars on every floor of a small hotel, and by comparing who gets spare room with a plain model.
 - That a car doesn't dawdle between steps, and that the same description gives the same result. A
   separate model replays generated hotels of 2 to 12 floors to check these, and the record's rules.
 - That the right numbers reach the table's cells, and the wording of the report.

@@ -121,6 +121,16 @@ pub fn Dispatcher.note_departure(edit self, car: Size, floor: Int, direction: Di
 
 fn Dispatcher.trips(self, building: Building, is_leaving: fn(Size) -> Bool) -> List<Trip> {
   claim are_trips_of(result, building.cars)
+
+  // A car's stops are the floors of its riders and of those who are booked on it.
+  claim every number, car in building.cars {
+    every floor: Int {
+      result[number].stops_at(floor)
+        == (any rider in car.riders { rider.to == floor }
+          or any _, booking in @bookings { booking.car == number and booking.group.to == floor })
+    }
+  }
+
   claim every number, car in building.cars {
     if @bookings.is_empty() and car.riders.is_empty() {
       result[number].is_free() and result[number].room == car.capacity
@@ -129,7 +139,20 @@ fn Dispatcher.trips(self, building: Building, is_leaving: fn(Size) -> Bool) -> L
 
   var trips =
     List.filled_by(building.cars.size, car => Trip(car, building.cars[car], is_leaving(car)))
-  for _, booking in @bookings { trips[booking.car].add(booking.group) }
+  for _, booking in @bookings {
+    invariant trips.size == building.cars.size
+    invariant every number, car in building.cars {
+      every floor: Int {
+        trips[number].stops_at(floor)
+          == (any rider in car.riders { rider.to == floor } or any id, done in @bookings {
+            not _rest.has(id) and done.car == number and done.group.to == floor
+          })
+      }
+    }
+
+    trips[booking.car].add(booking.group)
+  }
+
   trips
 }
 
@@ -229,6 +252,16 @@ fn closest_match(groups: [Group], trips: [Trip]) -> Match? {
     found.place < groups.size
       and found.car < trips.size
       and trips[found.car].can_take(groups[found.place])
+      and trips[found.car].gap_to(groups[found.place].to) == found.gap
+  }
+
+  // Nobody whom a car could take is bound for a floor that's closer to any of its stops.
+  claim every group in groups {
+    every trip in trips {
+      if trip.can_take(group) and trip.gap_to(group.to) is some(gap) {
+        result is some(found) and found.gap <= gap
+      }
+    }
   }
 
   var best: Match? = none

@@ -12,6 +12,10 @@ pub type Trip {
 }
 
 pub fn Trip.new(number: Size, car: Car, is_leaving: Bool) -> Trip {
+  claim every floor: Int {
+    result.stops_at(floor) == any rider in car.riders { rider.to == floor }
+  }
+
   Trip {
     car: number,
     floor: car.floor,
@@ -24,6 +28,11 @@ pub fn Trip.new(number: Size, car: Car, is_leaving: Bool) -> Trip {
 
 // Groups have to be added in the order that they were booked.
 pub fn Trip.add(edit self, group: Group) {
+  // The car gains the group's floor as a stop, and keeps all the others.
+  claim every floor: Int {
+    @stops_at(floor) == (floor == group.to or (old self).stops_at(floor))
+  }
+
   @room -= group.load.spaces()
   @directions.add(group.direction())
   @destinations.add(group.to)
@@ -49,5 +58,16 @@ pub fn Trip.stops_at(self, floor: Int) -> Bool { @destinations.has(floor) }
 
 // How far the floor is from the closest of the car's destinations, or none if it has none.
 pub fn Trip.gap_to(self, floor: Int) -> Int? {
+  // No stop is closer than the gap, above or below, and one is exactly that far.
+  claim every stop: Int {
+    if @stops_at(stop) {
+      result is some(gap) and (stop <= floor - gap or floor + gap <= stop)
+    }
+  }
+
+  claim if result is some(gap) {
+    gap >= 0 and (@destinations.has(floor - gap) or @destinations.has(floor + gap))
+  }
+
   @destinations.map(stop => (stop - floor).abs()).min()
 }
