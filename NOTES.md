@@ -16,11 +16,16 @@ None.
 9. A setting that's written once on a line is either used or refused, and never silently becomes part
    of a name.
 10. The command never writes a picture under a name that doesn't end in `.svg`, even through a link.
+11. Every checked bag is in exactly one place, and is delivered once, to its owner's floor. Every
+    porter ends in the lobby.
+12. With a service car, guests fare exactly as if the porters, service cars and checked bags weren't
+    there.
+13. Rules 1 to 4 hold for porters and their bags too, and rules 2 to 4 and 8 for service cars.
 
 ## Other rules that a user would notice
 - A car's capacity is counted in spaces. A guest takes one, and so does each bag. Weight isn't modeled.
-- "Too large for any car" means too large for even the biggest. A party that fits only the biggest
-  car waits for that car, however many smaller ones come.
+- "Too large for any car" means too large for even the biggest `car` line. A party that fits only the
+  biggest car waits for that car, however many smaller ones come.
 - A guest can't be split, so one with more bags than any car holds is refused, with the line's number.
 - A "typical" wait is the median over guests, from reaching the landing to starting to step into a
   car. With an even number of guests, it's the lower of the middle two.
@@ -49,6 +54,15 @@ None.
 - A guest is fully red after two minutes, in every picture, and keeps their color once they board.
 - After a setting's word in a name, a whole number may have a sign and any number of digits. What
   couldn't be a time anywhere else, such as 1:5 or 1:60, isn't one there, and stays in the name.
-- A description with no guests is refused.
+- A description with no guests is refused, and so is one whose only cars are service cars.
+- `checked 0` checks no bags, so it needs no porters and may be on a line from any floor.
+- A bus's checked bags are spread along its passengers in the order that they get off, so each party
+  has its share to within one bag.
+- A porter who has stepped out in the lobby at the very moment that bags are to be taken is free for
+  them, even if stepping out took no time.
+- A bag leaves the desk when a porter takes it, before it's loaded.
+- A porter who is passed by gets no dot or caption, and isn't in the table.
+- In the picture, nobody who steps out is seen crossing another shaft. They leave by the side of
+  their car, and reappear in the corridor.
 - So that no sum overflows, a count is at most 1,000,000, `at` and `over` at most 1,000 hours, and
   each of the `times` at most an hour. `travel` has to be more than 0.
