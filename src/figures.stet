@@ -90,7 +90,9 @@ fn choreograph(stage: Stage, events: [Event]) -> List<List<Figure>> {
           edit figures[group.id],
           event.start,
           stage.times,
-          seat => layout.in_car(event.car, group.from, seat),
+          (edit figure, start, end) => {
+            figure.walk(start, end, layout.in_car(event.car, group.from, figure.seat))
+          },
         )
       }
       :moved(to) => for id in cabin.groups {
@@ -101,11 +103,15 @@ fn choreograph(stage: Stage, events: [Event]) -> List<List<Figure>> {
       :alighted(group) => {
         cabin.groups.retain(id => id != group.id)
         for figure in figures[group.id] { cabin.is_taken[figure.seat] = false }
+        way = layout.passage(layout.shafts[event.car], group.to)
         file_through(
           edit figures[group.id],
           event.start,
           stage.times,
-          seat => layout.in_corridor(group.to, seat),
+          (edit figure, start, end) => {
+            goal = layout.in_corridor(group.to, figure.seat)
+            figure.pass_behind(start, end, way.car_end, way.corridor_end, goal)
+          },
         )
       }
       :opened | :closed => {}
@@ -136,15 +142,35 @@ fn walk_in(stage: Stage, group: Group) -> List<Figure> {
 }
 
 // Sends a group's figures through a car's doors, one after another.
-fn file_through(edit figures: [Figure], start: Duration, times: Times, goal: fn(Int) -> Point) {
+fn file_through(
+  edit figures: [Figure],
+  start: Duration,
+  times: Times,
+  send: fn(edit Figure, Duration, Duration),
+) {
   var now = start
   for edit figure in figures {
     step = if figure.kind is :guest { times.guest } else { times.bag }
-    figure.walk(now, now + step, goal(figure.seat))
+    send(edit figure, now, now + step)
     now += step
   }
 }
 
 fn Figure.walk(edit self, start: Duration, end: Duration, to: Point) {
   @place.glide(start, end, track.position(to.x, to.y))
+}
+
+// Walks to one end of a passage, and on from its other end, so that it's never seen in a shaft.
+fn Figure.pass_behind(
+  edit self,
+  start: Duration,
+  end: Duration,
+  entry: Point,
+  exit: Point,
+  to: Point,
+) {
+  halfway = start + (end - start) / 2
+  @walk(start, halfway, entry)
+  @walk(halfway, halfway, exit)
+  @walk(halfway, end, to)
 }

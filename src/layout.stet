@@ -99,6 +99,17 @@ pub fn Layout.in_car(self, car: Size, floor: Int, cell: Int) -> Point {
   }
 }
 
+// The way between a car and the corridor goes behind any other shafts. These are its two ends.
+pub data Passage { car_end: Point, corridor_end: Point }
+
+pub fn Layout.passage(self, shaft: Shaft, floor: Int) -> Passage {
+  y = @floor(floor).level - 4
+  Passage {
+    car_end: Point { x: shaft.left + shaft.width - 5, y },
+    corridor_end: Point { x: @width - corridor_width + 5, y },
+  }
+}
+
 // Where a rider from this cell of a car goes. Neighbors get different places.
 pub fn Layout.in_corridor(self, floor: Int, cell: Int) -> Point {
   Point { x: @width - 7 - cell % 4 * 7, y: @floor(floor).level - 4 }

@@ -32,6 +32,20 @@ def changes(track):
     return [Change(start, end, a, b) for (start, a), (end, b) in pairs if a != b]
 
 
+def join_passages(steps, corridor):
+    """Makes one step of the three that pass behind the shafts: a walk, a jump and another walk."""
+    joined, rest = [], list(steps)
+    while rest:
+        step = rest.pop(0)
+        if joined and (step.before[0] > corridor) != (step.after[0] > corridor):
+            assert step.start == step.end
+            first, last = joined.pop(), rest.pop(0)
+            assert first.end == step.start == last.start
+            step = Change(first.start, last.end, first.before, last.after)
+        joined.append(step)
+    return joined
+
+
 def value_at(track, time):
     """At a jump, this is the value after it."""
     for (start, before), (end, after) in zip(track, track[1:]):
@@ -62,6 +76,8 @@ class Picture:
             int(label.text): (float(wall.get("y")), float(wall.get("y")) + float(wall.get("height")))
             for label, wall in zip(named(self.root, "floor"), named(self.root, "wall"))
         }
+        self.shafts = [(float(each.get("x")), float(each.get("width"))) for each in named(self.root, "shaft")]
+        self.corridor = sum(self.shafts[-1])  # where it begins
 
     def keys(self, group):
         """Returns the (time, numbers) of the transform that animates this group."""
@@ -88,6 +104,9 @@ class Picture:
         start = self.hotel.first_arrival - LEAD_IN
         return [round(start + float(share) * length) for share in animation.get("keyTimes").split(";")]
 
+    def steps(self, figure):
+        return join_passages(changes(self.keys(figure)), self.corridor)
+
     def floor_of(self, point):
         [number] = [each for each, (top, level) in self.floors.items() if top < point[1] < level]
         return number
@@ -106,7 +125,7 @@ class Picture:
         groups = []
         for group in named(panel, "guests")[0]:
             figures = [each for each in group.iter() if each.find(SVG + "use") is not None]
-            paths = [(each.find(SVG + "use").get("href"), changes(self.keys(each))) for each in figures]
+            paths = [(each.find(SVG + "use").get("href"), self.steps(each)) for each in figures]
             groups.append((group.find(f".//{SVG}title").text, paths))
         return groups
 
@@ -172,6 +191,25 @@ def check_guests(picture, panel):
         assert seen.total() == 83 + 59
     else:
         assert seen == hotel.figures
+
+
+HALF_WIDTH = 3.7  # of the widest figure
+
+
+def check_clear_of_shafts(picture, cars, steps):
+    """After each of these steps, and all through it, a figure is wholly in a car or in the corridor."""
+    for step in steps:
+        ends = [(step.after, step.end)] + [(step.before, step.start)] * (step.start < step.end)
+        sides = [((x + side, y), time) for (x, y), time in ends for side in (-HALF_WIDTH, HALF_WIDTH)]
+        in_corridor = all(x >= picture.corridor for (x, _), _ in sides)
+        assert in_corridor or any(all(is_inside(*side, car) for side in sides) for car in cars)
+
+
+def check_stepping_out(picture, panel):
+    """Once a guest or a bag is in a car, it's never seen in a shaft."""
+    cars = picture.cars(panel)
+    for figure in named(panel, "guests")[0].findall(f".//{SVG}use/.."):
+        check_clear_of_shafts(picture, cars, changes(picture.keys(figure))[2:])
 
 
 def shade(wait):
@@ -415,6 +453,7 @@ def check(hotel):
     for column, panel in enumerate(picture.panels):
         check_cars(picture, panel)
         check_guests(picture, panel)
+        check_stepping_out(picture, panel)
         check_looks(picture, panel)
         check_table(picture, panel, column)
         check_longest_wait(picture, panel)
