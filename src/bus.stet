@@ -1,7 +1,7 @@
 // Makes up the passengers of a tour bus, so that a manager needn't list them.
 import random
 import ./group { lobby }
-import ./hotel { Arrival }
+import ./hotel { Arrival, Bag }
 import ./load { Load }
 
 pub data Bus {
@@ -11,7 +11,8 @@ pub data Bus {
   load: Load,
   largest_party: Int,
   seed: Int,
-} where largest_party >= 1
+  checked: Int = 0,
+} where largest_party >= 1, checked >= 0
 
 // The passengers walk into the lobby at a steady rate, in parties of random sizes, and each party
 // has a room on a random floor. The same seed always gives the same passengers.
@@ -54,4 +55,16 @@ pub fn Bus.unload(self, floors: Int) -> List<Arrival> {
   }
 
   arrivals
+}
+
+// Spreads the checked bags evenly along the passengers, in the order that they get off. They all
+// reach the desk as the bus arrives. `parties` is what `unload` returned.
+pub fn Bus.checked_bags(self, parties: [Arrival]) -> List<Bag> {
+  var bags = List<Bag>(), unloaded = 0
+  for party in parties {
+    unloaded += party.load.guests
+    bags.grow_to(@checked * unloaded / @load.guests, Bag { at: @at, to: party.to })
+  }
+
+  bags
 }

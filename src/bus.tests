@@ -29,3 +29,24 @@ test "the seed decides who is on the bus" {
   expect bus(40, 30, 4, 1).unload(9) == bus(40, 30, 4, 1).unload(9)
   expect bus(40, 30, 4, 1).unload(9) != bus(40, 30, 4, 2).unload(9)
 }
+
+test "checked bags are shared evenly, and change nothing else" (
+  guests: Count,
+  checked: u8,
+  largest: Count,
+  seed: u16,
+) {
+  plain = bus(guests, 20, largest, seed)
+  full = Bus { ..plain, checked }
+  expect full.unload(9) == plain.unload(9)
+
+  // Each party is given a floor of its own, so that its bags can be told apart.
+  var parties = full.unload(9)
+  for number, edit party in parties { party.to = 2 + number }
+  bags = full.checked_bags(parties)
+  expect bags.size == checked and bags.all(bag => bag.at == 10s)
+  for party in parties {
+    share = bags.count(bag => bag.to == party.to)
+    expect (share * guests - party.load.guests * checked).abs() < guests
+  }
+}

@@ -1,7 +1,7 @@
 // Reads the manager's description of a hotel. README.md gives the format.
 import ./bus { Bus }
 import ./group { lobby }
-import ./hotel { Arrival, CarPlan, Hotel, Times }
+import ./hotel { Arrival, Bag, CarPlan, Hotel, Porters, ServiceCar, Times }
 import ./line { Line, Mistake }
 import ./load { Load }
 
@@ -10,7 +10,7 @@ const max_count = 1_000_000
 const max_clock_time = 1000h
 const max_step_time = 1h
 
-type Keyword = hotel | floors | times | car | guests | party | bus
+type Keyword = hotel | floors | times | porters | car | service | guests | party | bus
 
 // Lines can come in any order, so each kind is read after the kinds that it's checked against.
 pub fn parse(text: Str) -> Hotel {
@@ -36,7 +36,7 @@ pub fn parse(text: Str) -> Hotel {
     invariant is_sound_so_far(result) and (result.floors > 0) == seen.has(:floors)
     invariant seen.has(:floors) or any later in lines[done..] { later.0 is :floors }
 
-    if keyword is :hotel | :floors | :times and seen.has(keyword) {
+    if keyword is :hotel | :floors | :times | :porters and seen.has(keyword) {
       fail each_line.mistake("there's already a `{keyword.name}` line")
     }
 
@@ -45,13 +45,17 @@ pub fn parse(text: Str) -> Hotel {
     each_line.expect_end()
   }
 
+  if lines.first_where(((keyword, _)) => keyword is :porters) is some((_, porters_line)) {
+    expect_trolley_fits(result, porters_line)
+  }
+
   result
 }
 
 table stage(keyword: Keyword) -> Int {
-  :hotel or :floors or :times => 0
-  :car                        => 1
-  :guests or :party or :bus   => 2
+  :hotel or :floors or :times or :porters => 0
+  :car or :service                        => 1
+  :guests or :party or :bus               => 2
 }
 
 fn unknown_keyword(line: Line) -> Mistake {
@@ -76,10 +80,21 @@ fn read_into(edit hotel: Hotel, keyword: Keyword, edit line: Line) {
     :hotel => hotel.name = line.text("hotel") else fail line.missing("hotel")
     :floors => hotel.floors = own_count(edit line, 2)
     :times => hotel.times = read_times(edit line)
+    :porters => hotel.porters = read_porters(edit line)
     :car => hotel.cars.push(read_car(edit line, hotel.floors))
-    :guests => hotel.arrivals.push(read_arrival(edit line, hotel, is_party: false))
-    :party => hotel.arrivals.push(read_arrival(edit line, hotel, is_party: true))
-    :bus => hotel.arrivals.append(read_bus(edit line, hotel).unload(hotel.floors))
+    :service => hotel.service_cars.push(read_service_car(edit line, hotel))
+    :guests | :party => {
+      arrival = read_arrival(edit line, hotel, is_party: keyword is :party)
+      checked = read_checked(edit line, hotel, arrival.from)
+      hotel.checked.grow_by(checked, Bag { at: arrival.at, to: arrival.to })
+      hotel.arrivals.push(arrival)
+    }
+    :bus => {
+      coach = read_bus(edit line, hotel)
+      parties = coach.unload(hotel.floors)
+      hotel.checked.append(coach.checked_bags(parties))
+      hotel.arrivals.append(parties)
+    }
   }
 }
 
@@ -90,25 +105,57 @@ fn own_count(edit line: Line, low: Int) -> Int {
 
 fn read_times(edit line: Line) -> Times {
   usual = Times {}
-  times = Times {
-    travel: line.time("travel", max_step_time) else usual.travel,
+  Times {
+    travel: time_above_zero(edit line, "travel") else usual.travel,
     open: line.time("open", max_step_time) else usual.open,
     hold: line.time("hold", max_step_time) else usual.hold,
     close: line.time("close", max_step_time) else usual.close,
     guest: line.time("guest", max_step_time) else usual.guest,
     bag: line.time("bag", max_step_time) else usual.bag,
   }
+}
 
-  if times.travel == 0s { fail line.mistake("`travel` has to be more than 0") }
-  times
+fn time_above_zero(edit line: Line, name: Str) -> Duration? {
+  time = try line.time(name, max_step_time)
+  if time <= 0s { fail line.mistake("`{name}` has to be more than 0") }
+  time
+}
+
+fn read_porters(edit line: Line) -> Porters {
+  usual = Porters {}
+  Porters {
+    count: own_count(edit line, 1),
+    trolley: line.count("trolley", 1, max_count) else usual.trolley,
+    load: time_above_zero(edit line, "load") else usual.load,
+    drop: time_above_zero(edit line, "drop") else usual.drop,
+  }
+}
+
+fn expect_trolley_fits(building: Hotel, line: Line) {
+  needed = 1 + building.porters.trolley
+  room = hotel.biggest_car(building.cars_for_porters())
+  if needed > room {
+    kind = if building.service_cars.is_empty() { "car" } else { "service car" }
+    fail line.mistake(
+      "a porter needs {needed} spaces with a full trolley, but the biggest {kind} has {room}"
+    )
+  }
 }
 
 fn read_car(edit line: Line, floors: Int) -> CarPlan {
   CarPlan { spaces: own_count(edit line, 1), floor: line.count("floor", lobby, floors) else lobby }
 }
 
+fn read_service_car(edit line: Line, building: Hotel) -> ServiceCar {
+  if building.porters.count == 0 { fail line.mistake("a service car needs a `porters` line") }
+  ServiceCar {
+    plan: read_car(edit line, building.floors),
+    shaft: building.cars.size + building.service_cars.size,
+  }
+}
+
 fn read_arrival(edit line: Line, building: Hotel, is_party: Bool) -> Arrival {
-  line.expect_name_last(["at", "from", "to", "bags"])
+  line.expect_name_last(["at", "from", "to", "bags", "checked"])
   load = read_load(edit line, building)
   at = line.time("at", max_clock_time) else fail line.missing("at")
   from = line.count("from", lobby, building.floors) else lobby
@@ -121,15 +168,28 @@ fn read_arrival(edit line: Line, building: Hotel, is_party: Bool) -> Arrival {
 }
 
 fn read_bus(edit line: Line, building: Hotel) -> Bus {
-  line.expect_name_last(["at", "over", "bags", "parties", "seed"])
+  line.expect_name_last(["at", "over", "bags", "checked", "parties", "seed"])
   Bus {
     load: read_load(edit line, building),
     at: line.time("at", max_clock_time) else fail line.missing("at"),
     over: line.time("over", max_clock_time) else 30s,
     largest_party: line.count("parties", 1, max_count) else 4,
     seed: line.count("seed", 0, max_count) else 1,
+    checked: read_checked(edit line, building, lobby),
     name: line.text("named") else "the bus on line {line.number}",
   }
+}
+
+// `from` is the floor that the line's guests are on.
+fn read_checked(edit line: Line, building: Hotel, from: Int) -> Int {
+  bags = line.count("checked", 0, max_count) else 0
+  if bags == 0 { return 0 }
+  if building.porters.count == 0 { fail line.mistake("checked bags need a `porters` line") }
+  if from != lobby {
+    fail line.mistake("bags can only be checked in the lobby, not on floor {from}")
+  }
+
+  bags
 }
 
 fn read_load(edit line: Line, building: Hotel) -> Load {

@@ -46,6 +46,33 @@ test "a bus becomes its passengers" {
     == Bus { name: "Alpine", at: 5s, over: 1m, load, largest_party: 3, seed: 7 }.unload(9)
 }
 
+test "porters, service cars and checked bags are read" {
+  hotel = parse("""
+    party 2 at 9 to 3 bags 1 checked 2
+    service 12 floor 3
+    car 4
+    service 2
+    guests 2 at 5 to 2 checked 1
+    bus 1 at 7 checked 1 parties 1
+    porters 2 drop 0:15 trolley 11 load 0.5
+    floors 3
+    """)
+
+  expect hotel.porters == Porters { count: 2, trolley: 11, load: 500ms, drop: 15s }
+  expect hotel.cars == [CarPlan { spaces: 4, floor: 1 }]
+  expect hotel.service_cars == [
+    ServiceCar { plan: CarPlan { spaces: 12, floor: 3 }, shaft: 0 },
+    ServiceCar { plan: CarPlan { spaces: 2, floor: 1 }, shaft: 2 },
+  ]
+
+  expect hotel.arrivals.map(arrival => arrival.load.bags) == [1, 0, 0]
+  expect hotel.checked.map(bag => (bag.at, bag.to))
+    == [(9s, 3), (9s, 3), (5s, 2), (7s, hotel.arrivals[2].to)]
+}
+
+expect parse("floors 2\ncar 7\nporters 1").porters
+  == Porters { count: 1, trolley: 6, load: 3s, drop: 20s }
+
 test "a file from a Windows editor is read" {
   expect parse("\u{feff}floors 2\r\ncar 1\r\n") == parse("floors 2\ncar 1")
 }
@@ -77,6 +104,38 @@ test "a mistake is refused, with its line" {
   expect mistake_in("party 2 at 0 to 3 bgs 1") == "a `party` line has no `bgs`"
 }
 
+test "a mistake about porters is refused, with its line" {
+  expect mistake_in("party 2 at 0 to 3 checked 1") == "checked bags need a `porters` line"
+  expect mistake_in("bus 2 at 0 checked 1") == "checked bags need a `porters` line"
+  expect mistake_in("service 9") == "a service car needs a `porters` line"
+  expect mistake_in("guests 2 at 0 from 2 to 3 checked 1\nporters 1 trolley 1")
+    == "bags can only be checked in the lobby, not on floor 2"
+  expect mistake_in("guests 2 at 0 from 2 to 3 checked 0") == "nothing"
+  expect mistake_in("porters 0").starts_with("`porters` has to be a whole number from 1 ")
+  expect mistake_in("porters 1 trolley 0").starts_with("`trolley` has to be a whole number from 1 ")
+  expect parse("porters 1\nporters 1\nfloors 2\ncar 9") fails Mistake { line: 2, .. }
+  expect parse("porters 1\nfloors 2\nservice 9") fails Mistake { line: none, .. }
+
+  step = each("load", "drop")
+  expect mistake_in("porters 1 {step} 0") == "`{step}` has to be more than 0"
+  expect mistake_in("porters 1 {step} 3600.001").starts_with("`{step}` has to be a time")
+  expect mistake_in("porters 1 trolley 1 {step} 1:00:00") == "nothing"
+}
+
+test "a full trolley and its porter have to fit a car that porters may use" {
+  expect mistake_in("porters 1 trolley 3") == "nothing"
+  expect mistake_in("porters 1 trolley 4")
+    == "a porter needs 5 spaces with a full trolley, but the biggest car has 4"
+  expect mistake_in("porters 1 trolley 4\nservice 1\nservice 5") == "nothing"
+  expect mistake_in("porters 1 trolley 3\nservice 3")
+    == "a porter needs 4 spaces with a full trolley, but the biggest service car has 3"
+}
+
+test "a service car makes no room for guests" {
+  expect mistake_in("guests 1 at 0 to 3 bags 4\nporters 1\nservice 9")
+    == "one guest needs 5 spaces with their bags, but the biggest car has 4"
+}
+
 test "a guest whose own bags fit no car is refused" {
   expect mistake_in("party 2 at 0 to 3 bags 6") == "nothing"
   expect mistake_in("party 2 at 0 to 3 bags 7")
@@ -93,10 +152,10 @@ test "a damaged description is read or refused, and never panics" (position: u16
 // Every setting that a line with a name can have.
 fn settings_of(keyword: Str) -> List<Text> {
   if keyword == "bus" {
-    return ["at 0:15", "over 2:00", "bags 3", "parties 2", "seed 7"]
+    return ["at 0:15", "over 2:00", "bags 3", "checked 0", "parties 2", "seed 7"]
   }
 
-  ["at 0:15", "from 2", "to 4", "bags 3"]
+  ["at 0:15", "from 2", "to 4", "bags 3", "checked 0"]
 }
 
 fn misplaced(word: Str) -> Text { "`named` has to come last, but `{word}` follows it" }
@@ -131,6 +190,7 @@ test "a name is kept as it is, unless it has a value for a setting that its line
     "from",
     "to",
     "bags",
+    "checked",
     "over",
     "parties",
     "seed",

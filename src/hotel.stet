@@ -17,6 +17,19 @@ pub fn Times.to_step_through(self, load: Load) -> Duration {
 
 pub data CarPlan { spaces: Size, floor: Int }
 
+// `shaft` is its position among the cars of both kinds, which gives it its letter.
+pub data ServiceCar { plan: CarPlan, shaft: Size }
+
+pub data Porters {
+  count: Size = 0,
+  trolley: Size = 6,    // the most bags that each takes
+  load: Duration = 3s,  // for one bag
+  drop: Duration = 20s,
+} where trolley >= 1, load > 0s, drop > 0s
+
+// A checked bag: when it reaches the lobby desk, and its owner's floor.
+pub data Bag { at: Duration, to: Int }
+
 // Guests who reach a landing at the same time, and want the same floor.
 pub data Arrival {
   name: Text,
@@ -30,9 +43,16 @@ pub data Arrival {
 pub data Hotel {
   name: Text,
   floors: Int,
-  cars: List<CarPlan>,
+  cars: List<CarPlan>,  // These are the ones that guests ride.
   times: Times,
   arrivals: List<Arrival>,
+  service_cars: List<ServiceCar> = [],
+  porters: Porters = Porters {},
+  checked: List<Bag> = [],
+}
+
+pub fn Hotel.cars_for_porters(self) -> List<CarPlan> {
+  if @service_cars.is_empty() { @cars } else { @service_cars.map(car => car.plan) }
 }
 
 // Its cars and guests are on its own floors, and some car holds any one guest with their bags.

@@ -98,6 +98,30 @@ test "a setting after `named` is a mistake in the description" with scenarios {
   })
 }
 
+test "a mistake about porters is reported with its line" with scenarios {
+  (lines, message) = each(
+    ("car 8\nparty 2 at 0 to 3 checked 2", "3: checked bags need a `porters` line"),
+    (
+      "car 12\nservice 6\nporters 1\nparty 2 at 0 to 3 checked 2",
+      "4: a porter needs 7 spaces with a full trolley, but the biggest service car has 6",
+    ),
+    (
+      "car 8\nporters 1\nparty 2 at 0 to 3 checked 2\nparty 2 at 0 from 4 to 1 checked 2",
+      "5: bags can only be checked in the lobby, not on floor 4",
+    ),
+    (
+      "car 8\nporters 1\nparty 2 at 0 to 3 named the Lees checked 2",
+      "4: `named` has to come last, but `checked` follows it",
+    ),
+  )
+
+  with_tool(() => {
+    write_file("hotel.txt", "floors 4\n{lines}\n")
+    expect run_command("hotel.txt hotel.svg")
+      == CommandResult { exit_code: 1, stderr: "elevators: hotel.txt:{message}\n" }
+  })
+}
+
 test "names that only look like settings are kept" with scenarios {
   hotel = """
     floors 5
