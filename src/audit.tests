@@ -12,6 +12,8 @@ type Place = landing | in_car(Size) | home
 
 // `shut_at` is when its doors last started to close, if that was on this floor.
 data Cab { floor: Int, is_open: Bool = false, free_at: Duration = 0s, shut_at: Duration? = none }
+
+// `groups` are in the order that they came, and `places` are by id.
 type Replay { rule: Rule, hotel: Hotel, groups: List<Group>, places: List<Place>, cabs: List<Cab> }
 
 fn Replay.riders(self, car: Size) -> List<Group> {
@@ -128,13 +130,13 @@ fn Replay.apply(edit self, event: Event) {
       cab.shut_at = none
     }
     :boarded(group) => {
-      expect group == @groups[group.id] and @places[group.id] == :landing
+      expect @groups.has(group) and @places[group.id] == :landing
       expect cab.is_open and cab.floor == group.from and event.start >= group.arrives
       expect riders.all(rider => is_going_up(rider) == is_going_up(group))
       @places[group.id] = :in_car(event.car)
     }
     :alighted(group) => {
-      expect group == @groups[group.id] and @places[group.id] == :in_car(event.car)
+      expect @groups.has(group) and @places[group.id] == :in_car(event.car)
       expect cab.is_open and cab.floor == group.to
       @places[group.id] = :home
     }
@@ -144,9 +146,14 @@ fn Replay.apply(edit self, event: Event) {
 }
 
 fn audit(hotel: Hotel, rule: Rule) {
-  groups = hotel.guest_list().groups
-  run: Run = simulation.run(hotel, groups, rule)
-  expect run == simulation.run(hotel, groups, rule)
+  guests = hotel.guest_list().groups
+  run: Run = simulation.run(hotel, guests, rule)
+  expect run == simulation.run(hotel, guests, rule)
+
+  // At the same moment, guests come before porters, and porters by number.
+  groups = (guests + run.porters.flat_map(porter => porter.rides)).sorted_by(group => group.arrives)
+  expect run.callers == groups
+  expect groups.map(group => group.id).sorted() == List.filled_by(groups.size, id => id)
   expect run.events.map(event => event.start).is_sorted()
 
   var replay = Replay {
@@ -167,4 +174,11 @@ test "every guest gets to their floor safely, under every rule" (sample: Sample)
 
 test "the same holds in busy hotels" (seed: u32) {
   for rule in Rule.all { audit(hotels.busy_sample(seed).hotel(), rule) }
+}
+
+test "the same holds of porters who share the cars" (sample: Sample, seed: u32) {
+  for rule in Rule.all {
+    audit(hotels.with_porters(sample.hotel(), seed), rule)
+    audit(hotels.with_porters(hotels.busy_sample(seed).hotel(), seed), rule)
+  }
 }

@@ -3,9 +3,8 @@
 import ./car { Car }
 import ./group { Direction, Group, all_but }
 
-// Groups are numbered from 0, in the order that they arrive.
 pub type Building {
-  pub readonly arrived_count: Size,
+  pub readonly arrived: List<Group>,  // everyone who has called a car, in the order that they did
   pub readonly waiting: List<Group>,  // The one who has waited longest is first.
   pub readonly cars: List<Car>,
   pub readonly delivered: List<Group>,
@@ -13,8 +12,9 @@ pub type Building {
   // Every group that has arrived is in exactly one place, and no other group is anywhere.
   claim every id: Int {
     copies(@waiting, id) + @cars.sum(car => copies(car.riders, id)) + copies(@delivered, id)
-      == if 0 <= id < @arrived_count { 1 } else { 0 }
+      == copies(@arrived, id)
   }
+  claim every id: Int { copies(@arrived, id) <= 1 }
 
 pub spec fn copies(groups: [Group], id: Int) -> Int { groups.count(group => group.id == id) }
 
@@ -36,15 +36,15 @@ pub type Action =
 pub fn Building.new(take cars: List<Car>) -> Building {
   require cars.all(car => car.riders.is_empty())
 
-  Building { arrived_count: 0, waiting: [], cars, delivered: [] }
+  Building { arrived: [], waiting: [], cars, delivered: [] }
 }
 
 pub fn Building.arrive(edit self, group: Group) {
-  require group.id == @arrived_count
-  claim @waiting == old @waiting + [group]
+  proved require copies(@arrived, group.id) == 0
+  claim @waiting == old @waiting + [group] and @arrived == old @arrived + [group]
 
   @waiting.push(group)
-  @arrived_count += 1
+  @arrived.push(group)
 }
 
 pub spec fn Building.allows(self, car: Size, action: Action) -> Bool {
@@ -65,7 +65,7 @@ proof fn only_copy(groups: [Group], place: Size) {
 pub spec fn Building.is_result_of(self, before: Building, car: Size, action: Action) -> Bool {
   if not before.allows(car, action) or @cars.size != before.cars.size { return false }
   (was, now) = (before.cars[car], @cars[car])
-  @arrived_count == before.arrived_count
+  @arrived == before.arrived
     and every other in 0..@cars.size { other == car or @cars[other] == before.cars[other] }
     and now.capacity == was.capacity
     and now.floor == (if action is :move(way) { was.floor + way.step } else { was.floor })

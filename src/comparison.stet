@@ -26,7 +26,7 @@ pub fn compare(take hotel: Hotel) -> Comparison {
   claim if succeeds {
     groups = result.guests.groups
     every outcome in result.outcomes {
-      is_lawful(hotel, groups, outcome.run.events)
+      is_lawful(hotel, outcome.run.callers, outcome.run.events)
         and is_complete(groups, outcome.run.events)
         and journey.agree_with(outcome.journeys, groups, outcome.run.events)
     }
@@ -39,7 +39,7 @@ pub fn compare(take hotel: Hotel) -> Comparison {
   if guests.groups.is_empty() { fail Mistake { line: none, message: "no guests arrive" } }
 
   outcomes = Rule.all.map(rule => {
-    run = simulation.run(hotel, guests.groups, rule)
+    run = simulation.run(hotel.without_porters(), guests.groups, rule)
     Outcome { journeys: journey.all_of(run, guests.groups), run }
   })
 

@@ -51,6 +51,10 @@ pub data Hotel {
   checked: List<Bag> = [],
 }
 
+pub fn Hotel.without_porters(self) -> Hotel {
+  Hotel { name: @name, floors: @floors, cars: @cars, times: @times, arrivals: @arrivals }
+}
+
 pub fn Hotel.cars_for_porters(self) -> List<CarPlan> {
   if @service_cars.is_empty() { @cars } else { @service_cars.map(car => car.plan) }
 }

@@ -1,6 +1,6 @@
 // Small, crowded hotels for tests with generated inputs.
 import random
-import ./hotel { Arrival, CarPlan, Hotel, Times }
+import ./hotel { Arrival, Bag, CarPlan, Hotel, Porters, Times }
 import ./load { Load }
 
 type Floors = Int where 2 <= it <= 12
@@ -77,4 +77,25 @@ pub fn busy_sample(seed: Int) -> Sample {
   }
 
   sample
+}
+
+// Gives a hotel some porters, and has its guests in the lobby check some bags. All the times are
+// in half seconds, so that many things happen at the same moment.
+pub fn with_porters(take building: Hotel, seed: Int) -> Hotel {
+  var rng = random.new(seed)
+  building.cars[0].spaces = max(building.cars[0].spaces, 2)
+  building.porters = Porters {
+    count: 1 + rng.below(4),
+    trolley: 1 + rng.below(hotel.biggest_car(building.cars) - 1),
+    load: 500ms * (1 + rng.below(3)),
+    drop: 500ms * (1 + rng.below(6)),
+  }
+
+  for edit arrival in building.arrivals {
+    if arrival.to != 1 and rng.below(2) == 0 { arrival.from = 1 }
+    if arrival.from != 1 { continue }
+    building.checked.grow_by(rng.below(6), Bag { at: arrival.at, to: arrival.to })
+  }
+
+  building
 }

@@ -1,7 +1,8 @@
-// Runs one dispatch rule on a hotel's guests, and records everything that happens.
+// Runs one dispatch rule on a hotel's guests and porters, and records everything that happens.
 import ./building { Action, Building, copies }
 import ./car { Car }
 import ./controller { Controller }
+import ./crew { Crew }
 import ./dispatch { Dispatcher, Rule }
 import ./group { Group, lobby }
 import ./hotel { Hotel, Times, is_in_order }
@@ -9,16 +10,21 @@ import ./history {
   Cab, Event, Happening, alightings, boardings, cab_after, is_complete, is_lawful, may_follow,
   waiting_at, yet_to_board,
 }
+import ./porter { Porter }
 import ./progress { State }
 
 part proofs/simulation
 
-// The events are in the order that they start.
-pub data Run { rule: Rule, events: List<Event> }
+// Guests keep their ids from the guest list, and the porters' rides are numbered after them.
+pub data Run {
+  rule: Rule,
+  callers: List<Group>,   // the guests and the porters' rides, in the order that they arrive
+  events: List<Event>,    // in the order that they start
+  porters: List<Porter>,  // those who had any work, by number
+}
 
 type Simulation {
   hotel: read Hotel,
-  groups: [Group],
   building: Building,
   dispatcher: Dispatcher,
   controllers: List<Controller>,
@@ -31,11 +37,10 @@ type Simulation {
     @building.cars[car].capacity == plan.spaces and @controllers[car].car == car
   }
 
-  // Everyone in it is on the guest list.
-  claim is_guest_list_of(@hotel, @groups) and @building.arrived_count <= @groups.size
-  claim every group in @building.waiting { @groups.get(group.id) == group }
+  // Everyone in it can be carried where they're going.
+  claim every group in @building.waiting { @hotel.can_serve(group.from, group.to, group.load) }
   claim every car in @building.cars {
-    every rider in car.riders { @groups.get(rider.id) == rider }
+    every rider in car.riders { @hotel.can_serve(rider.from, rider.to, rider.load) }
   }
 
   // A car stays between the lobby and the top floor.
@@ -45,24 +50,24 @@ type Simulation {
   claim every car, controller in @controllers { controller.suits(@building.cars[car]) }
 
   // The events keep the rules, and replaying them gives this very building.
-  claim is_lawful(@hotel, @groups, @events) and every event in @events { event.start <= @now }
+  claim is_lawful(@hotel, @building.arrived, @events)
+    and every event in @events { event.start <= @now }
   claim every car, plan in @hotel.cars {
     cab_after(@events, car, plan.floor) == as_cab(@building.cars[car], @controllers[car])
   }
-  claim @building.waiting == yet_to_board(@groups[..@building.arrived_count], @events)
+  claim @building.waiting == yet_to_board(@building.arrived, @events)
   claim every id: Int { alightings(@events, id) == copies(@building.delivered, id) }
   claim every id: Int {
-    boardings(@events, id) + copies(@building.waiting, id)
-      == if 0 <= id < @building.arrived_count { 1 } else { 0 }
+    boardings(@events, id) + copies(@building.waiting, id) == copies(@building.arrived, id)
   }
-  claim every group in @groups[..@building.arrived_count] { group.arrives <= @now }
+  claim every group in @building.arrived { group.arrives <= @now }
   claim every car, controller in @controllers {
     if @building.cars[car].is_open {
       controller.closes_at == controller.busy_until + @hotel.times.hold
     }
   }
 
-// `groups` come from the hotel's guest list.
+// `groups` come from the hotel's guest list. They share its cars with its porters.
 pub fn run(hotel: Hotel, groups: [Group], rule: Rule) -> Run {
   proved require hotel.is_sound() and is_guest_list_of(hotel, groups)
   claim result.rule == rule
@@ -82,59 +87,63 @@ pub fn run(hotel: Hotel, groups: [Group], rule: Rule) -> Run {
   ]
 
   // The record keeps every rule of the building, and has every group's whole ride.
-  claim is_lawful(hotel, groups, result.events) and is_complete(groups, result.events)
+  claim is_lawful(hotel, result.callers, result.events) and is_complete(groups, result.events)
 
   var simulation = Simulation {
     hotel,
-    groups,
     building: Building(hotel.cars.map(plan => Car(plan.spaces, plan.floor))),
     dispatcher: Dispatcher(rule),
     controllers: List.filled_by(hotel.cars.size, car => Controller { car }),
   }
 
-  simulation.play()
-  Run { rule, events: simulation.events }
+  var crew = Crew(hotel.porters, hotel.checked, first_id: groups.size)
+  simulation.play(groups, edit crew)
+  Run {
+    rule,
+    callers: simulation.building.arrived,
+    events: simulation.events,
+    porters: crew.porters,
+  }
 }
 
-fn Simulation.play(edit self) {
+fn Simulation.play(edit self, groups: [Group], edit crew: Crew) {
   claim terminates
-  claim @is_same_hotel(old self)
 
-  // The cars never come to rest while a guest is undelivered.
+  // The cars never come to rest while anyone is undelivered.
   claim @is_finished()
 
+  var guests_in = 0
   loop {
-    // On a pass in which nobody arrives and no car acts, the clock moves on toward its limit.
-    invariant @is_same_hotel(old self)
-    decreases (
-      @groups.size - @building.arrived_count,
-      @work().0,
-      @work().1,
-      @work().2,
-      @work().3,
-      (1 << 60) - @now.micros(),
-    )
-
-    spec before = self
-    @let_in()
-    while @take_turns() {
-      invariant @is_same_hotel(old self) and @is_up_to_date() and @is_no_further_from_end(before)
-      decreases (@work().0, @work().1, @work().2, @work().3)
+    // At the same moment, guests arrive before porters.
+    while groups.get(guests_in) is some(group) and group.arrives <= @now {
+      @let_in(group)
+      guests_in += 1
     }
 
-    @now = @next_moment() else break
+    for ride in crew.calls(@now) { @let_in(ride) }
+
+    earlier = @events.size
+    @settle()
+    for event in @events[earlier..] { crew.note(event) }
+
+    // This comes last, since a porter may have stepped out in no time. Loading does take time, so
+    // nobody else calls a car at this moment.
+    crew.take_bags(@now)
+
+    moments = [groups.get(guests_in)?.arrives, crew.next_moment(@now), @next_moment()]
+    @now = moments.filter_map(moment => moment).min() else break
   }
 }
 
-fn Simulation.let_in(edit self) {
-  claim @is_same_hotel(old self) and @is_up_to_date()
-  claim @is_no_further_from_end(old self)
+fn Simulation.let_in(edit self, group: Group) { @building.arrive(group) }
 
-  while @groups.get(@building.arrived_count) is some(group) and group.arrives <= @now {
-    @building.arrive(group)
-  }
-
+// Lets the cars start all that they can at this moment.
+fn Simulation.settle(edit self) {
   @book()
+  while @take_turns() {
+    invariant @is_same_moment(old self) and @is_up_to_date()
+    decreases (@work().0, @work().1, @work().2, @work().3)
+  }
 }
 
 fn Simulation.book(edit self) {
@@ -195,8 +204,8 @@ fn Simulation.perform(edit self, car: Size, action: Action) {
   claim @is_same_moment(old self) and @work() < (old self).work()
 
   event = @event_for(car, action)
-  proof history.add_event(@hotel, @groups, @events, event)
-  proof history.only_a_boarder_leaves(@groups[..@building.arrived_count], @events, event)
+  proof history.add_event(@hotel, @building.arrived, @events, event)
+  proof history.only_a_boarder_leaves(@building.arrived, @events, event)
   floor = @building.cars[car].floor
   @building.act(car, action)
   if action is :move(direction) { @dispatcher.note_departure(car, floor, direction) }
@@ -215,8 +224,8 @@ fn Simulation.perform(edit self, car: Size, action: Action) {
 fn Simulation.event_for(self, car: Size, action: Action) -> Event {
   require car < @building.cars.size
   proved require @may_start(car, action)
-  claim may_follow(@hotel, @groups, @events, result) by {
-    unfold may_follow(@hotel, @groups, @events, result)
+  claim may_follow(@hotel, @building.arrived, @events, result) by {
+    unfold may_follow(@hotel, @building.arrived, @events, result)
   }
 
   claim result.car == car and result.start == @now
@@ -228,7 +237,7 @@ fn Simulation.event_for(self, car: Size, action: Action) -> Event {
     :alight(rider) => result.what == :alighted(@building.cars[car].riders[rider])
   }
 
-  prove waiting_at(@groups, @events, @now) == @building.waiting
+  prove waiting_at(@building.arrived, @events, @now) == @building.waiting
   what: Happening = match action {
     :open => :opened
     :close => :closed
@@ -259,17 +268,16 @@ fn time_taken(what: Happening, times: Times) -> Duration {
   }
 }
 
-// Returns when a guest next arrives or a car next has to decide, or none if all is done.
+// Returns when a car next has to decide, or none if everyone who has called one is delivered.
 fn Simulation.next_moment(self) -> Duration? {
   proved require @is_up_to_date() and every car in 0..@controllers.size { @is_settled(car) }
   claim if result is some(moment) { moment > @now } else { @is_finished() }
 
   var moments = List<Duration>()
-  if @groups.get(@building.arrived_count) is some(group) { moments.push(group.arrives) }
   for done, controller in @controllers {
     invariant every moment in moments { moment > @now }
     invariant if moments.is_empty() {
-      @building.arrived_count == @groups.size and every car in 0..done {
+      every car in 0..done {
         @controllers[car].busy_until <= @now and not @building.cars[car].is_open
       }
     }

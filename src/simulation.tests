@@ -31,3 +31,23 @@ test "a party waits for the only car that holds it" {
 test "nothing moves in an empty hotel" {
   expect run_scene(each(Rule.all), "floors 2;car 1").events.is_empty()
 }
+
+test "a guest who comes as a porter calls is first, and the porter's bags take room" {
+  scene = "floors 2;car 3;porters 1 trolley 2 load 10 drop 1;guests 1 at 0 to 2 checked 2;guests 1 at 20 to 2"
+  expect story(run_scene(each(Rule.all), scene), 0).contains(
+    "1 open +1 close 2 open -1 close 1 open +2 close 2 open -2 close open +3 close 1 open -3 close"
+  )
+}
+
+test "a porter who steps out in no time is free for the bags that come at that moment" {
+  hotel = description.parse("""
+    floors 2
+    car 9
+    times travel 1 open 0 hold 0 close 0 guest 0 bag 0
+    porters 2 load 5 drop 1
+    guests 1 at 0 to 2 checked 1
+    guests 1 at 9 to 2 checked 1
+    """)
+  porters = run(hotel, hotel.guest_list().groups, each(Rule.all)).porters
+  expect porters.map(porter => porter.loadings.map(loading => loading.at)) == [[0s, 9s]]
+}

@@ -16,15 +16,8 @@ pub spec fn is_guest_list_of(hotel: Hotel, groups: [Group]) -> Bool {
     and every group in groups { hotel.can_serve(group.from, group.to, group.load) }
 }
 
-spec fn Simulation.is_same_hotel(self, before: Simulation) -> Bool {
-  @hotel == before.hotel and @groups == before.groups
-}
-
-// Whoever is due has been let in, and the rule has had its say about them.
-spec fn Simulation.is_up_to_date(self) -> Bool {
-  every group in @groups[@building.arrived_count..] { group.arrives > @now }
-    and @dispatcher.overlooks_nobody(@building)
-}
+// The rule has had its say about everyone who has been let in.
+spec fn Simulation.is_up_to_date(self) -> Bool { @dispatcher.overlooks_nobody(@building) }
 
 // The car has nothing to start at this moment.
 spec fn Simulation.is_settled(self, car: Int) -> Bool {
@@ -34,8 +27,7 @@ spec fn Simulation.is_settled(self, car: Int) -> Bool {
 }
 
 spec fn Simulation.is_finished(self) -> Bool {
-  @building.arrived_count == @groups.size
-    and @building.waiting.is_empty()
+  @building.waiting.is_empty()
     and every car in @building.cars { car.riders.is_empty() and not car.is_open }
 }
 
@@ -90,14 +82,5 @@ spec fn Simulation.work(self) -> (Int, Int, Int, Int) {
 }
 
 spec fn Simulation.is_same_moment(self, before: Simulation) -> Bool {
-  @is_same_hotel(before)
-    and @now == before.now
-    and @building.arrived_count == before.building.arrived_count
-}
-
-// Only a guest who arrives can add to the work.
-spec fn Simulation.is_no_further_from_end(self, before: Simulation) -> Bool {
-  @now == before.now
-    and (@building.arrived_count > before.building.arrived_count
-      or (@is_same_moment(before) and @work() <= before.work()))
+  @hotel == before.hotel and @now == before.now and @building.arrived == before.building.arrived
 }
