@@ -182,3 +182,9 @@ test "the same holds of porters who share the cars" (sample: Sample, seed: u32) 
     audit(hotels.with_porters(hotels.busy_sample(seed).hotel(), seed), rule)
   }
 }
+
+test "the same holds of service cars" (seed: u32) {
+  hotel =
+    hotels.with_service_cars(hotels.with_porters(hotels.busy_sample(seed).hotel(), seed), seed)
+  for rule in Rule.all { audit(hotel.service_side(), rule) }
+}

@@ -1,14 +1,20 @@
 // Runs every rule on the same guests, and measures the results.
 import ./clock
 import ./dispatch { Rule }
+import ./group { Group }
 import ./history { is_complete, is_lawful }
 import ./hotel { GuestList, Hotel }
 import ./journey { Journey, count_guests, percentile }
 import ./line { Mistake }
 import ./passing { Reason }
+import ./porter { Delivery }
 import ./simulation { Run }
 
-pub data Outcome { run: Run, journeys: List<Journey> }
+pub data Outcome {
+  run: Run,                 // of the guests' cars
+  journeys: List<Journey>,  // of the guests
+  service: Run?,            // of the service cars, if there are any
+}
 
 // There's an outcome for each rule.
 pub data Comparison { hotel: Hotel, guests: GuestList, outcomes: List<Outcome> }
@@ -38,13 +44,24 @@ pub fn compare(take hotel: Hotel) -> Comparison {
   guests = hotel.guest_list()
   if guests.groups.is_empty() { fail Mistake { line: none, message: "no guests arrive" } }
 
-  outcomes = Rule.all.map(rule => {
-    run = simulation.run(hotel.without_porters(), guests.groups, rule)
-    Outcome { journeys: journey.all_of(run, guests.groups), run }
-  })
-
+  outcomes = Rule.all.map(rule => try_rule(hotel, guests.groups, rule))
   Comparison { hotel, guests, outcomes }
 }
+
+// Service cars have their own buttons and riders, so they get a run of their own.
+fn try_rule(hotel: Hotel, groups: [Group], rule: Rule) -> Outcome {
+  if hotel.service_cars.is_empty() {
+    run = simulation.run(hotel, groups, rule)
+    return Outcome { journeys: journey.all_of(run, groups), run, service: none }
+  }
+
+  run = simulation.run(hotel.without_porters(), groups, rule)
+  service = simulation.run(hotel.service_side(), [], rule)
+  Outcome { journeys: journey.all_of(run, groups), run, service }
+}
+
+// The run that has the porters in it.
+pub fn Outcome.porters_run(self) -> read Run { @service else @run }
 
 // When the last guest has stepped out.
 pub fn Outcome.finish(self) -> Duration { percentile(@journeys, 100, journey => journey.delivered) }
@@ -81,6 +98,22 @@ pub fn Comparison.passing_rows(self) -> List<Row> {
   }
 
   rows
+}
+
+// There are none if no bag is checked.
+pub fn Comparison.bag_rows(self) -> List<Row> {
+  if @hotel.checked.is_empty() { return [] }
+  [
+    @time_row("Typical wait for a bag", each => each.bag_percentile(50, bag => bag.wait())),
+    @time_row("Worst wait for a bag", each => each.bag_percentile(100, bag => bag.wait())),
+    @time_row("Last bag delivered at", each => each.bag_percentile(100, bag => bag.at)),
+  ]
+}
+
+// Returns the shortest time that this share of the checked bags didn't exceed.
+fn Outcome.bag_percentile(self, percent: Int, time_of: fn(Delivery) -> Duration) -> Duration {
+  times = @porters_run().porters.flat_map(porter => porter.deliveries.map(time_of))
+  journey.nth_shortest(times, (times.size * percent).ceil_div(100))
 }
 
 fn Comparison.time_row(self, label: Str, measure: fn(Outcome) -> Duration) -> Row {

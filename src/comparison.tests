@@ -1,4 +1,5 @@
 import ./description
+import ./hotels
 import ./scenes { brisk }
 
 fn texts(rows: [Row], rule: Rule) -> List<Text> { rows.map(row => row.cells[Int(rule)].text) }
@@ -21,4 +22,19 @@ test "the lowest cells are the best, unless all are tied" {
 expect compare(description.parse("floors 2\ncar 1")) fails Mistake {
   line: none,
   message: "no guests arrive",
+}
+
+test "with a service car, guests fare exactly as if there were no porters" (seed: u32) {
+  staffed = hotels.with_porters(hotels.busy_sample(seed).hotel(), seed)
+  plain = compare(Hotel { ..staffed, porters: hotel.Porters {}, checked: [] }) catch _ { return }
+  served = compare(hotels.with_service_cars(staffed, seed))
+  expect served.guests == plain.guests
+  expect served.outcomes.map(outcome => Outcome { ..outcome, service: none }) == plain.outcomes
+}
+
+test "the typical wait for a bag is the lower of the middle two" {
+  // The porter has loaded at 14, is out of the service car at 21, and then drops a bag every 10.
+  scene = "{brisk}\nfloors 2\ncar 1\nservice 5\nporters 1 trolley 4 load 1 drop 10\nguests 1 at 10 to 2 checked 4"
+  rows = compare(description.parse(scene)).bag_rows()
+  expect texts(rows, each(Rule.all)) == ["0:31", "0:51", "1:01"]
 }

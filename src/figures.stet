@@ -81,6 +81,9 @@ fn choreograph(stage: Stage, events: [Event]) -> List<List<Figure>> {
   var cabins = layout.shafts.map(shaft => Cabin { is_taken: List.filled(2 * shaft.columns, false) })
 
   for event in events {
+    // Porters aren't drawn yet.
+    if event.what is :boarded(group) | :alighted(group) and group.id >= figures.size { continue }
+
     edit cabin = cabins[event.car]
     match event.what {
       :boarded(group) => {

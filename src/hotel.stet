@@ -55,6 +55,12 @@ pub fn Hotel.without_porters(self) -> Hotel {
   Hotel { name: @name, floors: @floors, cars: @cars, times: @times, arrivals: @arrivals }
 }
 
+// The hotel as its porters see it, if it has service cars: those are the only cars, and no guests
+// come.
+pub fn Hotel.service_side(self) -> Hotel {
+  Hotel { ..self, cars: @cars_for_porters(), service_cars: [], arrivals: [] }
+}
+
 pub fn Hotel.cars_for_porters(self) -> List<CarPlan> {
   if @service_cars.is_empty() { @cars } else { @service_cars.map(car => car.plan) }
 }

@@ -1,6 +1,6 @@
 // Small, crowded hotels for tests with generated inputs.
 import random
-import ./hotel { Arrival, Bag, CarPlan, Hotel, Porters, Times }
+import ./hotel { Arrival, Bag, CarPlan, Hotel, Porters, ServiceCar, Times }
 import ./load { Load }
 
 type Floors = Int where 2 <= it <= 12
@@ -95,6 +95,20 @@ pub fn with_porters(take building: Hotel, seed: Int) -> Hotel {
     if arrival.to != 1 and rng.below(2) == 0 { arrival.from = 1 }
     if arrival.from != 1 { continue }
     building.checked.grow_by(rng.below(6), Bag { at: arrival.at, to: arrival.to })
+  }
+
+  building
+}
+
+// Adds a service car that just holds a full trolley, and perhaps others of any size.
+pub fn with_service_cars(take building: Hotel, seed: Int) -> Hotel {
+  var rng = random.new(seed), shaft = 0
+  for car in 0..1 + rng.below(3) {
+    spaces = if car == 0 { 1 + building.porters.trolley } else { 1 + rng.below(12) }
+    plan = CarPlan { spaces, floor: 1 + rng.below(building.floors) }
+    shaft += rng.below(building.cars.size + car - shaft + 1)
+    building.service_cars.push(ServiceCar { plan, shaft })
+    shaft += 1
   }
 
   building

@@ -46,7 +46,7 @@ spec fn has_times_of(journey: Journey, id: Int, events: [Event]) -> Bool {
   }
 }
 
-// Returns a journey for each group, in the same order.
+// Returns a journey for each group of guests, in the same order. Porters have none.
 pub fn all_of(run: Run, groups: [Group]) -> List<Journey> {
   proved require is_complete(groups, run.events)
   claim agree_with(result, groups, run.events)
@@ -88,12 +88,17 @@ fn note(edit journeys: [Journey], event: Event) {
             .map(each => Pass { at: event.start, reason: each.reason })
     }
 
-    journeys[passed.group].passes.push(Pass { at: event.start, reason: passed.reason })
+    edit journey = journeys.get(passed.group) else continue
+    journey.passes.push(Pass { at: event.start, reason: passed.reason })
   }
 
   match event.what {
-    :boarded(group) => journeys[group.id].boards = event.start
-    :alighted(group) => journeys[group.id].delivered = event.end
+    :boarded(group) => if edit journeys.get(group.id) is some(journey) {
+      journey.boards = event.start
+    }
+    :alighted(group) => if edit journeys.get(group.id) is some(journey) {
+      journey.delivered = event.end
+    }
     :opened | :closed | :moved(_) => {}
   }
 }
@@ -127,7 +132,7 @@ pub fn percentile(journeys: [Journey], percent: Int, time_of: fn(Journey) -> Dur
 
 spec fn guests_in(journeys: [Journey]) -> Int { journeys.sum(journey => journey.group.load.guests) }
 
-fn nth_shortest(times: [Duration], n: Size) -> Duration {
+pub fn nth_shortest(times: [Duration], n: Size) -> Duration {
   require 1 <= n <= times.size
   claim times.count(time => time < result) < n <= times.count(time => time <= result)
 

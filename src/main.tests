@@ -238,6 +238,196 @@ test "spare room goes to the floor that's closest to any of the car's stops" wit
   expect_table(hotel, expected)
 }
 
+test "a porter takes a party's bags up" with scenarios {
+  hotel = """
+    floors 4
+    car 8
+    porters 1
+    party 2 at 0 to 3 checked 2 named the Lees
+    """
+
+  expected = """
+    The hotel: 4 floors, 1 car, 2 guests
+    1 porter, 2 checked bags, 0 service cars
+
+                             Nearest car  Keep sweeping  Group by destination
+    Typical wait                    0:02           0:02                  0:02
+    9 in 10 wait at most            0:02           0:02                  0:02
+    Worst wait                      0:02           0:02                  0:02
+    Typical wait and ride           0:21           0:21                  0:21
+    Worst wait and ride             0:21           0:21                  0:21
+    Last guest delivered at         0:21           0:21                  0:21
+
+    Guests passed by                   0              0                     0
+      going the other way              0              0                     0
+      car full                         0              0                     0
+      no room for bags                 0              0                     0
+      party won't split                0              0                     0
+      doors closing                    0              0                     0
+      not their car                    0              0                     0
+
+    Typical wait for a bag          0:43           0:43                  0:43
+    Worst wait for a bag            1:03           1:03                  1:03
+    Last bag delivered at           1:03           1:03                  1:03
+
+    Who waited longest
+      Nearest car: the Lees (2 guests), from floor 1 to 3, waited 0:02. Never passed by.
+      Keep sweeping: the Lees (2 guests), from floor 1 to 3, waited 0:02. Never passed by.
+      Group by destination: the Lees (2 guests), from floor 1 to 3, waited 0:02. Never passed by.
+
+    """
+  expect_table(hotel, expected)
+}
+
+test "porters share the guests' cars" with scenarios {
+  hotel = """
+    floors 6
+    car 6
+    car 6 floor 4
+    porters 2 trolley 4 load 2 drop 10
+    party 7 at 0 to 6 bags 1 checked 4 named the choir
+    party 2 at 0 to 3 checked 3 named the Lees
+    guests 2 at 0:10 to 2 checked 3 named a sales rep
+    party 3 at 0:14 to 5 bags 2 named the Okafors
+    guests 1 at 0:40 from 4 to 1 named Dr. Lindqvist
+    party 2 at 1:10 from 2 to 6 named the swimmers
+    """
+
+  expected = """
+    The hotel: 6 floors, 2 cars, 17 guests with 3 bags
+    2 porters, 10 checked bags, 0 service cars
+
+                             Nearest car  Keep sweeping  Group by destination
+    Typical wait                    0:10           0:08                  0:08
+    9 in 10 wait at most            1:33           1:12                  1:12
+    Worst wait                      1:33           1:12                  1:12
+    Typical wait and ride           0:33           0:36                  0:36
+    Worst wait and ride             1:56           1:35                  1:35
+    Last guest delivered at         2:10           2:02                  2:02
+
+    Guests passed by                   8              7                     7
+      going the other way              3              3                     3
+      car full                         5              4                     4
+      no room for bags                 0              0                     0
+      party won't split                3              5                     5
+      doors closing                    0              0                     0
+      not their car                    0              0                     0
+
+    Typical wait for a bag          1:56           1:54                  1:54
+    Worst wait for a bag            2:59           2:59                  2:59
+    Last bag delivered at           3:09           3:09                  3:09
+
+    Who waited longest
+      Nearest car: the Okafors (3 guests with 2 bags), from floor 1 to 5, waited 1:33. Passed by: car full (1), party won't split (2).
+      Keep sweeping: the Okafors (3 guests with 2 bags), from floor 1 to 5, waited 1:12. Passed by: car full (1), party won't split (2).
+      Group by destination: the Okafors (3 guests with 2 bags), from floor 1 to 5, waited 1:12. Passed by: car full (1), party won't split (2).
+
+    Parties too large for any car
+      the choir (7 guests with 1 bag) would need 8 spaces, and had to split into 5 + 2.
+
+    """
+  expect_table(hotel, expected)
+}
+
+test "porters ride a service car" with scenarios {
+  hotel = """
+    floors 6
+    car 6
+    service 12 floor 3
+    car 6 floor 4
+    porters 2 trolley 4 load 2 drop 10
+    party 7 at 0 to 6 bags 1 checked 4 named the choir
+    party 2 at 0 to 3 checked 3 named the Lees
+    guests 2 at 0:10 to 2 checked 3 named a sales rep
+    party 3 at 0:14 to 5 bags 2 named the Okafors
+    guests 1 at 0:40 from 4 to 1 named Dr. Lindqvist
+    party 2 at 1:10 from 2 to 6 named the swimmers
+    """
+
+  expected = """
+    The hotel: 6 floors, 2 cars, 17 guests with 3 bags
+    2 porters, 10 checked bags, 1 service car
+
+                             Nearest car  Keep sweeping  Group by destination
+    Typical wait                    0:10           0:08                  0:08
+    9 in 10 wait at most            0:33           0:33                  0:33
+    Worst wait                      0:33           0:33                  0:33
+    Typical wait and ride           0:32           0:32                  0:32
+    Worst wait and ride             0:56           0:56                  0:56
+    Last guest delivered at         1:42           1:42                  1:42
+
+    Guests passed by                   8              7                     7
+      going the other way              3              3                     3
+      car full                         5              4                     4
+      no room for bags                 0              0                     0
+      party won't split                0              0                     0
+      doors closing                    0              0                     0
+      not their car                    0              0                     0
+
+    Typical wait for a bag          1:07           1:07                  1:07
+    Worst wait for a bag            2:55           2:55                  2:55
+    Last bag delivered at           3:05           3:05                  3:05
+
+    Who waited longest
+      Nearest car: the Okafors (3 guests with 2 bags), from floor 1 to 5, waited 0:33. Passed by: car full (1).
+      Keep sweeping: the Okafors (3 guests with 2 bags), from floor 1 to 5, waited 0:33. Passed by: car full (1).
+      Group by destination: the Okafors (3 guests with 2 bags), from floor 1 to 5, waited 0:33. Passed by: car full (1).
+
+    Parties too large for any car
+      the choir (7 guests with 1 bag) would need 8 spaces, and had to split into 5 + 2.
+
+    """
+  expect_table(hotel, expected)
+}
+
+test "a bus's checked bags are all at the desk as it arrives" with scenarios {
+  hotel = """
+    floors 2
+    car 4
+    porters 1 trolley 3 drop 0:15
+    bus 4 at 0:10 over 2:00 checked 4 parties 1 named Alpine Tours
+    """
+
+  expected = """
+    The hotel: 2 floors, 1 car, 4 guests
+    1 porter, 4 checked bags, 0 service cars
+
+                             Nearest car  Keep sweeping  Group by destination
+    Typical wait                    0:04           0:04                  0:04
+    9 in 10 wait at most            0:15           0:15                  0:15
+    Worst wait                      0:15           0:15                  0:15
+    Typical wait and ride           0:16           0:16                  0:16
+    Worst wait and ride             0:26           0:26                  0:26
+    Last guest delivered at         1:59           1:59                  1:59
+
+    Guests passed by                   0              0                     0
+      going the other way              0              0                     0
+      car full                         0              0                     0
+      no room for bags                 0              0                     0
+      party won't split                0              0                     0
+      doors closing                    0              0                     0
+      not their car                    0              0                     0
+
+    Typical wait for a bag          1:06           1:06                  1:06
+    Worst wait for a bag            2:05           2:05                  2:05
+    Last bag delivered at           2:15           2:15                  2:15
+
+    Who waited longest
+      Nearest car: Alpine Tours, party 2 (1 guest), from floor 1 to 2, waited 0:15. Never passed by.
+      Keep sweeping: Alpine Tours, party 2 (1 guest), from floor 1 to 2, waited 0:15. Never passed by.
+      Group by destination: Alpine Tours, party 2 (1 guest), from floor 1 to 2, waited 0:15. Never passed by.
+
+    """
+  expect_table(hotel, expected)
+}
+
+test "porters with no bags to take don't show in the report" with scenarios {
+  with_tool(() => {
+    write_file("idle", "{inn}\nporters 2 trolley 3{each("", "\nservice 9")}")
+    expect run_command("idle out.svg") == run_command("inn out.svg")
+  })
+}
+
 test "a reader that goes away ends the tool with 141" with scenarios {
   with_tool(() => {
     process = start_command("inn out.svg")

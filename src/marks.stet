@@ -64,13 +64,15 @@ pub fn captions(stage: Stage, events: [Event]) -> List<Html> {
 fn schedule(events: [Event], journeys: [Journey], shown_for: Duration) -> List<Caption> {
   var result = List<Caption>(), latest = Map<Int, Size>()
   for event in events {
-    floor = journeys[(event.passed.first() else continue).group].group.from
+    // A porter has no journey, and gets no caption.
+    left = event.passed.filter(passed => passed.group < journeys.size)
+    floor = journeys[(left.first() else continue).group].group.from
     if latest.get(floor) is some(earlier) {
       result[earlier].until = min(result[earlier].until, event.start)
     }
 
     var guests = Map<Reason, Int>()
-    for passed in event.passed {
+    for passed in left {
       guests.get_or_insert(passed.reason, 0) += journeys[passed.group].group.load.guests
     }
 

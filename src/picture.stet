@@ -126,7 +126,7 @@ fn Page.panel(self, rule: Size) -> Html {
 }
 
 fn Page.building(self, outcome: Outcome) -> Html {
-  Outcome { run, journeys } = outcome
+  Outcome { run, journeys, service: _ } = outcome
   times = @comparison.hotel.times
   cars = cutaway.cars(@comparison.hotel, run, @layout, @film)
   spots = crowd.spots(journeys, @layout.columns, times)

@@ -9,6 +9,8 @@ pub data Loading { at: Duration, bags: Size }
 // `at` is when the drop ended.
 pub data Delivery { bag: Bag, floor: Int, at: Duration }
 
+pub fn Delivery.wait(self) -> Duration { @at - @bag.at }
+
 pub type Porter {
   pub readonly trolley: List<Bag>,  // The oldest is first.
   pub readonly is_riding: Bool,     // from calling a car until they start to step out of it

@@ -3,7 +3,7 @@ import printf
 import unicode
 import ./clock
 import ./comparison { Comparison, Outcome, Row }
-import ./hotel { Split }
+import ./hotel { Hotel, Split }
 import ./journey { Journey }
 import ./load { Load }
 import ./passing { Reason }
@@ -11,6 +11,7 @@ import ./passing { Reason }
 pub fn text(comparison: Comparison) -> Text {
   var lines = List<Text>()
   lines.push("{comparison.hotel.name}: {overview(comparison)}")
+  if porters_overview(comparison.hotel) is some(line) { lines.push(line) }
   lines.push("")
   for line in wait_table(comparison).lines() { lines.push(line) }
   lines.push("")
@@ -37,13 +38,24 @@ pub fn overview(comparison: Comparison) -> Text {
   "{comparison.hotel.floors} floors, {cars}, {describe_load(everyone)}"
 }
 
+// Returns none if no bag is checked.
+pub fn porters_overview(hotel: Hotel) -> Text? {
+  if hotel.checked.is_empty() { return none }
+  porters = hotel.porters.count.with_noun("porter", "porters")
+  bags = hotel.checked.size.with_noun("checked bag", "checked bags")
+  "{porters}, {bags}, {hotel.service_cars.size.with_noun("service car", "service cars")}"
+}
+
 fn wait_table(comparison: Comparison) -> Text {
   var header: List<Text> = [""]
   for outcome in comparison.outcomes { header.push(outcome.run.rule.title) }
 
   var rows = [header] + comparison.time_rows().map(row => cells(row))
-  rows.push([])
-  for row in comparison.passing_rows() { rows.push(cells(row)) }
+  for section in [comparison.passing_rows(), comparison.bag_rows()] {
+    if not section.is_empty() { rows.push([]) }
+    for row in section { rows.push(cells(row)) }
+  }
+
   unicode.format_table(
     rows,
     [unicode.Align.left] + List.filled(comparison.outcomes.size, unicode.Align.right),

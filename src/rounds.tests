@@ -1,5 +1,6 @@
 // Checks the porters' rounds against a plain model of their rules, which ticks through every half
 // second. All that it takes from the run is when each ride ended.
+import ./comparison
 import ./dispatch { Rule }
 import ./hotel { Bag, Hotel }
 import ./hotels { Sample }
@@ -88,5 +89,15 @@ test "porters who share the guests' cars do their rounds as described" (sample: 
     for rule in Rule.all {
       check_rounds(hotel, simulation.run(hotel, hotel.guest_list().groups, rule))
     }
+  }
+}
+
+test "so do porters who have service cars" (seed: u32) {
+  hotel =
+    hotels.with_service_cars(hotels.with_porters(hotels.busy_sample(seed).hotel(), seed), seed)
+  for outcome in (comparison.compare(hotel) catch _ { return }).outcomes {
+    service = outcome.service else panic("it has service cars")
+    expect service.rule == outcome.run.rule
+    check_rounds(hotel, service)
   }
 }
