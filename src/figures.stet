@@ -78,12 +78,14 @@ fn party_bar(stage: Stage, journey: Journey) -> Html {
 fn choreograph(stage: Stage, events: [Event]) -> List<List<Figure>> {
   layout = stage.layout
   var figures = stage.journeys.map(journey => walk_in(stage, journey.group))
-  var cabins = layout.shafts.map(shaft => Cabin { is_taken: List.filled(2 * shaft.columns, false) })
+  shafts = layout.bank(is_service: false)
+  var cabins = shafts.map(shaft => Cabin { is_taken: List.filled(2 * shaft.columns, false) })
 
   for event in events {
     // Porters aren't drawn yet.
     if event.what is :boarded(group) | :alighted(group) and group.id >= figures.size { continue }
 
+    shaft = shafts[event.car]
     edit cabin = cabins[event.car]
     match event.what {
       :boarded(group) => {
@@ -94,19 +96,19 @@ fn choreograph(stage: Stage, events: [Event]) -> List<List<Figure>> {
           event.start,
           stage.times,
           (edit figure, start, end) => {
-            figure.walk(start, end, layout.in_car(event.car, group.from, figure.seat))
+            figure.walk(start, end, layout.in_car(shaft, group.from, figure.seat))
           },
         )
       }
       :moved(to) => for id in cabin.groups {
         for edit figure in figures[id] {
-          figure.walk(event.start, event.end, layout.in_car(event.car, to, figure.seat))
+          figure.walk(event.start, event.end, layout.in_car(shaft, to, figure.seat))
         }
       }
       :alighted(group) => {
         cabin.groups.retain(id => id != group.id)
         for figure in figures[group.id] { cabin.is_taken[figure.seat] = false }
-        way = layout.passage(layout.shafts[event.car], group.to)
+        way = layout.passage(shaft, group.to)
         file_through(
           edit figures[group.id],
           event.start,

@@ -4,6 +4,7 @@
 import ./comparison { Comparison }
 import ./crowd { Spot }
 import ./group { lobby }
+import ./hotel { CarPlan, Hotel }
 
 // A guest or a bag takes one cell.
 pub const cell_width = 9
@@ -19,7 +20,9 @@ const shaft_gap = 6
 const corridor_width = 34
 
 pub data Point { x: Int, y: Int }
-pub data Shaft { left: Int, width: Int, columns: Int }
+
+// `number` counts the shafts of both kinds, from the left.
+pub data Shaft { number: Size, car: CarPlan, is_service: Bool, left: Int, width: Int, columns: Int }
 pub data Floor { top: Int, level: Int, rows: Int }  // Guests and cars stand on `level`.
 
 pub type Layout {
@@ -35,10 +38,18 @@ pub fn Layout.new(comparison: Comparison) -> Layout {
   landing_right = label_width + (columns + 1) * cell_width
 
   var shafts = List<Shaft>(), right = landing_right
-  for car in comparison.hotel.cars {
+  for number, (car, is_service) in in_order_of_letter(comparison.hotel) {
     car_columns = car.spaces.ceil_div(2)  // Riders stand in two rows.
     width = max(car_columns, 2) * cell_width + 10
-    shafts.push(Shaft { left: right + shaft_gap, width, columns: car_columns })
+    shafts.push(Shaft {
+      number,
+      car,
+      is_service,
+      left: right + shaft_gap,
+      width,
+      columns: car_columns,
+    })
+
     right += shaft_gap + width
   }
 
@@ -50,6 +61,13 @@ pub fn Layout.new(comparison: Comparison) -> Layout {
   }
 
   Layout { columns, shafts, landing_right, width: right + corridor_width, floors }
+}
+
+// Returns every car, and whether it's a service car.
+fn in_order_of_letter(hotel: Hotel) -> List<(CarPlan, Bool)> {
+  var cars = hotel.cars.map(car => (car, false))
+  for car in hotel.service_cars { cars.insert(car.shaft, (car.plan, true)) }
+  cars
 }
 
 // A landing is wide enough for any group, and grows with the crowd so that it isn't too deep.
@@ -78,6 +96,11 @@ fn rows_needed(comparison: Comparison, columns: Size) -> List<Int> {
   rows
 }
 
+// Returns the shafts of one kind, as a run of those cars numbers them.
+pub fn Layout.bank(self, is_service: Bool) -> List<Shaft> {
+  @shafts.filter(shaft => shaft.is_service == is_service)
+}
+
 pub fn Layout.floor(self, number: Int) -> Floor { @floors[@floors.size - 1 - (number - lobby)] }
 
 pub fn Layout.ground(self) -> Int { @floor(lobby).level }
@@ -91,8 +114,7 @@ pub fn Layout.on_landing(self, floor: Int, spot: Spot, cell: Int) -> Point {
 }
 
 // Where the feet go in one of a car's cells. The front row comes first.
-pub fn Layout.in_car(self, car: Size, floor: Int, cell: Int) -> Point {
-  shaft = @shafts[car]
+pub fn Layout.in_car(self, shaft: Shaft, floor: Int, cell: Int) -> Point {
   Point {
     x: shaft.left + 9 + cell % shaft.columns * cell_width,
     y: @floor(floor).level - 4 - cell / shaft.columns * row_depth,

@@ -44,6 +44,7 @@ const reading_time = 2s
 const reasons_shown = 2
 
 pub fn captions(stage: Stage, events: [Event]) -> List<Html> {
+  shafts = stage.layout.bank(is_service: false)
   schedule(events, stage.journeys, reading_time * stage.film.speed).map(caption => {
     var reasons = List<Html>()
     for position, reason in caption.reasons.first_items(reasons_shown) {
@@ -53,7 +54,7 @@ pub fn captions(stage: Stage, events: [Event]) -> List<Html> {
 
     more = if caption.reasons.size > reasons_shown { " …" } else { "" }
     top = stage.layout.floor(caption.floor).top
-    name = cutaway.car_name(caption.car)
+    name = cutaway.car_name(shafts[caption.car].number)
     text: Html =
       "<text x=\"{label_width + 3}\" y=\"{top + 14}\">{name} passed: {reasons}{more}</text>"
     stage.film.during(caption.from, caption.until, text)

@@ -16,7 +16,9 @@ const style: Html = embed "style.html"
 
 const margin = 28
 const gutter = 36
-const heading_height = 116
+const subtitle_level = 62
+const legend_drop = 30  // from the last line below the title
+const legend_gap = 24
 const rule_heading_height = 40
 const section_gap = 14
 const notice_height = 18
@@ -34,6 +36,7 @@ data Page {
   film: Film,
   board: Scoreboard,
   largest_crowd: Int,
+  porters_line: Text?,
 }
 
 pub fn svg(comparison: Comparison, options: Options) -> Text {
@@ -49,15 +52,29 @@ pub fn svg(comparison: Comparison, options: Options) -> Text {
     is_still: options.still is not none,
   }
 
-  board = Scoreboard { times: comparison.time_rows(), passing: comparison.passing_rows() }
-  Page { comparison, layout: Layout(comparison), film, board, largest_crowd: busiest.guests }.draw()
-    .xml()
+  board = Scoreboard {
+    times: comparison.time_rows(),
+    passing: comparison.passing_rows(),
+    bags: comparison.bag_rows(),
+  }
+
+  page = Page {
+    comparison,
+    layout: Layout(comparison),
+    film,
+    board,
+    largest_crowd: busiest.guests,
+    porters_line: report.porters_overview(comparison.hotel),
+  }
+
+  page.draw().xml()
 }
 
 fn last_movement(comparison: Comparison) -> Duration {
   var last = 0s
   for outcome in comparison.outcomes {
     for event in outcome.run.events { last = max(last, event.end) }
+    for event in outcome.porters_run().events { last = max(last, event.end) }
   }
 
   last
@@ -71,6 +88,14 @@ fn Page.board_top(self) -> Int { @chart_top() + chart.height }
 
 fn Page.draw(self) -> Html {
   hotel = @comparison.hotel
+  var porters_line: Html = "", legend_level = subtitle_level + legend_drop
+  if @porters_line is some(line) {
+    porters_line =
+      "<text class=\"note\" x=\"{margin}\" y=\"{subtitle_level + notice_height}\">{line}</text>"
+    legend_level += notice_height
+  }
+
+  heading_height = legend_level + legend_gap
   var parts = List<Html>(), right = margin - gutter
   for rule in 0..@comparison.outcomes.size {
     parts.push(
@@ -99,8 +124,8 @@ fn Page.draw(self) -> Html {
     {style}<defs>{figures.symbols}<g id="shell">{cutaway.shell(hotel, @layout)}</g></defs>
     <rect class="paper" width="{right + margin}" height="{bottom + margin}"/>
     <text class="title" x="{margin}" y="42">{hotel.name}</text>
-    <text class="note" x="{margin}" y="62">{report.overview(@comparison)}. {pace}.</text>
-    <g transform="translate({margin} 92)">{scoreboard.legend()}</g>
+    <text class="note" x="{margin}" y="{subtitle_level}">{report.overview(@comparison)}. {pace}.</text>{porters_line}
+    <g transform="translate({margin} {legend_level})">{scoreboard.legend()}</g>
     {parts}</svg>
 
     """
@@ -110,10 +135,13 @@ fn Page.panel(self, rule: Size) -> Html {
   outcome = @comparison.outcomes[rule]
   width = @panel_width()
   finish = outcome.finish()
+
+  // Checked bags may still be on their way.
+  who = if @comparison.hotel.checked.is_empty() { "All" } else { "Guests" }
   done = @film.during(
     finish,
     @film.end,
-    "<text class=\"cell done\" x=\"{width}\" y=\"14\">All delivered at {clock.show(finish)}</text>",
+    "<text class=\"cell done\" x=\"{width}\" y=\"14\">{who} delivered at {clock.show(finish)}</text>",
   )
   waiting = chart.draw(crowd.headcounts(outcome.journeys), @largest_crowd, width, @film)
   """
@@ -126,9 +154,14 @@ fn Page.panel(self, rule: Size) -> Html {
 }
 
 fn Page.building(self, outcome: Outcome) -> Html {
-  Outcome { run, journeys, service: _ } = outcome
+  Outcome { run, journeys, service } = outcome
   times = @comparison.hotel.times
-  cars = cutaway.cars(@comparison.hotel, run, @layout, @film)
+  var cars = cutaway.Cars {}
+  cars.add(run, @layout.bank(is_service: false), @layout, @film)
+  if service is some(service_run) {
+    cars.add(service_run, @layout.bank(is_service: true), @layout, @film)
+  }
+
   spots = crowd.spots(journeys, @layout.columns, times)
   stage = figures.Stage { layout: @layout, film: @film, times, journeys, spots }
   names = @comparison.guests.names

@@ -1,3 +1,4 @@
+import ./description
 import ./hotels { Sample }
 
 test "any hotel can be drawn, as a film or at any moment" (sample: Sample, moment: u8?) {
@@ -10,4 +11,20 @@ test "any hotel can be drawn, as a film or at any moment" (sample: Sample, momen
     guests = compared.hotel.arrivals.sum(arrival => arrival.load.guests)
     expect picture.count(`<use href="#guest"/>`) == 3 * guests
   }
+}
+
+test "the picture has the porters' line and rows, and marks service cars among the others" {
+  compared = comparison.compare(description.parse("""
+    floors 3
+    service 7
+    car 2
+    porters 2
+    guests 3 at 0 to 3 checked 1
+    """))
+  picture = svg(compared, Options { speed: 5, still: none })
+  expect picture.count(">2 porters, 1 checked bag, 1 service car<") == 1
+  expect picture.count(">{each(compared.bag_rows().map(row => row.label))}<") == 3
+  expect picture.contains(">A · 7<") and picture.contains(">B · 2<")
+  expect picture.count(">SERVICE<") == 3 and picture.count(`class="service-car"`) == 3
+  expect picture.contains("B passed: ") and not picture.contains("A passed: ")
 }

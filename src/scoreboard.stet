@@ -11,9 +11,12 @@ const column_gap = 22
 // The two halves of the table stand side by side, and this leaves room for both.
 pub const min_width = 370
 
-pub data Scoreboard { times: List<Row>, passing: List<Row> }
+pub data Scoreboard { times: List<Row>, passing: List<Row>, bags: List<Row> }
 
-pub fn Scoreboard.height(self) -> Int { max(@times.size, @passing.size) * line_height }
+// The rows about bags go below both halves.
+fn Scoreboard.bags_top(self) -> Int { max(@times.size, @passing.size) * line_height }
+
+pub fn Scoreboard.height(self) -> Int { @bags_top() + @bags.size * line_height }
 
 // Draws the cells of the rule at this position.
 pub fn Scoreboard.draw(self, rule: Size, width: Int) -> Html {
@@ -21,6 +24,7 @@ pub fn Scoreboard.draw(self, rule: Size, width: Int) -> Html {
   """
     {column(@times, rule, half)}
     <g transform="translate({width - half} 0)">{column(@passing, rule, half)}</g>
+    <g transform="translate(0 {@bags_top()})">{column(@bags, rule, half)}</g>
     """
 }
 

@@ -16,6 +16,9 @@ text { font: 12px Helvetica, Arial, sans-serif; fill: #2b2d42 }
 .outline { fill: none; stroke: #2b2d42; stroke-width: 2 }
 .plate { font-size: 10px; font-weight: bold; text-anchor: middle; fill: #fff }
 .car { fill: #fff6cf; stroke: #e0b84c; stroke-width: 2 }
+.service { fill: #1f6b52 }
+.service-car { fill: #e2f1e6; stroke: #1f6b52; stroke-width: 2 }
+.sign { font-size: 9px; font-weight: bold; fill: #1f6b52 }
 .party { stroke: #2b2d42; stroke-width: 1.4; stroke-linecap: round }
 .dots { stroke: #fff; stroke-width: .8 }
 .captions text { font-size: 9px; font-weight: bold }
