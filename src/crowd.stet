@@ -26,21 +26,31 @@ pub fn headcounts(journeys: [Journey]) -> List<Headcount> {
 // the cars.
 pub data Spot { row: Size, column: Size }
 
-// Gives each group the first run of free cells in one row, and returns where each run starts. A
-// group keeps its cells until all of it has stepped into a car.
-pub fn spots(journeys: [Journey], columns: Size, times: Times) -> List<Spot> {
-  var landings = Map<Int, List<Duration>>()  // For each floor, this says when each cell is free.
-  var result = List<Spot>()
-  for journey in journeys {
-    group = journey.group
-    cells = group.load.spaces()
-    edit free_at = landings.get_or_insert(group.from, [])
-    first = first_free_run(free_at, cells, columns, group.arrives)
-    free_at.grow_to(first + cells, 0s)
-    for cell in first..first + cells {
-      free_at[cell] = journey.boards + times.to_step_through(group.load)
-    }
+// Someone needs this many cells side by side on a floor, for this long.
+pub data Stay { floor: Int, cells: Int, from: Duration, until: Duration }
 
+// Returns a spot for each group. It keeps its cells until all of it has stepped into a car.
+pub fn spots(journeys: [Journey], columns: Size, times: Times) -> List<Spot> {
+  stays = journeys.map(journey => Stay {
+    floor: journey.group.from,
+    cells: journey.group.load.spaces(),
+    from: journey.group.arrives,
+    until: journey.boards + times.to_step_through(journey.group.load),
+  })
+
+  place(stays, columns)
+}
+
+// Gives each stay the first run of free cells in one row, and returns where each run starts. The
+// stays are in the order that they begin.
+pub fn place(stays: [Stay], columns: Size) -> List<Spot> {
+  var floors = Map<Int, List<Duration>>()  // For each floor, this says when each cell is free.
+  var result = List<Spot>()
+  for stay in stays {
+    edit free_at = floors.get_or_insert(stay.floor, [])
+    first = first_free_run(free_at, stay.cells, columns, stay.from)
+    free_at.grow_to(first + stay.cells, 0s)
+    for cell in first..first + stay.cells { free_at[cell] = stay.until }
     result.push(Spot { row: first / columns, column: first % columns })
   }
 

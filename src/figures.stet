@@ -29,17 +29,21 @@ pub fn reddening(arrives: Duration) -> Track {
   color
 }
 
-type Kind = guest | bag
+pub type Kind = guest | bag
 
-data Figure { kind: Kind, place: Track, seat: Int = 0 }
+pub data Figure {
+  kind: Kind,
+  place: Track,
+  seat: Int = 0,
+  // A porter and their bags come from the corridor, and this is where they go in the next one.
+  post: Point? = none,
+}
 
 // One building's guests, and what they need to find their way.
 pub data Stage { layout: Layout, film: Film, times: Times, journeys: [Journey], spots: [Spot] }
 
 // `stories` has a text for each group, which is shown when the pointer is over it.
-pub fn draw(stage: Stage, events: [Event], stories: [Text]) -> List<Html> {
-  figures = choreograph(stage, events)
-
+pub fn draw(stage: Stage, figures: [List<Figure>], stories: [Text]) -> List<Html> {
   // Those at the back of a landing are drawn first.
   back_to_front =
     stage.journeys.map(journey => journey.group.id).sorted_by(id => -stage.spots[id].row)
@@ -74,29 +78,36 @@ fn party_bar(stage: Stage, journey: Journey) -> Html {
   stage.film.during(group.arrives, journey.boards, bar)
 }
 
-// Returns the figures of each group, with the paths that they take.
-fn choreograph(stage: Stage, events: [Event]) -> List<List<Figure>> {
+// Returns the figures of each group of guests, which have walked to their places on the landing.
+pub fn line_up(stage: Stage) -> List<List<Figure>> {
+  stage.journeys.map(journey => walk_in(stage, journey.group))
+}
+
+// Takes the figures through the rides in one run. There's a list of them for each id in it.
+pub fn choreograph(edit figures: [List<Figure>], stage: Stage, events: [Event], is_service: Bool) {
   layout = stage.layout
-  var figures = stage.journeys.map(journey => walk_in(stage, journey.group))
-  shafts = layout.bank(is_service: false)
+  shafts = layout.bank(is_service)
   var cabins = shafts.map(shaft => Cabin { is_taken: List.filled(2 * shaft.columns, false) })
 
   for event in events {
-    // Porters aren't drawn yet.
-    if event.what is :boarded(group) | :alighted(group) and group.id >= figures.size { continue }
-
     shaft = shafts[event.car]
     edit cabin = cabins[event.car]
     match event.what {
       :boarded(group) => {
         cabin.groups.push(group.id)
         for edit figure in figures[group.id] { figure.seat = cabin.take_seat() }
+        way = layout.passage(shaft, group.from)
         file_through(
           edit figures[group.id],
           event.start,
           stage.times,
           (edit figure, start, end) => {
-            figure.walk(start, end, layout.in_car(shaft, group.from, figure.seat))
+            goal = layout.in_car(shaft, group.from, figure.seat)
+            if figure.post is none {
+              figure.walk(start, end, goal)
+            } else {
+              figure.pass_behind(start, end, way.corridor_end, way.car_end, goal)
+            }
           },
         )
       }
@@ -114,7 +125,7 @@ fn choreograph(stage: Stage, events: [Event]) -> List<List<Figure>> {
           event.start,
           stage.times,
           (edit figure, start, end) => {
-            goal = layout.in_corridor(group.to, figure.seat)
+            goal = figure.post else layout.in_corridor(group.to, figure.seat)
             figure.pass_behind(start, end, way.car_end, way.corridor_end, goal)
           },
         )
@@ -122,8 +133,6 @@ fn choreograph(stage: Stage, events: [Event]) -> List<List<Figure>> {
       :opened | :closed => {}
     }
   }
-
-  figures
 }
 
 data Cabin { groups: List<Size> = [], is_taken: List<Bool> }
@@ -162,7 +171,7 @@ fn file_through(
 }
 
 fn Figure.walk(edit self, start: Duration, end: Duration, to: Point) {
-  @place.glide(start, end, track.position(to.x, to.y))
+  @place.glide(start, end, to.position())
 }
 
 // Walks to one end of a passage, and on from its other end, so that it's never seen in a shaft.

@@ -15,7 +15,8 @@ test "riders travel inside their car, each in a cell of their own" (sample: Samp
   for outcome in compared.outcomes {
     spots = crowd.spots(outcome.journeys, layout.columns, times)
     stage = Stage { layout, film, times, journeys: outcome.journeys, spots }
-    figures = choreograph(stage, outcome.run.events)
+    var figures = line_up(stage)
+    choreograph(edit figures, stage, outcome.run.events, is_service: false)
 
     var riders = layout.shafts.map(_ => List<Group>())
     for event in outcome.run.events {

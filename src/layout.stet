@@ -1,10 +1,13 @@
 // Where things are in one building's cutaway, in pixels from its top left corner. From the left, a
-// floor has its number, its landing, the shafts and a corridor to the rooms. All the buildings in a
-// picture share one layout, which has room for the worst crowd in any of them.
+// floor has its number, its landing, the shafts and a corridor to the rooms, which is wider if
+// porters stand in it. All the buildings in a picture share one layout, which has room for the
+// worst crowd in any of them.
 import ./comparison { Comparison }
-import ./crowd { Spot }
+import ./crowd { Spot, Stay }
 import ./group { lobby }
 import ./hotel { CarPlan, Hotel }
+import ./posts
+import ./track
 
 // A guest or a bag takes one cell.
 pub const cell_width = 9
@@ -14,12 +17,15 @@ pub const roof_height = 22
 pub const label_width = 22
 
 const min_columns = 24
+const min_post_columns = 11
 const min_floor_height = 52
 const headroom = 22  // above the back row of a landing, for a caption
 const shaft_gap = 6
-const corridor_width = 34
+const rooms_width = 34  // the end of the corridor, where guests walk off
 
 pub data Point { x: Int, y: Int }
+
+pub fn Point.position(self) -> track.Value { track.position(@x, @y) }
 
 // `number` counts the shafts of both kinds, from the left.
 pub data Shaft { number: Size, car: CarPlan, is_service: Bool, left: Int, width: Int, columns: Int }
@@ -29,6 +35,8 @@ pub type Layout {
   pub readonly columns: Size,
   pub readonly shafts: List<Shaft>,
   pub readonly landing_right: Int,
+  pub readonly corridor_left: Int,
+  pub readonly post_columns: Size,  // for porters, in the corridor
   pub readonly width: Int,
   floors: List<Floor>,  // from the top down
 }
@@ -53,14 +61,28 @@ pub fn Layout.new(comparison: Comparison) -> Layout {
     right += shaft_gap + width
   }
 
+  stays = comparison.outcomes.map(outcome => {
+    run = outcome.porters_run()
+    posts.stays(posts.shown(run, comparison.hotel.porters.count), run.events)
+  })
+
+  post_columns = post_columns_for(stays)
   var floors = List<Floor>(), top = roof_height
-  for rows in rows_needed(comparison, columns).reversed() {
+  for rows in rows_needed(comparison, columns, stays, post_columns).reversed() {
     level = top + max(min_floor_height, rows * row_depth + headroom)
     floors.push(Floor { top, level, rows })
     top = level
   }
 
-  Layout { columns, shafts, landing_right, width: right + corridor_width, floors }
+  Layout {
+    columns,
+    shafts,
+    landing_right,
+    corridor_left: right,
+    post_columns,
+    width: right + post_columns * cell_width + rooms_width,
+    floors,
+  }
 }
 
 // Returns every car, and whether it's a service car.
@@ -83,13 +105,38 @@ fn landing_columns(comparison: Comparison) -> Size {
   columns
 }
 
+// A corridor does the same for porters. `stays` has each building's.
+fn post_columns_for(stays: [List<List<Stay>>]) -> Size {
+  var columns = 0
+  for porters in stays {
+    widest = porters.flat_map(own => own.map(stay => stay.cells)).max() else continue
+    columns = max(max(columns, min_post_columns), max(widest, (4 * widest * porters.size).isqrt()))
+  }
+
+  columns
+}
+
 // Returns a number for each floor, from the lobby up.
-fn rows_needed(comparison: Comparison, columns: Size) -> List<Int> {
+fn rows_needed(
+  comparison: Comparison,
+  columns: Size,
+  stays: [List<List<Stay>>],
+  post_columns: Size,
+) -> List<Int> {
   var rows = List.filled(comparison.hotel.floors, 1)
   for outcome in comparison.outcomes {
     for id, spot in crowd.spots(outcome.journeys, columns, comparison.hotel.times) {
       edit needed = rows[comparison.guests.groups[id].from - lobby]
       needed = max(needed, spot.row + 1)
+    }
+  }
+
+  for porters in stays {
+    for porter, spots in posts.spots(porters, post_columns) {
+      for at, spot in spots {
+        edit needed = rows[porters[porter][at].floor - lobby]
+        needed = max(needed, spot.row + 1)
+      }
     }
   }
 
@@ -128,8 +175,20 @@ pub fn Layout.passage(self, shaft: Shaft, floor: Int) -> Passage {
   y = @floor(floor).level - 4
   Passage {
     car_end: Point { x: shaft.left + shaft.width - 5, y },
-    corridor_end: Point { x: @width - corridor_width + 5, y },
+    corridor_end: Point { x: @corridor_left + 5, y },
   }
+}
+
+// Where the feet go in one of a porter's cells in the corridor.
+pub fn Layout.at_post(self, floor: Int, spot: Spot, cell: Int) -> Point {
+  Point {
+    x: @corridor_left + 10 + (spot.column + cell) * cell_width,
+    y: @floor(floor).level - 4 - spot.row * row_depth,
+  }
+}
+
+pub fn Layout.at_room(self, floor: Int) -> Point {
+  Point { x: @width - 15, y: @floor(floor).level - 6 }
 }
 
 // Where a rider from this cell of a car goes. Neighbors get different places.

@@ -11,6 +11,8 @@ import ./crowd
 import ./figures
 import ./marks
 import ./chart
+import ./posts
+import ./trolleys
 
 const style: Html = embed "style.html"
 
@@ -121,11 +123,11 @@ fn Page.draw(self) -> Html {
   """
     <svg xmlns="http://www.w3.org/2000/svg" viewBox="0 0 {right + margin} {bottom + margin}">
     <title>{hotel.name}</title>
-    {style}<defs>{figures.symbols}<g id="shell">{cutaway.shell(hotel, @layout)}</g></defs>
+    {style}<defs>{figures.symbols}{trolleys.symbols}<g id="shell">{cutaway.shell(hotel, @layout)}</g></defs>
     <rect class="paper" width="{right + margin}" height="{bottom + margin}"/>
     <text class="title" x="{margin}" y="42">{hotel.name}</text>
     <text class="note" x="{margin}" y="{subtitle_level}">{report.overview(@comparison)}. {pace}.</text>{porters_line}
-    <g transform="translate({margin} {legend_level})">{scoreboard.legend()}</g>
+    <g transform="translate({margin} {legend_level})">{scoreboard.legend(has_porters: hotel.porters.count > 0)}</g>
     {parts}</svg>
 
     """
@@ -164,12 +166,24 @@ fn Page.building(self, outcome: Outcome) -> Html {
 
   spots = crowd.spots(journeys, @layout.columns, times)
   stage = figures.Stage { layout: @layout, film: @film, times, journeys, spots }
+  plan = @comparison.hotel.porters
+  porters = posts.shown(outcome.porters_run(), plan.count)
+  posted = posts.spots(posts.stays(porters, outcome.porters_run().events), @layout.post_columns)
+  staff = trolleys.Staff { layout: @layout, film: @film, plan, porters, spots: posted }
+
+  var cast = figures.line_up(stage) + staff.line_up()
+  figures.choreograph(edit cast, stage, run.events, is_service: false)
+  if service is some(service_run) {
+    figures.choreograph(edit cast[journeys.size..], stage, service_run.events, is_service: true)
+  }
+
   names = @comparison.guests.names
   stories = journeys.map(journey => report.describe_journey(names[journey.group.id], journey))
   """
     <use href="#shell"/>
     <g class="cars">{cars.backs}</g>
-    <g class="guests">{figures.draw(stage, run.events, stories)}</g>
+    <g class="guests">{figures.draw(stage, cast, stories)}</g>
+    <g class="porters">{staff.draw(cast[journeys.size..])}</g>
     <g class="dots">{journeys.map(journey => marks.dots(stage, journey))}</g>
     <g class="captions">{marks.captions(stage, run.events)}</g>
     <g class="doors">{cars.doors}</g>

@@ -13,6 +13,17 @@ test "any hotel can be drawn, as a film or at any moment" (sample: Sample, momen
   }
 }
 
+test "so can any hotel with porters" (sample: Sample, seed: u32, has_service: Bool, moment: u8?) {
+  staffed = hotels.with_porters(sample.hotel(), seed)
+  hotel = if has_service { hotels.with_service_cars(staffed, seed) } else { staffed }
+  compared = comparison.compare(hotel) catch _ { return }
+  picture = svg(compared, Options { speed: 5, still: moment.map(seconds => 1s * seconds) })
+  expect picture.count(`<use href="#porter"/>`) == 3 * hotel.porters.count
+  if moment is none {
+    expect picture.count(`<use href="#checked"/>`) == 3 * hotel.checked.size
+  }
+}
+
 test "the picture has the porters' line and rows, and marks service cars among the others" {
   compared = comparison.compare(description.parse("""
     floors 3

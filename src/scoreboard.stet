@@ -53,7 +53,16 @@ fn column(rows: [Row], rule: Size, width: Int) -> List<Html> {
 }
 
 // One line, which stands on y = 0.
-pub fn legend() -> Html {
+pub fn legend(has_porters: Bool) -> Html {
+  porter: Html = if has_porters {
+    """
+      <use href="#porter" x="1004" y="3"/><use href="#checked" x="1013" y="3"/>
+      <text class="note" x="1023">a porter with a checked bag</text>
+      """
+  } else {
+    ""
+  }
+
   reddening = figures.reddening(0s)
   shades: List<Html> = List.filled_by(5, step => {
     wait = figures.fully_red * step / 4
@@ -72,6 +81,6 @@ pub fn legend() -> Html {
     <use href="#guest" x="494" y="3"/>
     <circle cx="497" cy="-14" r="2.6" fill="{marks.color_of(:party).text()}"/>
     <text class="note" x="505">passed by: the dot's color says why (see the table)</text></g>
-    <text class="note" x="800"><tspan class="best">Green</tspan> is the best of the three.</text>
+    <text class="note" x="800"><tspan class="best">Green</tspan> is the best of the three.</text>{porter}
     """
 }

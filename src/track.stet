@@ -17,6 +17,7 @@ pub fn color(red: u8, green: u8, blue: u8) -> Value {
 }
 
 pub const hidden = Value { property: :opacity, numbers: [0.0, 0.0, 0.0] }
+pub const faint = Value { property: :opacity, numbers: [0.35, 0.0, 0.0] }
 pub const visible = Value { property: :opacity, numbers: [1.0, 0.0, 0.0] }
 
 // Unlike a shape that's only hidden, one that's absent doesn't catch the pointer.
@@ -54,6 +55,13 @@ pub fn Track.glide(edit self, start: Duration, end: Duration, value: Value) {
 }
 
 pub fn Track.jump(edit self, at: Duration, value: Value) { @glide(at, at, value) }
+
+// Goes on as `next` does, which begins where this one has stopped.
+pub fn Track.append(edit self, next: Track) {
+  require @last().at <= next.keys[0].at, @last().value == next.keys[0].value
+
+  @keys.extend(next.keys)
+}
 
 pub fn Track.value_at(self, time: Duration) -> Value {
   done = @keys.partition_point(key => key.at <= time)

@@ -1,8 +1,8 @@
 #!/usr/bin/env python3
 """Reads saved pictures as a browser would, and checks what they show.
 
-It tries the example, and then made-up hotels with other heights, cars and times. Every time here is
-in the hotel's milliseconds.
+It tries the example, and then made-up hotels with other heights, cars, times and porters. Every time
+here is in the hotel's milliseconds.
 """
 import os
 import pathlib
@@ -17,9 +17,13 @@ EXAMPLE = pathlib.Path(__file__).resolve().parent.parent / "examples" / "grand-m
 LEAD_IN = 3000  # The film starts this long before the first guest arrives.
 
 # `figures` counts each (name, time, from, to, "#guest" or "#bag"). It's none for a bus's passengers.
-Hotel = namedtuple("Hotel", "text times cars first_arrival figures speed")
+Hotel = namedtuple("Hotel", "text times cars first_arrival figures speed staff", defaults=[None])
+
+# `service` has the service cars' positions among the cars, and `checked` each bag's (time, floor).
+Staff = namedtuple("Staff", "count trolley load drop service checked")
 Change = namedtuple("Change", "start end before after")
 Car = namedtuple("Car", "place door width height")
+Ride = namedtuple("Ride", "car start end leaves goal")
 Dots = namedtuple("Dots", "floor guests appear vanish reasons")
 
 
@@ -118,7 +122,17 @@ class Picture:
             place, door, box = self.keys(back), self.keys(left), back.find(SVG + "rect")
             assert self.keys(doors) == place and self.keys(mirror[0]) == door
             cars.append(Car(place, door, float(box.get("width")), float(box.get("height"))))
-        return cars
+        return sorted(cars, key=lambda car: car.place[0][1])  # This is the order of their letters.
+
+    def is_service(self, car):
+        return self.hotel.staff is not None and car in self.hotel.staff.service
+
+    def porters(self, panel):
+        """Returns each porter's figure, and for each of their bags its figure and when it's shown."""
+        return [
+            (porter[1], [(bag.find(f".//{SVG}use[@href='#checked']/.."), *self.span(bag)) for bag in porter[2:]])
+            for porter in named(panel, "porters")[0]
+        ]
 
     def groups(self, panel):
         """Returns each group's story, and the kind and the steps of each of its figures."""
@@ -172,6 +186,7 @@ def check_guests(picture, panel):
         first_ride = paths[0][1][2]
         [number] = [n for n, car in enumerate(cars) if is_inside(first_ride.before, first_ride.start, car)]
         car = cars[number]
+        assert not picture.is_service(number)
         for kind, (walk, board, *rides, alight) in paths:
             seen[name, walk.end, start, goal, kind] += 1
             floors = [picture.floor_of(each.after) for each in (walk, board, *rides, alight)]
@@ -183,6 +198,11 @@ def check_guests(picture, panel):
             for ride in rides:
                 assert is_inside(ride.before, ride.start, car) and is_inside(ride.after, ride.end, car)
             stays[number].append((board.start, alight.end))
+
+    for porter, bags in picture.porters(panel):
+        for steps in [picture.steps(porter)] + [picture.steps(bag)[:-1] for bag, _, _ in bags]:
+            for ride in rides_of(picture, cars, steps):
+                stays[ride.car].append((ride.start, ride.end))
 
     for (spaces, _), stay in zip(hotel.cars, stays):
         assert all(sum(start <= now < end for start, end in stay) <= spaces for now, _ in stay)
@@ -210,6 +230,75 @@ def check_stepping_out(picture, panel):
     cars = picture.cars(panel)
     for figure in named(panel, "guests")[0].findall(f".//{SVG}use/.."):
         check_clear_of_shafts(picture, cars, changes(picture.keys(figure))[2:])
+
+
+def rides_of(picture, cars, steps):
+    """Divides a porter's or a checked bag's steps into rides, each straight from corridor to corridor."""
+    rides, steps = [], list(steps)
+    while steps:
+        last = next(at for at, step in enumerate(steps) if step.after[0] > picture.corridor)
+        (board, *moves, alight), steps = steps[: last + 1], steps[last + 1 :]
+        [number] = [n for n, car in enumerate(cars) if is_inside(moves[0].before, moves[0].start, car)]
+        assert all(holds(cars[number].door, OPEN, each.start, each.end) for each in (board, alight))
+        assert all(is_inside(move.after, move.end, cars[number]) for move in moves)
+
+        start, goal = picture.floor_of(board.before), picture.floor_of(alight.after)
+        way = 1 if goal > start else -1
+        assert [picture.floor_of(each.after) for each in (board, *moves)] == [*range(start, goal + way, way)]
+        rides.append(Ride(number, board.start, alight.end, moves[0].start, goal))
+    return rides
+
+
+def check_porters(picture, panel):
+    """Porters go from the lobby and back in their own cars, with bags that each reach their floor."""
+    cars, staff, porters = picture.cars(panel), picture.hotel.staff, picture.porters(panel)
+    assert len(porters) == (staff.count if staff else 0)
+    assert named(panel, "porters")[0].find(f".//{SVG}animate[@attributeName='fill']") is None
+    for porter, bags in porters:
+        assert porter.find(SVG + "use").get("href") == "#porter"
+        place, rides = picture.keys(porter), rides_of(picture, cars, picture.steps(porter))
+        assert picture.floor_of(place[0][1]) == picture.floor_of(place[-1][1]) == 1
+        assert all(picture.is_service(ride.car) == bool(staff.service) for ride in rides)
+        assert all(ride.end < place[-1][0] for ride in rides)
+        check_clear_of_shafts(picture, cars, changes(place))
+        assert all(count <= staff.trolley for count in Counter(taken for _, taken, _ in bags).values())
+        for bag, taken, delivered in bags:
+            *steps, drop = picture.steps(bag)
+            assert (drop.start, drop.end) == (delivered - staff.drop, delivered)
+            assert picture.floor_of(steps[0].before) == 1 and taken + staff.load <= steps[0].start
+            check_clear_of_shafts(picture, cars, changes(picture.keys(bag)))
+
+            # It's on every ride that its porter takes meanwhile, and they stay with it as it's dropped.
+            along = [(ride.car, ride.leaves, ride.goal) for ride in rides if taken < ride.leaves < delivered]
+            assert [(ride.car, ride.leaves, ride.goal) for ride in rides_of(picture, cars, steps)] == along
+            assert holds(place, value_at(place, drop.start), drop.start, drop.end)
+            assert picture.floor_of(drop.after) == picture.floor_of(value_at(place, drop.start))
+
+    # No two porters stand in the same place.
+    tracks = [picture.keys(porter) for porter, _ in porters]
+    for time in {(start + end) / 2 for track in tracks for (start, _), (end, _) in zip(track, track[1:])}:
+        still = [value_at(track, time) for track in tracks if holds(track, value_at(track, time), time - 1, time + 1)]
+        standing = [point for point in still if point[0] > picture.corridor]
+        assert len(set(standing)) == len(standing)
+
+
+def watch_bags(picture, panel):
+    """Works out the table's rows about bags. Those for one floor leave the desk oldest first."""
+    bags = [bag for _, own in picture.porters(panel) for bag in own]
+    drawn = [(picture.floor_of(picture.keys(bag)[-1][1]), taken, delivered) for bag, taken, delivered in bags]
+    checked = sorted((floor, at) for at, floor in picture.hotel.staff.checked) if picture.hotel.staff else []
+    waits = []
+    for (floor, taken, delivered), (owners, at) in zip(sorted(drawn, key=lambda bag: bag[:2]), checked, strict=True):
+        assert floor == owners and at <= taken
+        waits.append(delivered - at)
+
+    if not waits:
+        return {}
+    return {
+        "Typical wait for a bag": clock(covering(50, waits)),
+        "Worst wait for a bag": clock(max(waits)),
+        "Last bag delivered at": clock(max(delivered for _, _, delivered in drawn)),
+    }
 
 
 def shade(wait):
@@ -311,14 +400,17 @@ def check_table(picture, panel, column):
     printed = {row[0]: row[1 + column] for row in rows if len(row) == 4}
     drawn = [text.text for text in named(panel, "table")[0].iter(SVG + "text")]
     assert drawn == [text for row in printed.items() for text in row]
-    assert printed == watch_times(picture, panel) | count_dots(picture, panel)
-    assert named(panel, "rule")[0].text == rows[2][column]
-    assert named(panel, "cell done")[0].text == f"All delivered at {printed['Last guest delivered at']}"
+    bag_rows = watch_bags(picture, panel)
+    assert printed == watch_times(picture, panel) | count_dots(picture, panel) | bag_rows
+    assert named(panel, "rule")[0].text == rows[3 if bag_rows else 2][column]
+    who = "Guests" if bag_rows else "All"
+    assert named(panel, "cell done")[0].text == f"{who} delivered at {printed['Last guest delivered at']}"
+    assert not bag_rows or rows[1][0] in [note.text for note in named(picture.root, "note")]
 
-    # Only the first seven rows have a best cell, and only if the rules aren't all tied.
+    # The six reasons have no best cell, and nor has a row in which the rules are all tied.
     values = [[[int(part) for part in cell.split(":")] for cell in row[1:]] for row in rows if len(row) == 4]
     ranks = [[(len(value), value) for value in row] for row in values]
-    best = [at < 7 and min(row) == row[column] != max(row) for at, row in enumerate(ranks)]
+    best = [at not in range(7, 13) and min(row) == row[column] != max(row) for at, row in enumerate(ranks)]
     cells = list(named(panel, "table")[0].iter(SVG + "text"))[1::2]
     assert [cell.get("class") == "cell best" for cell in cells] == best
 
@@ -356,11 +448,12 @@ def check_charts(picture):
 
 
 def departures(picture, panel):
-    """Returns the car's name, the floor and the time, for each floor that a car leaves."""
+    """Returns the car's name, the floor and the time, for each floor that a guests' car leaves."""
     return {
         (chr(ord("A") + number), picture.floor_of(move.before), move.start)
         for number, car in enumerate(picture.cars(panel))
         for move in changes(car.place)
+        if not picture.is_service(number)
     }
 
 
@@ -446,6 +539,31 @@ def made_up(seed):
     return Hotel("\n".join(lines), times, cars, first_arrival, +figures, rng.choice([1, 5, 60]))
 
 
+def with_porters(seed):
+    """Adds porters and their parties to a made-up hotel, and service cars to about half of them."""
+    hotel, rng = made_up(seed), random.Random(-seed)
+    lines, cars, figures = hotel.text.splitlines(), list(hotel.cars), Counter(hotel.figures)
+    floors, trolley = int(lines[0].split()[1]), rng.randint(1, 6)
+    kinds = ["car"] * len(cars)
+    for kind in rng.choice([["car"], ["car"], ["service"], ["service", "service"]]):
+        place = rng.randint(0, len(cars))
+        cars.insert(place, (trolley + rng.randint(1, 9), rng.randint(1, floors)))
+        kinds.insert(place, kind)
+
+    lines = [line for line in lines if not line.startswith("car ")]
+    lines += [f"{kind} {spaces} floor {floor}" for kind, (spaces, floor) in zip(kinds, cars)]
+    service = {number for number, kind in enumerate(kinds) if kind == "service"}
+    staff = Staff(rng.randint(1, 5), trolley, rng.choice([1, 3000]), rng.choice([1, 500, 20_000]), service, [])
+    lines.append(f"porters {staff.count} trolley {trolley} load {staff.load / 1000} drop {staff.drop / 1000}")
+    for number in range(rng.randint(0, 6)):
+        at, goal, bags = hotel.first_arrival + 500 * rng.randint(0, 20), rng.randint(2, floors), rng.randint(1, 5)
+        lines.append(f"guests 1 at {at / 1000} to {goal} checked {bags} named owner {number}")
+        figures[f"owner {number}", at, 1, goal, "#guest"] = 1
+        staff.checked.extend([(at, goal)] * bags)
+
+    return hotel._replace(text="\n".join(lines), cars=cars, figures=figures, staff=staff)
+
+
 def check(hotel):
     picture = Picture(hotel)
     check_animations(picture.root)
@@ -454,6 +572,7 @@ def check(hotel):
         check_cars(picture, panel)
         check_guests(picture, panel)
         check_stepping_out(picture, panel)
+        check_porters(picture, panel)
         check_looks(picture, panel)
         check_table(picture, panel, column)
         check_longest_wait(picture, panel)
@@ -464,7 +583,7 @@ def check(hotel):
     check_still(picture, hotel.first_arrival + 500 * random.Random(hotel.text).randint(0, 60))
 
 
-for hotel in [example()] + [made_up(seed) for seed in range(150)]:
+for hotel in [example()] + [made_up(seed) for seed in range(150)] + [with_porters(seed) for seed in range(100)]:
     try:
         check(hotel)
     except Exception:
