@@ -61,6 +61,7 @@ None.
 - A porter who has stepped out in the lobby at the very moment that bags are to be taken is free for
   them, even if stepping out took no time.
 - A bag leaves the desk when a porter takes it, before it's loaded.
+- Every porter who has any work is drawn. Of the others, ten are, and the desk counts the rest.
 - A porter who is passed by gets no dot or caption, and isn't in the table.
 - In the picture, nobody who steps out is seen crossing another shaft. They leave by the side of
   their car, and reappear in the corridor.

@@ -134,8 +134,9 @@ fn rows_needed(
   for porters in stays {
     for porter, spots in posts.spots(porters, post_columns) {
       for at, spot in spots {
-        edit needed = rows[porters[porter][at].floor - lobby]
-        needed = max(needed, spot.row + 1)
+        floor = porters[porter][at].floor
+        desk_rows = if floor == lobby { 1 } else { 0 }
+        rows[floor - lobby] = max(rows[floor - lobby], spot.row + 1 + desk_rows)
       }
     }
   }

@@ -11,6 +11,7 @@ import ./crowd
 import ./figures
 import ./marks
 import ./chart
+import ./desk
 import ./posts
 import ./trolleys
 
@@ -171,6 +172,12 @@ fn Page.building(self, outcome: Outcome) -> Html {
   posted = posts.spots(posts.stays(porters, outcome.porters_run().events), @layout.post_columns)
   staff = trolleys.Staff { layout: @layout, film: @film, plan, porters, spots: posted }
 
+  lobby_desk: Html = if plan.count == 0 {
+    ""
+  } else {
+    desk.draw(@comparison.hotel.checked, porters, plan.count - porters.size, @layout, @film)
+  }
+
   var cast = figures.line_up(stage) + staff.line_up()
   figures.choreograph(edit cast, stage, run.events, is_service: false)
   if service is some(service_run) {
@@ -180,7 +187,7 @@ fn Page.building(self, outcome: Outcome) -> Html {
   names = @comparison.guests.names
   stories = journeys.map(journey => report.describe_journey(names[journey.group.id], journey))
   """
-    <use href="#shell"/>
+    <use href="#shell"/>{lobby_desk}
     <g class="cars">{cars.backs}</g>
     <g class="guests">{figures.draw(stage, cast, stories)}</g>
     <g class="porters">{staff.draw(cast[journeys.size..])}</g>

@@ -39,3 +39,20 @@ test "the picture has the porters' line and rows, and marks service cars among t
   expect picture.count(">SERVICE<") == 3 and picture.count(`class="service-car"`) == 3
   expect picture.contains("B passed: ") and not picture.contains("A passed: ")
 }
+
+fn still_of(porters: Int, time: Duration) -> Text {
+  text = "floors 2\ncar 7\nporters {porters}\nguests 1 at 1:00 to 2 checked 19"
+  svg(comparison.compare(description.parse(text)), Options { speed: 5, still: time })
+}
+
+test "a still shows one count of the bags at the desk, even outside the film" {
+  (time, bags) = each((0s, "0 bags"), (1m, "13 bags"), (1h, "0 bags"))
+  picture = still_of(1, time)
+  expect picture.count(" at the desk<") == 3 and picture.count(">{bags} at the desk<") == 3
+}
+
+test "of the porters who are never needed, ten are drawn and the rest are counted" {
+  picture = still_of(1_000_000, 1m)
+  expect picture.count(`<use href="#porter"/>`) == 3 * (4 + 10)
+  expect picture.count(">+ 999,986 free porters<") == 3
+}

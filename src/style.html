@@ -21,7 +21,7 @@ text { font: 12px Helvetica, Arial, sans-serif; fill: #2b2d42 }
 .sign { font-size: 9px; font-weight: bold; fill: #1f6b52 }
 .party { stroke: #2b2d42; stroke-width: 1.4; stroke-linecap: round }
 .dots { stroke: #fff; stroke-width: .8 }
-.captions text { font-size: 9px; font-weight: bold }
+.captions text, .desk text { font-size: 9px; font-weight: bold }
 .doors, .dots, .captions { pointer-events: none }
 .door { fill: #a9c4f5; fill-opacity: .35; stroke: #3f5873 }
 .area { fill: #e88468; fill-opacity: .75 }

@@ -282,6 +282,21 @@ def check_porters(picture, panel):
         assert len(set(standing)) == len(standing)
 
 
+def check_desk(picture, panel):
+    """The desk always shows one count: the bags that have come, and aren't yet with a porter."""
+    staff, desks = picture.hotel.staff, named(panel, "desk")
+    assert len(desks) == (staff is not None)
+    for desk in desks:
+        piles = [(pile, picture.tracks(pile, "display", str)) for pile in desk.findall(SVG + "g")]
+        came = [at for at, _ in staff.checked]
+        taken = [time for _, bags in picture.porters(panel) for _, time, _ in bags]
+        for now in {time + offset for time in [picture.hotel.first_arrival, *came, *taken] for offset in (-0.5, 0.5)}:
+            [pile] = [pile for pile, tracks in piles if not tracks or holds(tracks[0], "inline", now, now)]
+            bags = sum(time < now for time in came) - sum(time < now for time in taken)
+            assert pile.find(SVG + "text").text == f"{bags} {'bag' if bags == 1 else 'bags'} at the desk"
+            assert len(pile.findall(SVG + "use")) == min(bags, 10)
+
+
 def watch_bags(picture, panel):
     """Works out the table's rows about bags. Those for one floor leave the desk oldest first."""
     bags = [bag for _, own in picture.porters(panel) for bag in own]
@@ -573,6 +588,7 @@ def check(hotel):
         check_guests(picture, panel)
         check_stepping_out(picture, panel)
         check_porters(picture, panel)
+        check_desk(picture, panel)
         check_looks(picture, panel)
         check_table(picture, panel, column)
         check_longest_wait(picture, panel)
