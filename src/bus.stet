@@ -60,8 +60,19 @@ pub fn Bus.unload(self, floors: Int) -> List<Arrival> {
 // Spreads the checked bags evenly along the passengers, in the order that they get off. They all
 // reach the desk as the bus arrives. `parties` is what `unload` returned.
 pub fn Bus.checked_bags(self, parties: [Arrival]) -> List<Bag> {
+  proved require parties.sum(party => party.load.guests) == @load.guests
+
+  // Every bag reaches the desk as the bus arrives, and is bound for a passenger's floor.
+  claim result.size == @checked
+  claim every bag in result {
+    bag.at == @at and any party in parties { party.to == bag.to }
+  }
+
   var bags = List<Bag>(), unloaded = 0
-  for party in parties {
+  for done, party in parties {
+    invariant unloaded == parties[..done].sum(each => each.load.guests)
+    invariant bags.size == @checked * unloaded / @load.guests
+
     unloaded += party.load.guests
     bags.grow_to(@checked * unloaded / @load.guests, Bag { at: @at, to: party.to })
   }

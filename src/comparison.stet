@@ -2,7 +2,6 @@
 import ./clock
 import ./dispatch { Rule }
 import ./group { Group }
-import ./history { is_complete, is_lawful }
 import ./hotel { GuestList, Hotel }
 import ./journey { Journey, count_guests, percentile }
 import ./line { Mistake }
@@ -16,11 +15,22 @@ pub data Outcome {
   service: Run?,            // of the service cars, if there are any
 }
 
+// Porters ride the service cars if there are any, and no guest does. Otherwise they share the cars.
+spec fn Outcome.is_outcome_of(self, hotel: Hotel, groups: [Group]) -> Bool {
+  journey.agree_with(@journeys, groups, @run.events) and match @service {
+    none => hotel.service_cars.is_empty() and @run.is_run_of(hotel, groups)
+    some(service) => not hotel.service_cars.is_empty()
+      and service.rule == @run.rule
+      and service.is_run_of(hotel.service_side(), [])
+      and @run.is_run_of(hotel.without_porters(), groups)
+  }
+}
+
 // There's an outcome for each rule.
 pub data Comparison { hotel: Hotel, guests: GuestList, outcomes: List<Outcome> }
 
 pub fn compare(take hotel: Hotel) -> Comparison {
-  proved require hotel.is_sound()
+  proved require hotel.is_sound() and hotel.is_staffed()
   claim terminates
 
   // Each rule gets the described hotel and the same guests, and is measured by its own events.
@@ -30,11 +40,15 @@ pub fn compare(take hotel: Hotel) -> Comparison {
 
   claim if succeeds { result.outcomes.map(outcome => outcome.run.rule) == Rule.all }
   claim if succeeds {
-    groups = result.guests.groups
+    every outcome in result.outcomes { outcome.is_outcome_of(hotel, result.guests.groups) }
+  }
+
+  // With a service car, guests fare exactly as if there were no porters, service cars or checked
+  // bags.
+  claim if succeeds and not hotel.service_cars.is_empty() {
+    plain = hotel.without_porters()
     every outcome in result.outcomes {
-      is_lawful(hotel, outcome.run.callers, outcome.run.events)
-        and is_complete(groups, outcome.run.events)
-        and journey.agree_with(outcome.journeys, groups, outcome.run.events)
+      outcome.run == simulation.run(plain, result.guests.groups, outcome.run.rule)
     }
   }
 
@@ -50,6 +64,13 @@ pub fn compare(take hotel: Hotel) -> Comparison {
 
 // Service cars have their own buttons and riders, so they get a run of their own.
 fn try_rule(hotel: Hotel, groups: [Group], rule: Rule) -> Outcome {
+  proved require hotel.is_sound()
+    and hotel.is_staffed()
+    and simulation.is_guest_list_of(hotel, groups)
+  claim result.run.rule == rule and result.is_outcome_of(hotel, groups)
+  claim hotel.service_cars.is_empty()
+    or result.run == simulation.run(hotel.without_porters(), groups, rule)
+
   if hotel.service_cars.is_empty() {
     run = simulation.run(hotel, groups, rule)
     return Outcome { journeys: journey.all_of(run, groups), run, service: none }

@@ -1,9 +1,10 @@
+import ./description
 import ./load { Load }
 import ./porter { Delivery, Loading }
 
-fn crew_of(count: Size, bags: [(Duration, Int)]) -> Crew {
-  plan = Porters { count, trolley: 3, load: 2s, drop: 10s }
-  Crew(plan, bags.map(((at, to)) => Bag { at, to }), first_id: 7)
+fn hotel_of(count: Size, bags: [(Duration, Int)]) -> Hotel {
+  plain = description.parse("floors 9\ncar 4\nporters {count} trolley 3 load 2 drop 10")
+  Hotel { ..plain, checked: bags.map(((at, to)) => Bag { at, to }) }
 }
 
 fn Crew.floors_aboard(self) -> List<List<Int>> {
@@ -19,7 +20,8 @@ fn lone(id: Size, arrives: Duration, from: Int, to: Int, bags: Int) -> Group {
 }
 
 test "bags are taken oldest first, then lowest floor first, and none is added during loading" {
-  var crew = crew_of(9, [(1s, 2), (0s, 5), (0s, 4), (0s, 9), (0s, 3)])
+  hotel = hotel_of(9, [(1s, 2), (0s, 5), (0s, 4), (0s, 9), (0s, 3)])
+  var crew = Crew(hotel, first_id: 7)
   crew.take_bags(0s)
   expect crew.floors_aboard() == [[3, 4, 5], [9]] and crew.next_moment(0s) == 1s
   crew.take_bags(1s)
@@ -28,7 +30,8 @@ test "bags are taken oldest first, then lowest floor first, and none is added du
 }
 
 test "a round visits the lowest floor first, drops the oldest bag first, and ends in the lobby" {
-  var crew = crew_of(1, [(0s, 5), (1s, 2), (2s, 5)])
+  hotel = hotel_of(1, [(0s, 5), (1s, 2), (2s, 5)])
+  var crew = Crew(hotel, first_id: 7)
   crew.take_bags(2s)
   expect crew.calls(7s) == [] and crew.calls(8s) == [lone(7, 8s, 1, 2, bags: 3)]
   expect crew.calls(9s) == [] and crew.next_moment(9s) is none
@@ -50,7 +53,8 @@ test "a round visits the lowest floor first, drops the oldest bag first, and end
 }
 
 test "a porter who is back goes before a higher number, and someone else's ride doesn't count" {
-  var crew = crew_of(2, [(0s, 2), (40s, 3)])
+  hotel = hotel_of(2, [(0s, 2), (40s, 3)])
+  var crew = Crew(hotel, first_id: 7)
   crew.take_bags(0s)
   up = crew.calls(2s)[0]
   crew.let_out(Group { ..up, id: 0 }, 9s)

@@ -14,7 +14,7 @@ type Keyword = hotel | floors | times | porters | car | service | guests | party
 
 // Lines can come in any order, so each kind is read after the kinds that it's checked against.
 pub fn parse(text: Str) -> Hotel {
-  claim if succeeds { result.is_sound() }
+  claim if succeeds { result.is_sound() and result.is_staffed() }
 
   var lines = List<(Keyword, Line)>()
   for index, words in text.trim_prefix("\u{feff}").lines() {
@@ -35,6 +35,7 @@ pub fn parse(text: Str) -> Hotel {
   for done, edit (keyword, each_line) in lines {
     invariant is_sound_so_far(result) and (result.floors > 0) == seen.has(:floors)
     invariant seen.has(:floors) or any later in lines[done..] { later.0 is :floors }
+    invariant result.porters.count == 0 or any earlier in lines[..done] { earlier.0 is :porters }
 
     if keyword is :hotel | :floors | :times | :porters and seen.has(keyword) {
       fail each_line.mistake("there's already a `{keyword.name}` line")
@@ -65,13 +66,17 @@ fn unknown_keyword(line: Line) -> Mistake {
 
 // Until the `floors` line has been read, there can only be cars in the lobby.
 spec fn is_sound_so_far(hotel: Hotel) -> Bool {
-  if hotel.floors > 0 { return hotel.is_sound() }
-  hotel.arrivals.is_empty() and every car in hotel.cars { car.floor == lobby }
+  if hotel.floors > 0 { return hotel.is_sound() and hotel.has_sound_service() }
+  hotel.arrivals.is_empty()
+    and hotel.checked.is_empty()
+    and every car in hotel.cars { car.floor == lobby }
+    and every car in hotel.service_cars { car.plan.floor == lobby }
 }
 
 fn read_into(edit hotel: Hotel, keyword: Keyword, edit line: Line) {
   proved require is_sound_so_far(hotel) and not (keyword is :floors and hotel.floors > 0)
   claim if succeeds { is_sound_so_far(hotel) }
+  claim keyword is :porters or hotel.porters == old hotel.porters
   claim if succeeds {
     if keyword is :floors { hotel.floors > 0 } else { hotel.floors == old hotel.floors }
   }

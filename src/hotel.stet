@@ -9,7 +9,7 @@ pub data Times {
   close: Duration = 3s,
   guest: Duration = 1s,  // for one guest to step in or out
   bag: Duration = 500ms,
-}
+} where travel >= 0s, open >= 0s, hold >= 0s, close >= 0s, guest >= 0s, bag >= 0s
 
 pub fn Times.to_step_through(self, load: Load) -> Duration {
   @guest * load.guests + @bag * load.bags
@@ -52,12 +52,18 @@ pub data Hotel {
 }
 
 pub fn Hotel.without_porters(self) -> Hotel {
+  claim result == Hotel { ..self, service_cars: [], porters: Porters {}, checked: [] }
+
   Hotel { name: @name, floors: @floors, cars: @cars, times: @times, arrivals: @arrivals }
 }
 
 // The hotel as its porters see it, if it has service cars: those are the only cars, and no guests
 // come.
 pub fn Hotel.service_side(self) -> Hotel {
+  claim @service_cars.is_empty() or result.cars == @service_cars.map(car => car.plan)
+  claim result.floors == @floors and result.times == @times
+  claim result.porters == @porters and result.checked == @checked
+
   Hotel { ..self, cars: @cars_for_porters(), service_cars: [], arrivals: [] }
 }
 
@@ -70,6 +76,24 @@ pub spec fn Hotel.is_sound(self) -> Bool {
   every car in @cars { lobby <= car.floor <= @floors } and every arrival in @arrivals {
     @can_serve(arrival.from, arrival.to, arrival.load.first_guest())
   }
+}
+
+// Its service cars and checked bags are for its own floors. If a bag is checked, there's a porter,
+// and a car that they may use holds them with a full trolley.
+pub spec fn Hotel.is_staffed(self) -> Bool {
+  @has_sound_service()
+    and (@checked.is_empty()
+      or if @service_cars.is_empty() {
+        any car in @cars { @porters.trolley < car.spaces }
+      } else {
+        any car in @service_cars { @porters.trolley < car.plan.spaces }
+      })
+}
+
+// This is all of that but the trolley's fit.
+pub spec fn Hotel.has_sound_service(self) -> Bool {
+  every car in @service_cars { lobby <= car.plan.floor <= @floors }
+    and every bag in @checked { lobby < bag.to <= @floors and @porters.count >= 1 }
 }
 
 pub spec fn Hotel.can_serve(self, from: Int, to: Int, load: Load) -> Bool {

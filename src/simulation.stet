@@ -2,7 +2,7 @@
 import ./building { Action, Building, copies }
 import ./car { Car }
 import ./controller { Controller }
-import ./crew { Crew }
+import ./crew { Crew, has_ride, have_delivered }
 import ./dispatch { Dispatcher, Rule }
 import ./group { Group, lobby }
 import ./hotel { Hotel, Times, is_in_order }
@@ -21,6 +21,35 @@ pub data Run {
   callers: List<Group>,   // the guests and the porters' rides, in the order that they arrive
   events: List<Event>,    // in the order that they start
   porters: List<Porter>,  // those who had any work, by number
+}
+
+pub spec fn Run.is_run_of(self, hotel: Hotel, groups: [Group]) -> Bool {
+  is_lawful(hotel, @callers, @events)
+    and is_complete(groups, @events)
+    and are_callers(@callers, groups, @porters, first_ride: groups.size)
+    and ride_once(@callers, @events)
+    and have_delivered(@porters, hotel.checked)
+}
+
+// Each has an id of its own, steps into a car once, and out of one once.
+pub spec fn ride_once(callers: [Group], events: [Event]) -> Bool {
+  every caller in callers {
+    copies(callers, caller.id) == 1
+      and boardings(events, caller.id) == 1
+      and alightings(events, caller.id) == 1
+  }
+}
+
+// The callers are these guests, in their order, and the porters' rides. There are no others.
+pub spec fn are_callers(
+  callers: [Group],
+  guests: [Group],
+  porters: [Porter],
+  first_ride: Int,
+) -> Bool {
+  callers.filter(caller => caller.id < first_ride) == guests and every group: Group {
+    (callers.has(group) and group.id >= first_ride) == has_ride(porters, group)
+  }
 }
 
 type Simulation {
@@ -70,6 +99,7 @@ type Simulation {
 // `groups` come from the hotel's guest list. They share its cars with its porters.
 pub fn run(hotel: Hotel, groups: [Group], rule: Rule) -> Run {
   proved require hotel.is_sound() and is_guest_list_of(hotel, groups)
+  proved require hotel.is_staffed() and hotel.service_cars.is_empty()
   claim result.rule == rule
 
   // A run ends, even if doors and guests take no time.
@@ -84,10 +114,13 @@ pub fn run(hotel: Hotel, groups: [Group], rule: Rule) -> Run {
     trip.Trip.gap_to,
     trip.Trip.floors_from,
     prelude.Int.abs,
+    porter.later,
+    crew.Crew.calls,
   ]
 
-  // The record keeps every rule of the building, and has every group's whole ride.
-  claim is_lawful(hotel, result.callers, result.events) and is_complete(groups, result.events)
+  // The record keeps every rule of the building, and has the whole ride of every guest and porter.
+  // Every checked bag is delivered, and every porter is back.
+  claim result.is_run_of(hotel, groups)
 
   var simulation = Simulation {
     hotel,
@@ -96,8 +129,9 @@ pub fn run(hotel: Hotel, groups: [Group], rule: Rule) -> Run {
     controllers: List.filled_by(hotel.cars.size, car => Controller { car }),
   }
 
-  var crew = Crew(hotel.porters, hotel.checked, first_id: groups.size)
+  var crew = Crew(hotel, first_id: groups.size)
   simulation.play(groups, edit crew)
+  proof has_whole_rides(simulation, groups, crew)
   Run {
     rule,
     callers: simulation.building.arrived,
@@ -107,38 +141,108 @@ pub fn run(hotel: Hotel, groups: [Group], rule: Rule) -> Run {
 }
 
 fn Simulation.play(edit self, groups: [Group], edit crew: Crew) {
+  proved require is_guest_list_of(@hotel, groups)
+    and @events.is_empty()
+    and @is_in_step(groups, 0, crew)
   claim terminates
+  claim @hotel == old @hotel
 
-  // The cars never come to rest while anyone is undelivered.
-  claim @is_finished()
+  // The run never comes to rest while anyone or any bag is undelivered.
+  claim @is_finished() and @is_in_step(groups, groups.size, crew)
+  claim have_delivered(crew.porters, @hotel.checked)
 
   var guests_in = 0
   loop {
+    invariant @hotel == old @hotel and @is_in_step(groups, guests_in, crew) and @has_not_begun(@now)
+    invariant every group in groups[guests_in..] { @has_not_begun(group.arrives) }
+    decreases (1 << 60) - @now.micros()
+
     // At the same moment, guests arrive before porters.
-    while groups.get(guests_in) is some(group) and group.arrives <= @now {
-      @let_in(group)
-      guests_in += 1
-    }
-
-    for ride in crew.calls(@now) { @let_in(ride) }
-
-    earlier = @events.size
-    @settle()
-    for event in @events[earlier..] { crew.note(event) }
+    guests_in = @let_guests_in(groups, guests_in, crew)
+    @let_porters_in(groups, guests_in, edit crew)
+    @settle_with(groups, guests_in, edit crew)
 
     // This comes last, since a porter may have stepped out in no time. Loading does take time, so
     // nobody else calls a car at this moment.
     crew.take_bags(@now)
 
+    proof if @is_finished() { awaits_nobody(self, groups, guests_in, crew) }
     moments = [groups.get(guests_in)?.arrives, crew.next_moment(@now), @next_moment()]
     @now = moments.filter_map(moment => moment).min() else break
   }
 }
 
-fn Simulation.let_in(edit self, group: Group) { @building.arrive(group) }
+// Returns how many of the groups have now been let in.
+fn Simulation.let_guests_in(edit self, groups: [Group], before: Size, crew: Crew) -> Size {
+  proved require is_guest_list_of(@hotel, groups) and @is_in_step(groups, before, crew)
+  proved require every group in groups[before..] { @has_not_begun(group.arrives) }
+  claim @has_only_let_in(old self) and @is_in_step(groups, result, crew)
+  claim every group in groups[result..] { group.arrives > @now }
+
+  var guests_in = before
+  while groups.get(guests_in) is some(group) and group.arrives <= @now {
+    invariant guests_in >= before
+      and @has_only_let_in(old self)
+      and @is_in_step(groups, guests_in, crew)
+
+    @let_in(group)
+    guests_in += 1
+  }
+
+  guests_in
+}
+
+fn Simulation.let_porters_in(edit self, groups: [Group], guests_in: Size, edit crew: Crew) {
+  proved require @is_in_step(groups, guests_in, crew) and @has_not_begun(@now)
+  claim @has_only_let_in(old self)
+    and @is_in_step(groups, guests_in, crew)
+    and crew.has_no_calls(@now)
+
+  proof only_callers_step_out(self)
+  rides = crew.calls(@now)
+  for done, ride in rides {
+    invariant @has_only_let_in(old self)
+      and @building.arrived == old @building.arrived + rides[..done]
+    invariant has_ids(@building.arrived, guests_in, groups.size, old crew.next_id + done)
+
+    @let_in(ride)
+  }
+}
+
+fn Simulation.settle_with(edit self, groups: [Group], guests_in: Size, edit crew: Crew) {
+  proved require @is_in_step(groups, guests_in, crew) and crew.has_no_calls(@now)
+  claim @is_same_moment(old self)
+    and @is_in_step(groups, guests_in, crew)
+    and crew.has_no_calls(@now)
+  claim @is_up_to_date() and every car in 0..@controllers.size { @is_settled(car) }
+
+  earlier = @events.size
+  @settle()
+  for at in earlier..@events.size {
+    invariant crew.has_same_rides(old crew) and crew.has_no_calls(@now)
+    invariant every id: Int {
+      if crew.awaits(id) { (old crew).awaits(id) and alightings(@events[..at], id) == 0 }
+    }
+
+    crew.note(@events[at])
+  }
+}
+
+fn Simulation.let_in(edit self, group: Group) {
+  proved require copies(@building.arrived, group.id) == 0
+    and @hotel.can_serve(group.from, group.to, group.load)
+  proved require @has_not_begun(group.arrives) and group.arrives <= @now
+  claim @has_only_let_in(old self) and @building.arrived == old @building.arrived + [group]
+
+  proof history.add_caller(@hotel, @building.arrived, @events, group)
+  @building.arrive(group)
+}
 
 // Lets the cars start all that they can at this moment.
 fn Simulation.settle(edit self) {
+  claim @is_same_moment(old self) and @is_up_to_date()
+  claim every car in 0..@controllers.size { @is_settled(car) }
+
   @book()
   while @take_turns() {
     invariant @is_same_moment(old self) and @is_up_to_date()

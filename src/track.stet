@@ -58,7 +58,7 @@ pub fn Track.jump(edit self, at: Duration, value: Value) { @glide(at, at, value)
 
 // Goes on as `next` does, which begins where this one has stopped.
 pub fn Track.append(edit self, next: Track) {
-  require @last().at <= next.keys[0].at, @last().value == next.keys[0].value
+  require @last().at <= next.keys[0].at
 
   @keys.extend(next.keys)
 }

@@ -82,5 +82,74 @@ spec fn Simulation.work(self) -> (Int, Int, Int, Int) {
 }
 
 spec fn Simulation.is_same_moment(self, before: Simulation) -> Bool {
-  @hotel == before.hotel and @now == before.now and @building.arrived == before.building.arrived
+  @hotel == before.hotel
+    and @now == before.now
+    and @building.arrived == before.building.arrived
+    and before.events.is_prefix_of(@events)
+    and every at in before.events.size..@events.size { @events[at].end >= @now }
+}
+
+spec fn Simulation.has_only_let_in(self, before: Simulation) -> Bool {
+  @hotel == before.hotel and @now == before.now and @events == before.events
+}
+
+// No car has started anything at this time, or later.
+spec fn Simulation.has_not_begun(self, time: Duration) -> Bool {
+  every event in @events { event.start < time }
+}
+
+// The building has had the first guests and all the porters' calls, and the porters know of every
+// ride that has ended.
+spec fn Simulation.is_in_step(self, groups: [Group], guests_in: Int, crew: Crew) -> Bool {
+  crew.hotel == @hotel
+    and 0 <= guests_in <= groups.size <= crew.next_id
+    and has_ids(@building.arrived, guests_in, groups.size, crew.next_id)
+    and are_callers(@building.arrived, groups[..guests_in], crew.porters, groups.size)
+    and every id: Int {
+      if crew.awaits(id) {
+        groups.size <= id < crew.next_id and alightings(@events, id) == 0
+      }
+    }
+}
+
+spec fn has_ids(callers: [Group], guests_in: Int, first_ride: Int, next_ride: Int) -> Bool {
+  every id: Int {
+    copies(callers, id) == if 0 <= id < guests_in or first_ride <= id < next_ride { 1 } else { 0 }
+  }
+}
+
+proof fn only_callers_step_out(simulation: Simulation) {
+  claim every id: Int {
+    alightings(simulation.events, id) <= copies(simulation.building.arrived, id)
+  }
+}
+
+proof fn all_have_ridden(simulation: Simulation) {
+  require simulation.is_finished()
+  claim every id: Int {
+    calls = copies(simulation.building.arrived, id)
+    boardings(simulation.events, id) == calls and alightings(simulation.events, id) == calls
+  }
+
+  prove every id: Int {
+    simulation.building.cars.sum(car => copies(car.riders, id)) == 0
+  }
+}
+
+proof fn awaits_nobody(simulation: Simulation, groups: [Group], guests_in: Int, crew: Crew) {
+  require simulation.is_finished(), simulation.is_in_step(groups, guests_in, crew)
+  claim every id: Int { not crew.awaits(id) }
+
+  all_have_ridden(simulation)
+}
+
+proof fn has_whole_rides(simulation: Simulation, groups: [Group], crew: Crew) {
+  require simulation.is_finished(), simulation.is_in_step(groups, groups.size, crew)
+
+  spec callers = simulation.building.arrived
+  claim is_complete(groups, simulation.events) and ride_once(callers, simulation.events)
+
+  all_have_ridden(simulation)
+  prove every id in 0..groups.size { copies(callers, id) == 1 }
+  prove every caller in callers { copies(callers, caller.id) == 1 }
 }
