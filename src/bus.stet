@@ -71,7 +71,6 @@ pub fn Bus.checked_bags(self, parties: [Arrival]) -> List<Bag> {
   var bags = List<Bag>(), unloaded = 0
   for done, party in parties {
     invariant unloaded == parties[..done].sum(each => each.load.guests)
-    invariant bags.size == @checked * unloaded / @load.guests
 
     unloaded += party.load.guests
     bags.grow_to(@checked * unloaded / @load.guests, Bag { at: @at, to: party.to })

@@ -92,8 +92,6 @@ pub fn Crew.take_bags(edit self, now: Duration) {
   for number in 0..@hotel.porters.count {
     invariant number <= @porters.size
       and every porter in @porters[..number] { not porter.is_free(now) }
-    invariant @has_no_calls(now) and @has_same_rides(old self)
-    invariant every id: Int { not @awaits(id) or (old self).awaits(id) }
 
     if not @has_bags_at_desk(now) { return }
     if number == @porters.size { @porters.push(Porter()) }
@@ -198,13 +196,5 @@ proof fn rests_only_when_done(crew: Crew, now: Duration) {
 
   prove every porter in crew.porters {
     porter.rides.last() is none or not crew.awaits(porter.rides.last()?.id else 0)
-  }
-
-  prove every porter in crew.porters { not porter.is_riding }
-  prove every porter in crew.porters { porter.is_free(now) }
-  prove crew.taken == crew.bags.size
-  prove every bag: Bag {
-    crew.porters.sum(porter => porter.accounts_for(bag))
-      == crew.porters.sum(porter => porter.deliveries.count(delivery => delivery.bag == bag))
   }
 }

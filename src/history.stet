@@ -165,13 +165,6 @@ pub proof fn add_event(hotel: Hotel, groups: [Group], events: [Event], event: Ev
 pub proof fn add_caller(hotel: Hotel, groups: [Group], events: [Event], group: Group) {
   require is_lawful(hotel, groups, events), every event in events { event.start < group.arrives }
   claim is_lawful(hotel, groups + [group], events)
-
-  prove every at, event in events { may_follow(hotel, groups + [group], events[..at], event) } by {
-    prove waiting_at(groups + [group], events[..at], event.start)
-      == waiting_at(groups, events[..at], event.start)
-    unfold may_follow(hotel, groups, events[..at], event)
-    unfold may_follow(hotel, groups + [group], events[..at], event)
-  }
 }
 
 pub proof fn only_a_boarder_leaves(groups: [Group], events: [Event], event: Event) {

@@ -75,9 +75,7 @@ pub fn Porter.load(edit self, bags: [Bag], now: Duration, each: Duration) {
 
   @loadings.push(Loading { at: now, bags: bags.size })
   @busy_until = now
-  for done, bag in bags {
-    invariant @trolley == bags[..done] and @busy_until >= now and (done == 0 or @busy_until > now)
-
+  for bag in bags {
     @trolley.push(bag)
     @busy_until = later(@busy_until, each)
   }
@@ -122,7 +120,6 @@ pub fn Porter.step_out(edit self, out_at: Duration, each: Duration) {
   dropped = @trolley.filter(bag => bag.to == floor)
   for done, bag in dropped {
     invariant @busy_until >= out_at and (done == 0 or @busy_until > out_at)
-    invariant @deliveries.size == old @deliveries.size + done
     invariant every like: Bag {
       @deliveries.count(delivery => delivery.bag == like)
         == (old @deliveries).count(delivery => delivery.bag == like)

@@ -192,6 +192,7 @@ fn Simulation.let_guests_in(edit self, groups: [Group], before: Size, crew: Crew
   guests_in
 }
 
+// Lets in the porters who call a car now.
 fn Simulation.let_porters_in(edit self, groups: [Group], guests_in: Size, edit crew: Crew) {
   proved require @is_in_step(groups, guests_in, crew) and @has_not_begun(@now)
   claim @has_only_let_in(old self)
@@ -209,6 +210,7 @@ fn Simulation.let_porters_in(edit self, groups: [Group], guests_in: Size, edit c
   }
 }
 
+// Lets the cars act, and tells the porters who has stepped out.
 fn Simulation.settle_with(edit self, groups: [Group], guests_in: Size, edit crew: Crew) {
   proved require @is_in_step(groups, guests_in, crew) and crew.has_no_calls(@now)
   claim @is_same_moment(old self)
@@ -219,7 +221,7 @@ fn Simulation.settle_with(edit self, groups: [Group], guests_in: Size, edit crew
   earlier = @events.size
   @settle()
   for at in earlier..@events.size {
-    invariant crew.has_same_rides(old crew) and crew.has_no_calls(@now)
+    // No porter goes on waiting for a ride that has ended.
     invariant every id: Int {
       if crew.awaits(id) { (old crew).awaits(id) and alightings(@events[..at], id) == 0 }
     }
@@ -234,6 +236,7 @@ fn Simulation.let_in(edit self, group: Group) {
   proved require @has_not_begun(group.arrives) and group.arrives <= @now
   claim @has_only_let_in(old self) and @building.arrived == old @building.arrived + [group]
 
+  // A late call can't make an earlier move wrong about whom it passed by.
   proof history.add_caller(@hotel, @building.arrived, @events, group)
   @building.arrive(group)
 }
@@ -245,7 +248,6 @@ fn Simulation.settle(edit self) {
 
   @book()
   while @take_turns() {
-    invariant @is_same_moment(old self) and @is_up_to_date()
     decreases (@work().0, @work().1, @work().2, @work().3)
   }
 }

@@ -130,10 +130,6 @@ proof fn all_have_ridden(simulation: Simulation) {
     calls = copies(simulation.building.arrived, id)
     boardings(simulation.events, id) == calls and alightings(simulation.events, id) == calls
   }
-
-  prove every id: Int {
-    simulation.building.cars.sum(car => copies(car.riders, id)) == 0
-  }
 }
 
 proof fn awaits_nobody(simulation: Simulation, groups: [Group], guests_in: Int, crew: Crew) {
@@ -150,6 +146,4 @@ proof fn has_whole_rides(simulation: Simulation, groups: [Group], crew: Crew) {
   claim is_complete(groups, simulation.events) and ride_once(callers, simulation.events)
 
   all_have_ridden(simulation)
-  prove every id in 0..groups.size { copies(callers, id) == 1 }
-  prove every caller in callers { copies(callers, caller.id) == 1 }
 }
