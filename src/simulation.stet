@@ -27,8 +27,15 @@ pub spec fn Run.is_run_of(self, hotel: Hotel, groups: [Group]) -> Bool {
   is_lawful(hotel, @callers, @events)
     and is_complete(groups, @events)
     and are_callers(@callers, groups, @porters, first_ride: groups.size)
+    and is_by_time(@callers)
     and ride_once(@callers, @events)
     and have_delivered(@porters, hotel.checked)
+}
+
+pub spec fn is_by_time(callers: [Group]) -> Bool {
+  every late, caller in callers {
+    every early in 0..late { callers[early].arrives <= caller.arrives }
+  }
 }
 
 // Each has an id of its own, steps into a car once, and out of one once.
@@ -90,6 +97,7 @@ type Simulation {
     boardings(@events, id) + copies(@building.waiting, id) == copies(@building.arrived, id)
   }
   claim every group in @building.arrived { group.arrives <= @now }
+  claim is_by_time(@building.arrived)
   claim every car, controller in @controllers {
     if @building.cars[car].is_open {
       controller.closes_at == controller.busy_until + @hotel.times.hold
@@ -143,6 +151,7 @@ pub fn run(hotel: Hotel, groups: [Group], rule: Rule) -> Run {
 fn Simulation.play(edit self, groups: [Group], edit crew: Crew) {
   proved require is_guest_list_of(@hotel, groups)
     and @events.is_empty()
+    and @building.arrived.is_empty()
     and @is_in_step(groups, 0, crew)
   claim terminates
   claim @hotel == old @hotel
@@ -181,6 +190,7 @@ fn Simulation.let_guests_in(edit self, groups: [Group], before: Size, crew: Crew
 
   var guests_in = before
   while groups.get(guests_in) is some(group) and group.arrives <= @now {
+    invariant every later in groups[guests_in..] { @has_not_begun(later.arrives) }
     invariant guests_in >= before
       and @has_only_let_in(old self)
       and @is_in_step(groups, guests_in, crew)

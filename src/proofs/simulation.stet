@@ -93,9 +93,10 @@ spec fn Simulation.has_only_let_in(self, before: Simulation) -> Bool {
   @hotel == before.hotel and @now == before.now and @events == before.events
 }
 
-// No car has started anything at this time, or later.
+// No car has started anything at this time or later, and nobody has arrived after it.
 spec fn Simulation.has_not_begun(self, time: Duration) -> Bool {
   every event in @events { event.start < time }
+    and every caller in @building.arrived { caller.arrives <= time }
 }
 
 // The building has had the first guests and all the porters' calls, and the porters know of every
