@@ -15,3 +15,12 @@ run '4,000 guests with 4,000 bags'
 # The longest steps, at the latest time, in a tower.
 printf 'floors 10000\ncar 2\ntimes travel 1:00:00 guest 1:00:00\nparty 3 at 1000:00:00 to 10000\n' > hotel.txt
 run 'had to split into 2 + 1'
+
+# As many porters as there can be, of whom a thousand have work.
+printf 'floors 30\ncar 12\nservice 12\nporters 1000000\nbus 400 at 0 checked 6000\n' > hotel.txt
+run '1,000,000 porters, 6,000 checked bags, 1 service car'
+
+# One porter with the largest trolley and the longest times.
+printf 'floors 3\ncar 1000000\nporters 1 trolley 999999 load 1:00:00 drop 1:00:00\n' > hotel.txt
+echo 'party 1 at 1000:00:00 to 3 checked 10000' >> hotel.txt
+run '21002:46:55'  # 21,000 hours, 5,001 seconds to step each way, and 13 for the car
