@@ -7,6 +7,7 @@ of the three buildings side by side, and prints a table of typical and worst wai
     tmp/main examples/grand-meridian.txt tmp/hotel.svg
     tmp/main examples/grand-meridian.txt tmp/hotel.svg --speed 10
     tmp/main examples/grand-meridian.txt tmp/jam.svg --still 1:30
+    tmp/main examples/grand-meridian-porters.txt tmp/porters.svg
 
 The picture's name has to end in `.svg`, in any mix of capitals. If it's a symbolic link, so does the
 name of the file that it leads to. Any other name is a wrong command line, and no file is made or
@@ -15,7 +16,8 @@ changed. An existing `.svg` file is replaced, unless it's the description.
 Open the picture in a browser, where it loops at five times life unless you give `--speed`. Guests
 redden as they wait. When a car leaves without someone, a caption and a dot over their head say why.
 Point at a guest for their story. A viewer that can't animate shows the most crowded moment, and
-`--still` draws any other.
+`--still` draws any other. Porters, their bags and service cars are green, and the lobby desk shows
+how many checked bags are waiting. The film lasts until the porters are back.
 
 ## Describing a hotel
 
@@ -25,7 +27,9 @@ Point at a guest for their story. A viewer that can't animate shows the most cro
     times travel 2 open 2 hold 2 close 3 guest 1 bag 0.5
     car 10
     car 14 floor 5
-    bus 40 at 0:10 over 0:30 bags 30 parties 4 seed 1 named Alpine Tours
+    service 12 floor 3
+    porters 2 trolley 6 load 3 drop 20
+    bus 40 at 0:10 over 0:30 bags 10 checked 20 parties 4 seed 1 named Alpine Tours
     party 4 at 0:30 to 6 bags 4 named the Okafors
     guests 2 at 1:00 from 7 to 1
 
@@ -35,18 +39,23 @@ Point at a guest for their story. A viewer that can't animate shows the most cro
 | `floors` | How many there are. Floor 1 is the lobby. | |
 | `times` | How long a car takes to `travel` one floor, its doors to `open`, `hold` for latecomers and `close`, and a `guest` or a `bag` to go through them. | Any of them. The values above are the defaults |
 | `car` | Its capacity, in spaces, and the `floor` that it starts on. A guest takes one space, and so does each bag. | `floor` (1) |
-| `guests` | How many reach the elevators `at` this time, to go `from` one floor `to` another, with this many `bags` between them. Each takes whichever car they can. | `from` (1), `bags` (0), `named` |
+| `service` | The same, for a car that only porters ride. It's lettered with the others. | The same |
+| `porters` | How many there are, the most bags on each one's `trolley`, and how long one bag takes to `load`, and to `drop` at its room. Both times are above 0 and at most an hour. | The whole line, or any setting. The values above are the defaults |
+| `guests` | How many reach the elevators `at` this time, to go `from` one floor `to` another, with this many `bags` between them, and this many more `checked` for the porters. Each takes whichever car they can. | `from` (1), `bags` (0), `checked` (0), `named` |
 | `party` | The same, but they insist on riding together. | The same |
-| `bus` | How many walk into the lobby `over` this long, in `parties` of up to this size, bound for floors that the `seed` picks. | `over` (0:30), `bags` (0), `parties` (4), `seed` (1), `named` |
+| `bus` | How many walk into the lobby `over` this long, in `parties` of up to this size, bound for floors that the `seed` picks. | `over` (0:30), `bags` (0), `checked` (0), `parties` (4), `seed` (1), `named` |
 
 A time is seconds, M:SS or H:MM:SS.
 
+Checked bags and service cars need a `porters` line, and bags can only be checked on a line that's
+from the lobby. A porter with a full trolley has to fit some car that porters may use.
+
 `named` takes the rest of its line, so it has to come last. A name is refused if it has one of its
 line's setting words directly before a whole number or a time, in range or not, unless the line gave
-that setting before `named`. The words are `at`, `from`, `to` and `bags` for `guests` and `party`,
-and `at`, `over`, `bags`, `parties` and `seed` for `bus`. Only whole words in lower case count. So
-`named the Okafors bags 4` is a mistake, "the party from 3M" is a name, and so is "the couple from
-412" on a line that has its own `from`. The `hotel` line's title can be anything.
+that setting before `named`. The words are `at`, `from`, `to`, `bags` and `checked` for `guests` and
+`party`, and `at`, `over`, `bags`, `checked`, `parties` and `seed` for `bus`. Only whole words in lower
+case count. So `named the Okafors bags 4` is a mistake, "the party from 3M" is a name, and so is "the
+couple from 412" on a line that has its own `from`. The `hotel` line's title can be anything.
 
 The exit code is 1 for a mistake in the description, 2 for a wrong command line or a file that can't
 be read, and 3 if the output can't be written.
@@ -67,6 +76,22 @@ be read, and 3 if the output can't be written.
 Under the first and last rules, a busy car is only given a guest who is waiting ahead of it, and
 only if all its riders and callers are going the same way as that guest.
 
+## Porters
+
+A line's checked bags all reach the lobby desk at its `at` time, even a bus's, each bound for its
+owner's floor. Whenever bags are there, the lowest-numbered free porter at once takes as many as the
+trolley holds: oldest first, then lowest floor first. They load them, and visit their floors from the
+lowest up. On each they step out and drop its bags, oldest first. Then they ride back to the lobby,
+and are free once they've stepped out.
+
+On each ride, every rule treats a porter as a lone guest with the bags still aboard, who arrived when
+they called. At the same moment, guests arrive before porters, and porters by number. If there's any
+service car, porters ride only those, which have their own buttons under the same rule.
+
+If any bag is checked, the report gains a line below its title and three rows. A bag waits from
+reaching the desk until its drop ends, and the typical wait is the median, or the lower of two. The
+rest of the report, and the chart, count only guests, the bags that they carry and `car` lines.
+
 ## What's proved, and what's tested
 
 A description is read into a guest list. Each rule's run leaves a record of every move, door and
@@ -80,9 +105,13 @@ the hotel as it was read to each guest's times. Reading the words and drawing th
   once each, with the very parts that they ride in. That there are as few parts as there could be is
   only tested.
 - If a description is accepted, its cars and guests are on floors that exist, and every group fits
-  some car.
+  some car. So are its service cars and checked bags, and if any bag is checked, there's a porter
+  whose full trolley fits a car that they may use.
+- A bus leaves just its number of checked bags, at its own time, each for a floor that one of its
+  parties is going to. That they're shared evenly is only tested.
 
-**Proved of the record of each of the three runs** (src/history.stet):
+**Proved of the record of each run** (src/history.stet). Service cars have runs of their own, and
+each ride of a porter's counts as a group:
 - Every group steps into one car, once, on its own floor and not before it arrives. It steps out
   once, on the floor that it asked for.
 - No car holds more than its capacity, counting bags.
@@ -99,12 +128,24 @@ the hotel as it was read to each guest's times. Reading the words and drawing th
 **Proved of the runs themselves** (src/simulation.stet, src/progress.stet, src/comparison.stet):
 - A run ends, with everyone delivered, even if doors and guests take no time. The proof doesn't say
   how soon, and it doesn't cover running out of memory. Nor does it rule out an overflow in the
-  arithmetic on floors and spaces, which is checked as the program runs.
+  arithmetic on floors and spaces, or in porters' times and the count of their rides, which is
+  checked as the program runs.
 - Of those who fit and are let in by the rule, whoever has waited longest boards first, unless the
   car is going the other way. The doors don't close while one of them is waiting.
 - All three runs get the same hotel and the same guests. Each group's boarding time, delivery time
   and passes are those in its run's record.
 - A percentile is the shortest time that covers its share of the guests.
+
+**Proved of porters** (src/porter.stet, src/crew.stet, src/simulation.stet, src/comparison.stet):
+- Every checked bag is in exactly one place: not yet taken, on one trolley, or delivered. In the end
+  each has been delivered once, on its owner's floor, by a porter who rode there.
+- A porter's rides are in the run's record. The first begins in the lobby, each other begins where
+  the last ended, and the last ends in the lobby. They take at most two rides for each bag.
+- No trolley holds more than its limit, and no more porters work than there are.
+- With a service car, the guests' run is the very one that the hotel would have with no porters,
+  service cars or checked bags, and only porters ride the service cars.
+- Which porter takes which bags, the order of their floors and drops, and when they load, call and
+  drop are only tested, against a plain model that ticks through generated hotels.
 
 **Proved of spare room under group-by-destination** (src/trip.stet, src/dispatch.stet):
 - When the rule weighs up its cars, their stops are just the floors of their riders and of those who
@@ -125,10 +166,10 @@ the hotel as it was read to each guest's times. Reading the words and drawing th
 - That a car doesn't dawdle between steps, and that the same description gives the same result. A
   separate model replays generated hotels of 2 to 12 floors to check these, and the record's rules.
 - That the right numbers reach the table's cells, and the wording of the report.
-- The picture. test/picture.py reads the saved SVG of the example and of 150 made-up hotels, with
-  other times and speeds. It checks the cars, doors, guests, colors, dots, captions and charts against
-  the description and each other, and works out the printed table again from their motion. No test
-  opens it in a browser.
+- The picture. test/picture.py reads the saved SVG of the first example and of 250 made-up hotels,
+  100 of them with porters. It checks the cars, doors, guests, porters, bags, desk, colors, dots,
+  captions and charts against the description and each other, and that nobody who steps out is seen
+  in a shaft. It works out the printed table again from their motion. No test opens it in a browser.
 
 ## Size
 
@@ -137,3 +178,7 @@ at once: 5,000 guests with bags in one lobby take a few seconds, and 30,000 take
 2 GB. The SVG grows by about 5 KB a guest, and a browser is the tighter limit: Chromium took 6 seconds
 to show 1,000 guests and 20 for 2,000, and hadn't shown 6,000 after two minutes. A `--still` of those
 opened at once.
+
+A checked bag adds about 5 KB too. With four porters, 100,000 take 9 seconds, and a `--still` of a
+million takes 23 seconds and 5 GB. Porters who wait at once are a crowd like any other: 5,000 of
+them take half a minute.
