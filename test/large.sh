@@ -23,4 +23,4 @@ run '1,000,000 porters, 6,000 checked bags, 1 service car'
 # One porter with the largest trolley and the longest times.
 printf 'floors 3\ncar 1000000\nporters 1 trolley 999999 load 1:00:00 drop 1:00:00\n' > hotel.txt
 echo 'party 1 at 1000:00:00 to 3 checked 10000' >> hotel.txt
-run '21002:46:55'  # 21,000 hours, 5,001 seconds to step each way, and 13 for the car
+run '21002:46:59'  # 21,000 hours, 5,001 seconds to step each way, and 17 for the car and its doors
