@@ -21,6 +21,9 @@ None.
 12. With a service car, guests fare exactly as if the porters, service cars and checked bags weren't
     there.
 13. Rules 1 to 4 hold for porters and their bags too, and rules 2 to 4 and 8 for service cars.
+14. Every guest and checked bag from a bus with a block ends on a floor of that block.
+15. A block changes only where a bus's parties go. Their names, sizes, arrival times, carried bags and
+    numbers of checked bags are what they would be without it.
 
 ## Other rules that a user would notice
 - A car's capacity is counted in spaces. A guest takes one, and so does each bag. Weight isn't modeled.
@@ -54,6 +57,10 @@ None.
 - A guest is fully red after two minutes, in every picture, and keeps their color once they board.
 - After a setting's word in a name, a whole number may have a sign and any number of digits. What
   couldn't be a time anywhere else, such as 1:5 or 1:60, isn't one there, and stays in the name.
+- A bus's `to` is a setting like any other, so by rule 9 `named Alpine to 5-7` is refused, and so is
+  `named Road to 66`, unless the line has its own `to`. What isn't written as a block, such as 5- or
+  5-6-7, stays in the name.
+- A block's floors are written like any other whole number, so `to 05-+7` is `to 5-7`.
 - A description with no guests is refused, and so is one whose only cars are service cars.
 - `checked 0` checks no bags, so it needs no porters and may be on a line from any floor.
 - A bus's checked bags are spread along its passengers in the order that they get off, so each party
