@@ -4,6 +4,9 @@ import ./group { lobby }
 import ./hotel { Arrival, Bag }
 import ./load { Load }
 
+// The floors that a tour's rooms are on.
+pub data Block { lowest: Int, highest: Int } where lobby < lowest <= highest
+
 pub data Bus {
   name: Text,
   at: Duration,
@@ -12,11 +15,24 @@ pub data Bus {
   largest_party: Int,
   seed: Int,
   checked: Int = 0,
+  block: Block? = none,
 } where largest_party >= 1, checked >= 0
+
+// Returns the parties in the order that they get off. If there's a block, they take its floors in
+// turn. They're still scattered first, since the seed picks sizes and floors from one sequence.
+pub fn Bus.unload(self, floors: Int) -> List<Arrival> {
+  parties = @scatter(floors)
+  if @block is some(block) { block.assign(parties) } else { parties }
+}
+
+fn Block.assign(self, take parties: List<Arrival>) -> List<Arrival> {
+  for turn, edit party in parties { party.to = @lowest + turn % (@highest - @lowest + 1) }
+  parties
+}
 
 // The passengers walk into the lobby at a steady rate, in parties of random sizes, and each party
 // has a room on a random floor. The same seed always gives the same passengers.
-pub fn Bus.unload(self, floors: Int) -> List<Arrival> {
+fn Bus.scatter(self, floors: Int) -> List<Arrival> {
   require floors > lobby
 
   // Nobody is sent to a floor that isn't there, or given more than their share of the bags.
