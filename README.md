@@ -30,6 +30,7 @@ how many checked bags are waiting. The film lasts until the porters are back.
     service 12 floor 3
     porters 2 trolley 6 load 3 drop 20
     bus 40 at 0:10 over 0:30 bags 10 checked 20 parties 4 seed 1 named Alpine Tours
+    bus 12 at 4:00 to 5-7
     party 4 at 0:30 to 6 bags 4 named the Okafors
     guests 2 at 1:00 from 7 to 1
 
@@ -43,19 +44,25 @@ how many checked bags are waiting. The film lasts until the porters are back.
 | `porters` | How many there are, the most bags on each one's `trolley`, and how long one bag takes to `load`, and to `drop` at its room. Both times are above 0 and at most an hour. | The whole line, or any setting. The values above are the defaults |
 | `guests` | How many reach the elevators `at` this time, to go `from` one floor `to` another, with this many `bags` between them, and this many more `checked` for the porters. Each takes whichever car they can. | `from` (1), `bags` (0), `checked` (0), `named` |
 | `party` | The same, but they insist on riding together. | The same |
-| `bus` | How many walk into the lobby `over` this long, in `parties` of up to this size, bound for floors that the `seed` picks. | `over` (0:30), `bags` (0), `checked` (0), `parties` (4), `seed` (1), `named` |
+| `bus` | How many walk into the lobby `over` this long, in `parties` of up to this size, bound for the block of floors that `to` gives, such as `5-7` or `9`. The `seed` picks the parties' sizes, and without `to` their floors. | `over` (0:30), `to`, `bags` (0), `checked` (0), `parties` (4), `seed` (1), `named` |
 
 A time is seconds, M:SS or H:MM:SS.
+
+A bus's parties take its block's floors in turn, from the lowest up, in the order that they get off.
+With `to 5-7` they go to 5, 6, 7 and 5 again, and a party that has to split takes one turn. Nothing
+else about them changes. A block has to be above the lobby and in the hotel, with its lower floor
+first and no spaces. Blocks may overlap. On other lines, `to` is one floor.
 
 Checked bags and service cars need a `porters` line, and bags can only be checked on a line that's
 from the lobby. A porter with a full trolley has to fit some car that porters may use.
 
 `named` takes the rest of its line, so it has to come last. A name is refused if it has one of its
 line's setting words directly before a whole number or a time, in range or not, unless the line gave
-that setting before `named`. The words are `at`, `from`, `to`, `bags` and `checked` for `guests` and
-`party`, and `at`, `over`, `bags`, `checked`, `parties` and `seed` for `bus`. Only whole words in lower
-case count. So `named the Okafors bags 4` is a mistake, "the party from 3M" is a name, and so is "the
-couple from 412" on a line that has its own `from`. The `hotel` line's title can be anything.
+that setting before `named`. After a bus's `to`, a block counts too. The words are `at`, `from`, `to`,
+`bags` and `checked` for `guests` and `party`, and `at`, `over`, `to`, `bags`, `checked`, `parties`
+and `seed` for `bus`. Only whole words in lower case count. So `named the Okafors bags 4` is a
+mistake, "the party from 3M" is a name, and so is "the couple from 412" on a line that has its own
+`from`. The `hotel` line's title can be anything.
 
 The exit code is 1 for a mistake in the description, 2 for a wrong command line or a file that can't
 be read, and 3 if the output can't be written.

@@ -1,5 +1,5 @@
 // Reads the manager's description of a hotel. README.md gives the format.
-import ./bus { Bus }
+import ./bus { Block, Bus }
 import ./group { lobby }
 import ./hotel { Arrival, Bag, CarPlan, Hotel, Porters, ServiceCar, Times }
 import ./line { Line, Mistake }
@@ -173,7 +173,7 @@ fn read_arrival(edit line: Line, building: Hotel, is_party: Bool) -> Arrival {
 }
 
 fn read_bus(edit line: Line, building: Hotel) -> Bus {
-  line.expect_name_last(["at", "over", "bags", "checked", "parties", "seed"])
+  line.expect_name_last(["at", "over", "to", "bags", "checked", "parties", "seed"], ranges: ["to"])
   Bus {
     load: read_load(edit line, building),
     at: line.time("at", max_clock_time) else fail line.missing("at"),
@@ -181,8 +181,14 @@ fn read_bus(edit line: Line, building: Hotel) -> Bus {
     largest_party: line.count("parties", 1, max_count) else 4,
     seed: line.count("seed", 0, max_count) else 1,
     checked: read_checked(edit line, building, lobby),
+    block: read_block(edit line, building.floors),
     name: line.text("named") else "the bus on line {line.number}",
   }
+}
+
+fn read_block(edit line: Line, floors: Int) -> Block? {
+  (lowest, highest) = try line.range("to", lobby + 1, floors)
+  Block { lowest, highest }
 }
 
 // `from` is the floor that the line's guests are on.

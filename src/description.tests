@@ -46,6 +46,23 @@ test "a bus becomes its passengers" {
     == Bus { name: "Alpine", at: 5s, over: 1m, load, largest_party: 3, seed: 7 }.unload(9)
 }
 
+// Returns the floor of each party, in a hotel of 9 floors with these buses.
+fn floors_of(buses: Str) -> List<Int> {
+  parse("floors 9\ncar 8\n{buses}").arrivals.map(party => party.to)
+}
+
+test "a block is one floor or a range of them, and each bus takes its own turns" {
+  expect floors_of("bus 4 at 0 parties 1 to {each("5-7", "05-+7")}") == [5, 6, 7, 5]
+  expect floors_of("bus 2 at 0 parties 1 to {each("9", "9-9")}") == [9, 9]
+  expect floors_of("bus 2 at 0 parties 1 to 2-9\nbus 3 at 0 parties 1 to 2-3") == [2, 3, 2, 3, 2]
+}
+
+test "a party that has to split takes one turn" {
+  list = parse("floors 12\ncar 6\nbus 14 at 0 bags 7 parties 7 seed 4 to 3-12").guest_list()
+  expect list.splits.map(split => split.party.name) == ["the bus on line 3, party 1"]
+  expect list.groups.map(group => group.to)[..3] == [3, 3, 4]
+}
+
 test "porters, service cars and checked bags are read" {
   hotel = parse("""
     party 2 at 9 to 3 bags 1 checked 2
@@ -104,6 +121,36 @@ test "a mistake is refused, with its line" {
   expect mistake_in("party 2 at 0 to 3 bgs 1") == "a `party` line has no `bgs`"
 }
 
+test "a block has to be above the lobby, in the hotel and in order" {
+  (first, last) = (each(0..=6), each(0..=6))
+  expect (mistake_in("bus 2 at 0 to {first}-{last}") == "nothing") == (2 <= first <= last <= 5)
+  expect (mistake_in("bus 2 at 0 to {first}") == "nothing") == (2 <= first <= 5)
+}
+
+test "a block of any other form is refused" {
+  block = each(
+    "3-",
+    "-3",
+    "-",
+    "2-3-4",
+    "2--3",
+    "-2-3",
+    "2,3",
+    "2–3",
+    "2.0",
+    "top",
+    "2-99999999999999999999",
+  )
+  expect mistake_in("bus 2 at 0 to {block}")
+    == "`to` has to be a whole number from 2 to 5, or two with a hyphen and the lower first, not `{block}`"
+  expect mistake_in("bus 2 at 0 to {each("2 - 3", "2 -3", "2- 3")}") != "nothing"
+}
+
+test "only a bus takes a block" {
+  expect mistake_in("{each("guests", "party")} 2 at 0 to 3-3")
+    == "`to` has to be a whole number from 1 to 5, not `3-3`"
+}
+
 test "a mistake about porters is refused, with its line" {
   expect mistake_in("party 2 at 0 to 3 checked 1") == "checked bags need a `porters` line"
   expect mistake_in("bus 2 at 0 checked 1") == "checked bags need a `porters` line"
@@ -152,7 +199,7 @@ test "a damaged description is read or refused, and never panics" (position: u16
 // Every setting that a line with a name can have.
 fn settings_of(keyword: Str) -> List<Text> {
   if keyword == "bus" {
-    return ["at 0:15", "over 2:00", "bags 3", "checked 0", "parties 2", "seed 7"]
+    return ["at 0:15", "over 2:00", "to 3-4", "bags 3", "checked 0", "parties 2", "seed 7"]
   }
 
   ["at 0:15", "from 2", "to 4", "bags 3", "checked 0"]
@@ -208,13 +255,25 @@ test "a name is kept as it is, unless it has a value for a setting that its line
       expect name_in("{full} named {name}") == name
       if is_its_setting and values.has(next) {
         expect mistake_in("{short} named {name}") == misplaced(word)
-      } else if is_its_setting and (word == "at" or word == "to") {
+      } else if is_its_setting and (word == "at" or (word == "to" and keyword != "bus")) {
         expect mistake_in("{short} named {name}") == "`{word}` is missing"
       } else {
         expect name_in("{short} named {name}") == name
       }
     }
   }
+}
+
+test "a block isn't lost in a bus's name, in range or not" {
+  block = each("3-4", "4-3", "1-99", "+3-04", "-3--4", "3-99999999999999999999")
+  expect mistake_in("bus 2 at 0 named Alpine to {block} Tours") == misplaced("to")
+  expect name_in("bus 2 at 0 to 2 named Alpine to {block}") == "Alpine to {block}"
+}
+
+test "a range only counts after a bus's `to`" {
+  name = each("to 3-", "to 2-3-4", "to 3-D", "to é-4", "open at 9-5", "bags 3-4", "To 3-4")
+  expect name_in("bus 2 at 0 named {name}") == name
+  expect mistake_in("party 2 at 0 named the Lees to 3-4") == "`to` is missing"
 }
 
 test "a setting's word needs its value directly after it to count" {

@@ -41,6 +41,21 @@ pub fn Line.count(edit self, name: Str, low: Int, high: Int) -> Int? {
   fail @mistake("`{name}` has to be a whole number from {low} to {high}, not `{text}`")
 }
 
+// Returns the two ends of a range such as 5-7. A single number is both.
+pub fn Line.range(edit self, name: Str, low: Int, high: Int) -> (Int, Int)? {
+  text = try @text(name)
+  (before, after) = text.cut('-')
+  if before.to_int() is some(first)
+      and (after else before).to_int() is some(last)
+      and low <= first <= last <= high {
+    return (first, last)
+  }
+
+  fail @mistake(
+    "`{name}` has to be a whole number from {low} to {high}, or two with a hyphen and the lower first, not `{text}`"
+  )
+}
+
 pub fn Line.time(edit self, name: Str, longest: Duration) -> Duration? {
   text = try @text(name)
   if clock.parse(text) is some(time) and time <= longest { return time }
@@ -50,13 +65,15 @@ pub fn Line.time(edit self, name: Str, longest: Duration) -> Duration? {
 }
 
 // A name takes the rest of its line, so it would swallow any of these settings that came after it.
-// Call this before they're read, while the line still knows which ones it gave.
-pub fn Line.expect_name_last(self, settings: [Text]) {
+// Call this before they're read, while the line still knows which ones it gave. `ranges` are
+// those of them that also take a range.
+pub fn Line.expect_name_last(self, settings: [Text], ranges: [Text] = []) {
   name = @unread.get("named") else return
   words = name.words().list()
   for at in 1..words.size {
     word = words[at - 1]
-    if settings.has(word) and not @unread.has(word) and is_value(words[at]) {
+    if not settings.has(word) or @unread.has(word) { continue }
+    if is_value(words[at]) or (ranges.has(word) and is_range(words[at])) {
       fail @mistake("`named` has to come last, but `{word}` follows it")
     }
   }
@@ -64,6 +81,12 @@ pub fn Line.expect_name_last(self, settings: [Text]) {
 
 // Whether the word is written as a whole number or a time, in range or not.
 fn is_value(word: Str) -> Bool { is_whole_number(word) or clock.is_time(word) }
+
+// Whether the word is two whole numbers with a hyphen between them, of any size and in any order.
+fn is_range(word: Str) -> Bool {
+  hyphen = 1 + (word.bytes[1..].find('-') else return false)  // One at the start is a sign.
+  is_whole_number(word[..hyphen]) and is_whole_number(word[hyphen + 1..])
+}
 
 fn is_whole_number(word: Str) -> Bool {
   _ = word.parse_int() catch reason { return reason is not :malformed }

@@ -428,6 +428,175 @@ test "porters with no bags to take don't show in the report" with scenarios {
   })
 }
 
+test "a bus's parties take its block's floors in turn" with scenarios {
+  hotel = """
+    floors 8
+    car 4
+    bus 7 at 0 over 14 parties 1 to 5-7
+    """
+
+  expected = """
+    The hotel: 8 floors, 1 car, 7 guests
+
+                             Nearest car  Keep sweeping  Group by destination
+    Typical wait                    0:02           0:02                  0:02
+    9 in 10 wait at most            0:55           0:55                  0:55
+    Worst wait                      0:55           0:55                  0:55
+    Typical wait and ride           0:40           0:40                  0:40
+    Worst wait and ride             1:32           1:32                  1:32
+    Last guest delivered at         1:42           1:42                  1:42
+
+    Guests passed by                   3              3                     3
+      going the other way              0              0                     0
+      car full                         3              3                     3
+      no room for bags                 0              0                     0
+      party won't split                0              0                     0
+      doors closing                    0              0                     0
+      not their car                    0              0                     0
+
+    Who waited longest
+      Nearest car: the bus on line 3, party 5 (1 guest), from floor 1 to 6, waited 0:55. Passed by: car full (1).
+      Keep sweeping: the bus on line 3, party 5 (1 guest), from floor 1 to 6, waited 0:55. Passed by: car full (1).
+      Group by destination: the bus on line 3, party 5 (1 guest), from floor 1 to 6, waited 0:55. Passed by: car full (1).
+
+    """
+  expect_table(hotel, expected)
+}
+
+test "buses with blocks that overlap arrive beside one without" with scenarios {
+  hotel = """
+    floors 9
+    car 10
+    car 8 floor 5
+    bus 9 at 0 bags 6 seed 3 to 8-9 named Alpine Tours
+    bus 6 to 9 at 0:10 parties 2 named Nordic Coaches
+    bus 8 at 0:20 seed 5 named Lakeside Travel
+    """
+
+  expected = """
+    The hotel: 9 floors, 2 cars, 23 guests with 6 bags
+
+                             Nearest car  Keep sweeping  Group by destination
+    Typical wait                    0:10           0:08                  0:10
+    9 in 10 wait at most            0:56           0:54                  0:56
+    Worst wait                      0:59           0:57                  0:59
+    Typical wait and ride           0:53           0:51                  0:53
+    Worst wait and ride             1:39           1:37                  1:39
+    Last guest delivered at         2:11           2:09                  2:11
+
+    Guests passed by                  12             12                    12
+      going the other way              0              0                     0
+      car full                         7              7                     7
+      no room for bags                 0              0                     0
+      party won't split                6              6                     6
+      doors closing                    1              1                     1
+      not their car                    0              0                     0
+
+    Who waited longest
+      Nearest car: Nordic Coaches, party 4 (2 guests), from floor 1 to 9, waited 0:59. Passed by: car full (1), party won't split (1).
+      Keep sweeping: Nordic Coaches, party 4 (2 guests), from floor 1 to 9, waited 0:57. Passed by: car full (1), party won't split (1).
+      Group by destination: Nordic Coaches, party 4 (2 guests), from floor 1 to 9, waited 0:59. Passed by: car full (1), party won't split (1).
+
+    """
+  expect_table(hotel, expected)
+}
+
+test "a bus's checked bags go to its block" with scenarios {
+  hotel = """
+    floors 7
+    car 8
+    porters 2 trolley 4
+    bus 10 at 5 checked 7 parties 3 seed 2 to 2-4 named Alpine Tours
+    bus 3 at 1:00 checked 3 to 4-4
+    """
+
+  expected = """
+    The hotel: 7 floors, 1 car, 13 guests
+    2 porters, 10 checked bags, 0 service cars
+
+                             Nearest car  Keep sweeping  Group by destination
+    Typical wait                    0:17           0:17                  0:17
+    9 in 10 wait at most            1:09           1:09                  1:09
+    Worst wait                      1:09           1:09                  1:09
+    Typical wait and ride           0:45           0:45                  0:45
+    Worst wait and ride             1:34           1:34                  1:34
+    Last guest delivered at         2:28           2:28                  2:28
+
+    Guests passed by                   8              8                     8
+      going the other way              0              0                     0
+      car full                         6              6                     6
+      no room for bags                 0              0                     0
+      party won't split                0              0                     0
+      doors closing                    2              2                     2
+      not their car                    0              0                     0
+
+    Typical wait for a bag          2:26           2:26                  2:26
+    Worst wait for a bag            3:57           3:57                  3:57
+    Last bag delivered at           4:57           4:57                  4:57
+
+    Who waited longest
+      Nearest car: the bus on line 5, party 1 (3 guests), from floor 1 to 4, waited 1:09. Passed by: car full (1).
+      Keep sweeping: the bus on line 5, party 1 (3 guests), from floor 1 to 4, waited 1:09. Passed by: car full (1).
+      Group by destination: the bus on line 5, party 1 (3 guests), from floor 1 to 4, waited 1:09. Passed by: car full (1).
+
+    """
+  expect_table(hotel, expected)
+}
+
+test "a party from a bus with a block is split and reported" with scenarios {
+  hotel = """
+    bus 14 at 0 bags 7 parties 7 seed 4 to 3-12 named the choir
+    floors 12
+    car 6
+    """
+
+  expected = """
+    The hotel: 12 floors, 1 car, 14 guests with 7 bags
+
+                             Nearest car  Keep sweeping  Group by destination
+    Typical wait                    0:33           0:33                  0:33
+    9 in 10 wait at most            1:31           1:31                  1:31
+    Worst wait                      1:31           1:31                  1:31
+    Typical wait and ride           0:53           0:53                  0:53
+    Worst wait and ride             1:58           1:58                  1:58
+    Last guest delivered at         2:19           2:19                  2:19
+
+    Guests passed by                  11             11                    11
+      going the other way              0              0                     0
+      car full                        11             11                    11
+      no room for bags                 0              0                     0
+      party won't split                4              4                     4
+      doors closing                    0              0                     0
+      not their car                    0              0                     0
+
+    Who waited longest
+      Nearest car: the choir, party 4 (4 guests with 2 bags), from floor 1 to 6, waited 1:31. Passed by: car full (1), party won't split (1).
+      Keep sweeping: the choir, party 4 (4 guests with 2 bags), from floor 1 to 6, waited 1:31. Passed by: car full (1), party won't split (1).
+      Group by destination: the choir, party 4 (4 guests with 2 bags), from floor 1 to 6, waited 1:31. Passed by: car full (1), party won't split (1).
+
+    Parties too large for any car
+      the choir, party 1 (5 guests with 3 bags) would need 8 spaces, and had to split into 3 + 2.
+
+    """
+  expect_table(hotel, expected)
+}
+
+test "a mistake in a block is reported with its line" with scenarios {
+  (lines, number) = each(
+    ("bus 10 at 0 to 1-3", 3),
+    ("bus 10 at 0 to 4-6\nbus 10 at 0 to 4-7", 4),
+    ("bus 10 at 0 to 5\nbus 10 at 0 to 5-3", 4),
+    ("bus 10 at 0 to 3-4\nparty 4 at 0 to 3-4", 4),
+  )
+
+  with_tool(() => {
+    write_file("hotel.txt", "floors 6\ncar 8\n{lines}\n")
+    result = run_command("hotel.txt hotel.svg")
+    expect result.exit_code == 1 and result.stdout == "" and read_file("hotel.svg") is none
+    expect result.stderr.starts_with("elevators: hotel.txt:{number}: `to` has to be ")
+  })
+}
+
 test "a reader that goes away ends the tool with 141" with scenarios {
   with_tool(() => {
     process = start_command("inn out.svg")
