@@ -173,10 +173,11 @@ each ride of a porter's counts as a group:
 - That a car doesn't dawdle between steps, and that the same description gives the same result. A
   separate model replays generated hotels of 2 to 12 floors to check these, and the record's rules.
 - That the right numbers reach the table's cells, and the wording of the report.
-- The picture. test/picture.py reads the saved SVG of the first example and of 250 made-up hotels,
-  100 of them with porters. It checks the cars, doors, guests, porters, bags, desk, colors, dots,
-  captions and charts against the description and each other, and that nobody who steps out is seen
-  in a shaft. It works out the printed table again from their motion. No test opens it in a browser.
+- The picture. test/picture.py reads the saved SVG of the first example and of 270 made-up hotels,
+  120 of them with porters and 20 of those with blocks. It checks the cars, doors, guests, porters,
+  bags, desk, colors, dots, captions and charts against the description and each other, and that
+  nobody who steps out is seen in a shaft. It works out the printed table again from their motion. No
+  test opens it in a browser.
 
 ## Size
 

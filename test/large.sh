@@ -12,6 +12,13 @@ run() {
 printf 'floors 30\ncar 12\ncar 12\ncar 16\nbus 4000 at 0 bags 4000\n' > hotel.txt
 run '4,000 guests with 4,000 bags'
 
+# A whole crowd for one floor, and a bus with the widest block of a tower.
+printf 'floors 30\ncar 12\ncar 12\ncar 16\nbus 4000 at 0 bags 4000 to 30\n' > hotel.txt
+run 'from floor 1 to 30,'
+printf 'floors 10000\ncar 12\nbus 400 at 0 parties 1 to 2-10000\n' > hotel.txt
+run '10000 floors, 1 car, 400 guests'
+grep -qF 'party 400 (1 guest), from floor 1 to 401,' hotel.svg
+
 # The longest steps, at the latest time, in a tower.
 printf 'floors 10000\ncar 2\ntimes travel 1:00:00 guest 1:00:00\nparty 3 at 1000:00:00 to 10000\n' > hotel.txt
 run 'had to split into 2 + 1'

@@ -4,6 +4,7 @@
 It tries the example, and then made-up hotels with other heights, cars, times and porters. Every time
 here is in the hotel's milliseconds.
 """
+import itertools
 import os
 import pathlib
 import random
@@ -16,7 +17,7 @@ SVG = "{http://www.w3.org/2000/svg}"
 EXAMPLE = pathlib.Path(__file__).resolve().parent.parent / "examples" / "grand-meridian.txt"
 LEAD_IN = 3000  # The film starts this long before the first guest arrives.
 
-# `figures` counts each (name, time, from, to, "#guest" or "#bag"). It's none for a bus's passengers.
+# `figures` counts each (name, time, from, to, "#guest" or "#bag"). It's none if a seed picks them.
 Hotel = namedtuple("Hotel", "text times cars first_arrival figures speed staff", defaults=[None])
 
 # `service` has the service cars' positions among the cars, and `checked` each bag's (time, floor).
@@ -579,6 +580,23 @@ def with_porters(seed):
     return hotel._replace(text="\n".join(lines), cars=cars, figures=figures, staff=staff)
 
 
+def with_blocks(seed):
+    """Adds buses with blocks to a hotel with porters. Each guest is a party, so the seed picks nothing."""
+    hotel, rng = with_porters(seed), random.Random(f"blocks {seed}")
+    lines = hotel.text.splitlines()
+    floors = int(lines[0].split()[1])
+    for name in ["Alpine", "Nordic"]:
+        lowest, highest = sorted(rng.choices(range(2, floors + 1), k=2))
+        guests, at = rng.randint(1, 7), hotel.first_arrival + 500 * rng.randint(0, 20)
+        block = f"{lowest}-{highest}"
+        lines.append(f"bus {guests} at {at / 1000} over {guests} parties 1 checked {guests} to {block} named {name}")
+        for turn, goal in zip(range(guests), itertools.cycle(range(lowest, highest + 1))):
+            hotel.figures[f"{name}, party {turn + 1}", at + 1000 * turn, 1, goal, "#guest"] = 1
+            hotel.staff.checked.append((at, goal))
+
+    return hotel._replace(text="\n".join(lines))
+
+
 def check(hotel):
     picture = Picture(hotel)
     check_animations(picture.root)
@@ -599,7 +617,8 @@ def check(hotel):
     check_still(picture, hotel.first_arrival + 500 * random.Random(hotel.text).randint(0, 60))
 
 
-for hotel in [example()] + [made_up(seed) for seed in range(150)] + [with_porters(seed) for seed in range(100)]:
+hotels = [example()] + [made_up(seed) for seed in range(150)] + [with_porters(seed) for seed in range(100)]
+for hotel in hotels + [with_blocks(seed) for seed in range(20)]:
     try:
         check(hotel)
     except Exception:
