@@ -117,6 +117,13 @@ the hotel as it was read to each guest's times. Reading the words and drawing th
 - A bus leaves just its number of checked bags, at its own time, each for a floor that one of its
   parties is going to. That they're shared evenly is only tested.
 
+**Proved of a bus with a block** (src/bus.stet):
+- Its parties take the block's floors in turn, from the lowest up. Every guest and checked bag is
+  bound for a floor of the block, and the proofs below show that they get there.
+- Its parties' names, sizes, arrival times, carried bags and numbers of checked bags are what they
+  would be without the block.
+- That the block is the one written on the bus's line is only tested.
+
 **Proved of the record of each run** (src/history.stet). Service cars have runs of their own, and
 each ride of a porter's counts as a group:
 - Every group steps into one car, once, on its own floor and not before it arrives. It steps out

@@ -52,8 +52,8 @@ test "checked bags are shared evenly, and change nothing else" (
 }
 
 test "parties take a block's floors in turn, from the lowest up" {
-  booked = Bus { ..bus(7, 0, 1, 1), block: Block { lowest: 5, highest: 7 } }
-  expect booked.unload(8).map(party => party.to) == [5, 6, 7, 5, 6, 7, 5]
+  parties = bus(7, 0, 1, 1).unload(8, Block { lowest: 5, highest: 7 })
+  expect parties.map(party => party.to) == [5, 6, 7, 5, 6, 7, 5]
 }
 
 test "a block changes only where the parties and their checked bags go" (
@@ -65,12 +65,12 @@ test "a block changes only where the parties and their checked bags go" (
   ends: (Count, Count),
 ) {
   block = Block { lowest: 1 + min(ends.0, ends.1), highest: 1 + max(ends.0, ends.1) }
-  plain = Bus { ..bus(guests, bags, largest, seed), checked }
+  full = Bus { ..bus(guests, bags, largest, seed), checked }
 
   // Each party is given a floor of its own, so that its bags can be told apart.
-  var expected = plain.unload(61)
+  var expected = full.unload(61)
   for number, edit party in expected { party.to = 2 + number }
-  owners = plain.checked_bags(expected).map(bag => bag.to - 2)
+  owners = full.checked_bags(expected).map(bag => bag.to - 2)
 
   var floor = block.lowest
   for edit party in expected {
@@ -78,9 +78,7 @@ test "a block changes only where the parties and their checked bags go" (
     floor = if floor == block.highest { block.lowest } else { floor + 1 }
   }
 
-  booked = Bus { ..plain, block }
-  parties = booked.unload(61)
+  parties = full.unload(61, block)
   expect parties == expected
-  expect booked.checked_bags(parties)
-    == owners.map(owner => Bag { at: 10s, to: expected[owner].to })
+  expect full.checked_bags(parties) == owners.map(owner => Bag { at: 10s, to: expected[owner].to })
 }

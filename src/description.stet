@@ -96,7 +96,7 @@ fn read_into(edit hotel: Hotel, keyword: Keyword, edit line: Line) {
     }
     :bus => {
       coach = read_bus(edit line, hotel)
-      parties = coach.unload(hotel.floors)
+      parties = coach.unload(hotel.floors, read_block(edit line, hotel.floors))
       hotel.checked.append(coach.checked_bags(parties))
       hotel.arrivals.append(parties)
     }
@@ -181,7 +181,6 @@ fn read_bus(edit line: Line, building: Hotel) -> Bus {
     largest_party: line.count("parties", 1, max_count) else 4,
     seed: line.count("seed", 0, max_count) else 1,
     checked: read_checked(edit line, building, lobby),
-    block: read_block(edit line, building.floors),
     name: line.text("named") else "the bus on line {line.number}",
   }
 }
