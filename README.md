@@ -101,31 +101,34 @@ rest of the report, and the chart, count only guests, the bags that they carry a
 
 ## What's proved, and what's tested
 
-A description is read into a guest list. Each rule's run leaves a record of every move, door and
-boarding, and the table and the picture are made from that record. The proofs cover the steps from
-the hotel as it was read to each guest's times. Reading the words and drawing the results are tested.
+A description is read into a guest list of groups. A group is a lone guest, a party, or one part of a
+party that had to split. Each rule's run leaves a record of every move, door and boarding, and the
+table and the picture are made from that record.
 
-**Proved of the guest list** (src/hotel.stet):
+The proofs cover the steps from the hotel as it was read to each guest's times. Reading the lines,
+adding their guests and checked bags to the hotel, and drawing the results are only tested.
+
+**Proved of the guest list** (src/hotel.stet, src/description.stet):
 - Each `guests` or `party` line, and each party on a bus, becomes groups of its own, which keep its
   name, its time and its two floors. There are no other groups, and no guest or bag is lost.
 - A party that fits the biggest car is one group. Just those that don't are listed for the report,
   once each, with the very parts that they ride in. That there are as few parts as there could be is
   only tested.
-- If a description is accepted, its cars and guests are on floors that exist, and every group fits
-  some car. So are its service cars and checked bags, and if any bag is checked, there's a porter
-  whose full trolley fits a car that they may use.
-- A bus leaves just its number of checked bags, at its own time, each for a floor that one of its
-  parties is going to. That they're shared evenly is only tested.
+- If a description is accepted, its cars, service cars, guests and checked bags only use floors that
+  exist, and every group fits some car. If any bag is checked, there's a porter, who fits with a full
+  trolley in a car that porters may use.
 
-**Proved of a bus with a block** (src/bus.stet):
-- Its parties take the block's floors in turn, from the lowest up. Every guest and checked bag is
-  bound for a floor of the block, and the proofs below show that they get there.
+**Proved of a bus** (src/bus.stet):
+- All its checked bags reach the desk as it arrives. They're shared among its parties by size, and
+  each is bound for its party's floor.
+- With a block, its parties take the block's floors in turn, from the lowest up. So every guest and
+  checked bag is bound for a floor of the block.
 - Its parties' names, sizes, arrival times, carried bags and numbers of checked bags are what they
   would be without the block.
-- That the block is the one written on the bus's line is only tested.
+- That the block on the bus's line is the one that's used, for both guests and bags, is only tested.
 
-**Proved of the record of each run** (src/history.stet). Service cars have runs of their own, and
-each ride of a porter's counts as a group:
+**Proved of the record of each run** (src/history.stet). Service cars have runs of their own, and a
+porter counts as a new group on each ride:
 - Every group steps into one car, once, on its own floor and not before it arrives. It steps out
   once, on the floor that it asked for.
 - No car holds more than its capacity, counting bags.
@@ -136,41 +139,44 @@ each ride of a porter's counts as a group:
   doors are held for at least the described time.
 - Riders step out before anyone steps in, nobody joins riders who are going the other way, and doors
   that have shut on riders don't open again before the car moves.
-- A move lists just those whom it leaves on the landing, each with the first reason that's true.
-  "Not their car" is what remains when no other reason is, and why the rule chose so isn't proved.
+- Whenever a car leaves or goes past a floor, just those left waiting there are recorded as passed by,
+  each with the first reason in the table that's true. "Not their car" only means that no other
+  reason is true, and not that the rule was right to give them another car.
 
-**Proved of the runs themselves** (src/simulation.stet, src/progress.stet, src/comparison.stet):
+**Proved of the runs themselves** (src/simulation.stet, src/controller.stet, src/comparison.stet):
 - A run ends, with everyone delivered, even if doors and guests take no time. The proof doesn't say
   how soon, and it doesn't cover running out of memory. Nor does it rule out an overflow in the
   arithmetic on floors and spaces, or in porters' times and the count of their rides, which is
   checked as the program runs.
-- Of those who fit and are let in by the rule, whoever has waited longest boards first, unless the
-  car is going the other way. The doors don't close while one of them is waiting.
+- Of those who fit, are going the car's way and are let in by the rule, whoever has waited longest
+  boards first. The doors don't close while one of them is waiting.
 - All three runs get the same hotel and the same guests. Each group's boarding time, delivery time
   and passes are those in its run's record.
-- A percentile is the shortest time that covers its share of the guests.
+- The time that's picked for a share of the guests, such as 9 in 10, is the shortest that covers them.
 
 **Proved of porters** (src/porter.stet, src/crew.stet, src/simulation.stet, src/comparison.stet):
 - Every checked bag is in exactly one place: not yet taken, on one trolley, or delivered. In the end
-  each has been delivered once, on its owner's floor, by a porter who rode there.
+  each has been delivered once, on its owner's floor, by a porter who has a ride to that floor.
 - A porter's rides are in the run's record. The first begins in the lobby, each other begins where
-  the last ended, and the last ends in the lobby. They take at most two rides for each bag.
+  the one before ended, and the last ends in the lobby. They take at most two rides for each bag.
 - No trolley holds more than its limit, and no more porters work than there are.
 - With a service car, the guests' run is the very one that the hotel would have with no porters,
   service cars or checked bags, and only porters ride the service cars.
-- Which porter takes which bags, the order of their floors and drops, and when they load, call and
-  drop are only tested, against a plain model that ticks through generated hotels.
+- The porters' timing isn't proved, so neither are the waits for bags, nor that a porter has stepped
+  out before dropping bags or calling again. These are tested against a plain model that ticks through
+  generated hotels. So are which porter takes which bags, and the order of their floors and drops.
 
 **Proved of spare room under group-by-destination** (src/trip.stet, src/dispatch.stet):
-- When the rule weighs up its cars, their stops are just the floors of their riders and of those who
-  are booked on them, and each new booking adds its floor.
-- The search for who gets spare room finds the closest match: of the guests and the cars that could
-  take them, no other guest's floor is closer to any stop, above or below. Which guests are searched,
-  which cars could take them, who wins a tie, and that the match is then booked are only tested.
+- Each time that the rule starts to give out cars, a car's stops are just the floors that its riders,
+  and the guests who were already given it, are going to.
+- The search for who gets spare room finds the guest whose floor is closest, above or below, to a stop
+  of a car that could take them.
+- The rest is only tested: which guests are searched, which cars could take them, who wins a tie, and
+  that a guest who is chosen gets that car and adds their floor to its stops.
 
 **Proved of the command** (src/main.stet):
-- It only writes under a name that ends in `.svg`. If that was a link when it looked, just before
-  saving, the file that it led to has such a name too.
+- It only writes under a name that ends in `.svg`. If that name is a link, the file that it leads to
+  has such a name too, unless the link is changed in the instant before saving.
 
 **Only tested:**
 - That a description means what this page says, with no setting lost in a name, and who is on a bus.
