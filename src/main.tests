@@ -238,6 +238,47 @@ test "spare room goes to the floor that's closest to any of the car's stops" wit
   expect_table(hotel, expected)
 }
 
+test "a car turns at its furthest caller, though a nearer one called first" with scenarios {
+  hotel = """
+    floors 40
+    car 14
+    car 8 floor 17
+    car 14 floor 40
+    guests 1 at 0 from 17 to 18 named Ann
+    party 4 at 0 from 18 to 1 bags 4 named the Okafors
+    guests 1 at 0 from 12 to 1 named Bo
+    guests 1 at 0 from 16 to 1 named Cy
+    guests 1 at 15 from 14 to 1 named Di
+    """
+
+  expected = """
+    The hotel: 40 floors, 3 cars, 8 guests with 4 bags
+
+                             Nearest car  Keep sweeping  Group by destination
+    Typical wait                    0:13           0:13                  0:36
+    9 in 10 wait at most            0:56           0:56                  1:17
+    Worst wait                      0:56           0:56                  1:17
+    Typical wait and ride           1:06           1:06                  1:53
+    Worst wait and ride             1:29           1:29                  1:56
+    Last guest delivered at         1:29           1:29                  1:56
+
+    Guests passed by                   3              3                     3
+      going the other way              2              2                     3
+      car full                         3              3                     0
+      no room for bags                 0              0                     0
+      party won't split                0              0                     0
+      doors closing                    0              0                     0
+      not their car                    0              0                     0
+
+    Who waited longest
+      Nearest car: Bo (1 guest), from floor 12 to 1, waited 0:56. Passed by: going the other way (1), car full (1).
+      Keep sweeping: Bo (1 guest), from floor 12 to 1, waited 0:56. Passed by: going the other way (1), car full (1).
+      Group by destination: Bo (1 guest), from floor 12 to 1, waited 1:17. Passed by: going the other way (1).
+
+    """
+  expect_table(hotel, expected)
+}
+
 test "a porter takes a party's bags up" with scenarios {
   hotel = """
     floors 4
