@@ -2,6 +2,8 @@
 import ./car { Car }
 import ./group { Direction, Group }
 
+part proofs/trip
+
 pub type Trip {
   pub readonly car: Size,
   floor: Int,

@@ -1,0 +1,15 @@
+// What's proved of a trip, and the terms for it.
+part of trip
+
+// Nothing that a rule can learn about a car depends on the order in which its callers called. Any
+// order can be reached by swapping two that follow each other.
+pub fn is_same_in_either_order(trip: Trip, one: Group, other: Group) -> Bool {
+  claim result
+
+  var first = trip, second = trip
+  first.add(one)
+  first.add(other)
+  second.add(other)
+  second.add(one)
+  first == second
+}
