@@ -117,7 +117,6 @@ pub fn run(hotel: Hotel, groups: [Group], rule: Rule) -> Run {
   claim never panics except [
     group.Direction.distance,
     load.Load.spaces,
-    trip.Trip.new,
     trip.Trip.add,
     trip.Trip.gap_to,
     trip.Trip.floors_from,

@@ -7,10 +7,15 @@ part proofs/trip
 pub type Trip {
   pub readonly car: Size,
   floor: Int,
+  has_riders: Bool,
+  is_leaving: Bool,        // Its doors have shut on its riders, and won't open again on this floor.
   pub readonly room: Int,  // Spaces are set aside for a group as soon as it's booked.
   directions: Set<Direction>,
   destinations: Set<Int>,
-  start: Int?,  // The car won't go back beyond this floor for anyone. It's none if the car is free.
+
+  // The car's own floor and its callers' floors reach from the one to the other.
+  lowest: Int,
+  highest: Int,
 }
 
 pub fn Trip.new(number: Size, car: Car, is_leaving: Bool) -> Trip {
@@ -21,14 +26,16 @@ pub fn Trip.new(number: Size, car: Car, is_leaving: Bool) -> Trip {
   Trip {
     car: number,
     floor: car.floor,
+    has_riders: not car.riders.is_empty(),
+    is_leaving,
     room: car.room(),
     directions: Set.of(car.riders.map(rider => rider.direction())),
     destinations: Set.of(car.riders.map(rider => rider.to)),
-    start: car.direction().map(way => if is_leaving { car.floor + way.step } else { car.floor }),
+    lowest: car.floor,
+    highest: car.floor,
   }
 }
 
-// Groups have to be added in the order that they were booked.
 pub fn Trip.add(edit self, group: Group) {
   // The car gains the group's floor as a stop, and keeps all the others.
   claim every floor: Int {
@@ -38,20 +45,30 @@ pub fn Trip.add(edit self, group: Group) {
   @room -= group.load.spaces()
   @directions.add(group.direction())
   @destinations.add(group.to)
-
-  // A free car sets off from where it is, unless it has to go back for the group.
-  @start = @start
-    else if group.direction().distance(@floor, group.from) >= 0 { @floor } else { group.from }
+  @lowest = min(@lowest, group.from)
+  @highest = max(@highest, group.from)
 }
 
-pub fn Trip.is_free(self) -> Bool { @start is none }
+pub fn Trip.is_free(self) -> Bool { @directions.is_empty() }
+
+// An empty car may have to go back for callers who are going this way. It then turns at whichever
+// of them is furthest back.
+fn Trip.turn(self, way: Direction) -> Int? {
+  furthest_back = if way is :up { @lowest } else { @highest }
+  if @has_riders or furthest_back == @floor { none } else { furthest_back }
+}
 
 // Whether the car has room for the group, and is either free or will pass it going its way.
 pub fn Trip.can_take(self, group: Group) -> Bool {
   if group.load.spaces() > @room { return false }
-  start = @start else return true
+  if @is_free() { return true }
+
   way = group.direction()
-  not @directions.has(way.opposite()) and way.distance(start, group.from) >= 0
+  if @directions.has(way.opposite()) { return false }
+  if @turn(way) is some(turn) { return way.distance(turn, group.from) >= 0 }
+
+  floors_ahead = way.distance(@floor, group.from)
+  if @is_leaving { floors_ahead > 0 } else { floors_ahead >= 0 }
 }
 
 pub fn Trip.floors_from(self, group: Group) -> Int { (@floor - group.from).abs() }
