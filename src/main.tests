@@ -279,6 +279,81 @@ test "a car turns at its furthest caller, though a nearer one called first" with
   expect_table(hotel, expected)
 }
 
+test "a guest isn't given a car that's going away from them" with scenarios {
+  hotel = """
+    floors 20
+    car 10 floor 15
+    car 10 floor 19
+    guests 1 at 0 to 20 named Ann
+    guests 1 at 1 from 16 to 20 named Bo
+    """
+
+  expected = """
+    The hotel: 20 floors, 2 cars, 2 guests
+
+                             Nearest car  Keep sweeping  Group by destination
+    Typical wait                    0:08           0:30                  0:08
+    9 in 10 wait at most            0:30           0:55                  0:30
+    Worst wait                      0:30           0:55                  0:30
+    Typical wait and ride           0:25           1:12                  0:25
+    Worst wait and ride             1:17           1:17                  1:17
+    Last guest delivered at         1:17           1:17                  1:17
+
+    Guests passed by                   0              1                     0
+      going the other way              0              1                     0
+      car full                         0              0                     0
+      no room for bags                 0              0                     0
+      party won't split                0              0                     0
+      doors closing                    0              0                     0
+      not their car                    0              0                     0
+
+    Who waited longest
+      Nearest car: Ann (1 guest), from floor 1 to 20, waited 0:30. Never passed by.
+      Keep sweeping: Bo (1 guest), from floor 16 to 20, waited 0:55. Passed by: going the other way (1).
+      Group by destination: Ann (1 guest), from floor 1 to 20, waited 0:30. Never passed by.
+
+    """
+  expect_table(hotel, expected)
+}
+
+test "a car that's leaving to fetch someone isn't given a guest on its own floor" with scenarios {
+  hotel = """
+    floors 12
+    car 10 floor 6
+    car 10 floor 2
+    guests 1 at 0 from 11 to 1 named Ann
+    guests 1 at 0 from 6 to 1 named Bo
+    guests 1 at 0 from 7 to 1 named Cy
+    """
+
+  expected = """
+    The hotel: 12 floors, 2 cars, 3 guests
+
+                             Nearest car  Keep sweeping  Group by destination
+    Typical wait                    0:12           0:20                  0:12
+    9 in 10 wait at most            0:28           0:36                  0:28
+    Worst wait                      0:28           0:36                  0:28
+    Typical wait and ride           0:49           0:57                  0:49
+    Worst wait and ride             0:50           0:58                  0:50
+    Last guest delivered at         0:50           0:58                  0:50
+
+    Guests passed by                   2              1                     2
+      going the other way              2              1                     2
+      car full                         0              0                     0
+      no room for bags                 0              0                     0
+      party won't split                0              0                     0
+      doors closing                    0              0                     0
+      not their car                    0              0                     0
+
+    Who waited longest
+      Nearest car: Cy (1 guest), from floor 7 to 1, waited 0:28. Passed by: going the other way (1).
+      Keep sweeping: Cy (1 guest), from floor 7 to 1, waited 0:36. Passed by: going the other way (1).
+      Group by destination: Cy (1 guest), from floor 7 to 1, waited 0:28. Passed by: going the other way (1).
+
+    """
+  expect_table(hotel, expected)
+}
+
 test "a porter takes a party's bags up" with scenarios {
   hotel = """
     floors 4
