@@ -1,6 +1,6 @@
 // The dispatch rules. A rule only says which guests a car is for, and where an empty car goes, so
 // no rule can make a car do anything unsafe.
-import ./building { Action, Building, has_no_namesake }
+import ./building { Action, Building, copies, has_no_namesake }
 import ./car { Car }
 import ./group { Direction, Group, toward }
 import ./trip { Trip }
@@ -120,7 +120,7 @@ pub fn Dispatcher.note_departure(edit self, car: Size, floor: Int, direction: Di
 }
 
 fn Dispatcher.trips(self, building: Building, is_leaving: fn(Size) -> Bool) -> List<Trip> {
-  claim are_trips_of(result, building.cars)
+  claim @has_trips(result, building.cars)
 
   // A car's stops are the floors of its riders and of those who are booked on it.
   claim every number, car in building.cars {
@@ -141,6 +141,16 @@ fn Dispatcher.trips(self, building: Building, is_leaving: fn(Size) -> Bool) -> L
     List.filled_by(building.cars.size, car => Trip(car, building.cars[car], is_leaving(car)))
   for _, booking in @bookings {
     invariant trips.size == building.cars.size
+    invariant every number, trip in trips {
+      trip.is_of(building.cars[number])
+        and every id, done in @bookings {
+          _rest.has(id) or done.car != number or trip.covers(done.group)
+        }
+        and every end in trip.ends() {
+          end == building.cars[number].floor or @has_caller_on(number, end)
+        }
+    }
+
     invariant every number, car in building.cars {
       every floor: Int {
         trips[number].stops_at(floor)
@@ -156,12 +166,20 @@ fn Dispatcher.trips(self, building: Building, is_leaving: fn(Size) -> Bool) -> L
   trips
 }
 
-fn Dispatcher.add_booking(edit self, group: Group, edit trip: Trip) {
+fn Dispatcher.add_booking(edit self, group: Group, car: Size, cars: [Car], edit trips: List<Trip>) {
+  require car < trips.size
+  proved require @has_trips(trips, cars) and not @has_booked(group) and trips[car].can_take(group)
   proved require @rule is not :nearest_car
     or every _, booking in @bookings { button(booking.group) != button(group) }
+  claim @has_trips(trips, cars)
 
-  @bookings[group.id] = Booking { group, car: trip.car }
-  trip.add(group)
+  // Nobody is given a busy car that's going away from them.
+  claim if (old self).course(car, cars[car]) is some(way) {
+    way == way_to_fetch(group, cars[car].floor)
+  }
+
+  @bookings[group.id] = Booking { group, car }
+  trips[car].add(group)
 }
 
 // A landing has one button for each direction.
@@ -169,7 +187,7 @@ fn button(group: Group) -> (Int, Direction) { (group.from, group.direction()) }
 
 // Sends one car for each button, however many guests are standing behind it.
 fn Dispatcher.answer_buttons(edit self, building: Building, take trips: List<Trip>) {
-  proved require @suits(building.waiting, building.cars) and are_trips_of(trips, building.cars)
+  proved require @suits(building.waiting, building.cars) and @has_trips(trips, building.cars)
   claim @suits(building.waiting, building.cars) and @has_only_added_to(old self)
   claim if @bookings.is_empty() {
     (old @bookings).is_empty() and every group in building.waiting { is_refused(group, trips) }
@@ -177,7 +195,7 @@ fn Dispatcher.answer_buttons(edit self, building: Building, take trips: List<Tri
 
   var answered = Set.of(@bookings.map((_, booking) => button(booking.group)))
   for done, group in building.waiting {
-    invariant @suits(building.waiting, building.cars) and are_trips_of(trips, building.cars)
+    invariant @suits(building.waiting, building.cars) and @has_trips(trips, building.cars)
     invariant @rule == old @rule and @has_only_added_to(old self)
     invariant if @bookings.is_empty() {
       (old @bookings).is_empty()
@@ -194,7 +212,7 @@ fn Dispatcher.answer_buttons(edit self, building: Building, take trips: List<Tri
     }
 
     car = nearest(trips, group, _ => true) else continue
-    @add_booking(group, edit trips[car])
+    @add_booking(group, car, building.cars, edit trips)
     answered.add(button(group))
   }
 }
@@ -203,7 +221,7 @@ fn Dispatcher.answer_buttons(edit self, building: Building, take trips: List<Tri
 // they came. Any room that's left goes to those whose floors are closest to a car's stops.
 fn Dispatcher.group_by_destination(edit self, building: Building, take trips: List<Trip>) {
   proved require @rule is :by_destination
-  proved require @suits(building.waiting, building.cars) and are_trips_of(trips, building.cars)
+  proved require @suits(building.waiting, building.cars) and @has_trips(trips, building.cars)
   claim @suits(building.waiting, building.cars) and @has_only_added_to(old self)
   claim if @bookings.is_empty() {
     (old @bookings).is_empty() and every group in building.waiting { is_refused(group, trips) }
@@ -211,7 +229,7 @@ fn Dispatcher.group_by_destination(edit self, building: Building, take trips: Li
 
   var left_over = List<Group>()
   for done, group in building.waiting {
-    invariant @suits(building.waiting, building.cars) and are_trips_of(trips, building.cars)
+    invariant @suits(building.waiting, building.cars) and @has_trips(trips, building.cars)
     invariant @rule == old @rule and @has_only_added_to(old self)
     invariant if @bookings.is_empty() {
       (old @bookings).is_empty()
@@ -219,17 +237,23 @@ fn Dispatcher.group_by_destination(edit self, building: Building, take trips: Li
         and every earlier in building.waiting[..done] { is_refused(earlier, trips) }
     }
 
-    invariant @booking_count() > (old self).booking_count()
-      or every each in left_over { not @has_booked(each) }
+    invariant every each in left_over { not @has_booked(each) }
+    invariant every id: Int {
+      copies(left_over, id) <= copies(building.waiting[..done], id)
+    }
 
     if @bookings.has(group.id) { continue }
     choice = nearest(trips, group, trip => trip.stops_at(group.to))
       else nearest(trips, group, trip => trip.is_free())
-    if choice is some(car) { @add_booking(group, edit trips[car]) } else { left_over.push(group) }
+    if choice is some(car) {
+      @add_booking(group, car, building.cars, edit trips)
+    } else {
+      left_over.push(group)
+    }
   }
 
   while closest_match(left_over, trips) is some(found) {
-    invariant @suits(building.waiting, building.cars) and are_trips_of(trips, building.cars)
+    invariant @suits(building.waiting, building.cars) and @has_trips(trips, building.cars)
     invariant @rule == old @rule and @has_only_added_to(old self)
     invariant if @bookings.is_empty() {
       (old @bookings).is_empty()
@@ -237,10 +261,12 @@ fn Dispatcher.group_by_destination(edit self, building: Building, take trips: Li
     }
 
     invariant every group in left_over { building.waiting.has(group) }
-    invariant @booking_count() > (old self).booking_count()
-      or every each in left_over { not @has_booked(each) }
+    invariant every each in left_over { not @has_booked(each) }
+    invariant every id: Int { copies(left_over, id) <= 1 }
 
-    @add_booking(left_over.remove(found.place), edit trips[found.car])
+    group = left_over.remove(found.place)
+    prove copies(left_over, group.id) == 0
+    @add_booking(group, found.car, building.cars, edit trips)
   }
 }
 

@@ -128,17 +128,10 @@ type Second = Int where 0 <= it <= 30
 
 fn call(at: Int, from: Int, to: Int) -> Text { "guests 1 at {at} from {from} to {to}" }
 
-// Whether the car ever moves from this floor toward that one.
-fn leaves_toward(run: Run, car: Size, first_floor: Int, from: Int, to: Int) -> Bool {
-  var floor = first_floor
-  for event in run.events {
-    if event.car != car { continue }
-    :moved(next) = event.what else continue
-    if floor == from and toward(floor, next) == toward(from, to) { return true }
-    floor = next
-  }
-
-  false
+// The floors that the car moves to, in order.
+fn route(run: Run, car: Size) -> List<Int> {
+  events = run.events.filter(event => event.car == car)
+  events.filter_map(event => if event.what is :moved(floor) { floor } else { none })
 }
 
 test "a lone car with room refuses nobody who is going its way" (
@@ -161,7 +154,16 @@ test "a second caller is given the first one's car if it's coming their way anyw
   scene = "floors {top};car 2 floor {floors[0]};car 2 floor {floors[1]};{call(0, first, to)}"
   alone = run_scene(rule, scene)
   busy = alone.events[0].car
-  is_coming = leaves_toward(alone, busy, floors[busy], second, to)
+  passes = route(alone, busy)
+
+  // A car that has to turn is only coming to the floors that it reaches before then.
+  turns = toward(floors[busy], passes[0]) != toward(first, to)
+  is_coming = if turns {
+    passes.first_items((floors[busy] - first).abs()).has(second)
+  } else {
+    second == floors[busy] or passes.has(second)
+  }
+
   closest = [0, 1].min_by(car => (floors[car] - second).abs())
   shares = second == first or (is_coming and (rule is :by_destination or closest == busy))
 

@@ -76,9 +76,24 @@ spec fn is_refused(group: Group, trips: [Trip]) -> Bool {
   }
 }
 
-spec fn are_trips_of(trips: [Trip], cars: [Car]) -> Bool {
-  trips.size == cars.size
-    and every car, trip in trips { trip.car == car and trip.room <= cars[car].capacity }
+// Each car has its trip, which covers all its callers and reaches no further.
+spec fn Dispatcher.has_trips(self, trips: [Trip], cars: [Car]) -> Bool {
+  trips.size == cars.size and every car, trip in trips {
+    trip.car == car
+      and trip.is_of(cars[car])
+      and every _, booking in @bookings { booking.car != car or trip.covers(booking.group) }
+      and every end in trip.ends() { end == cars[car].floor or @has_caller_on(car, end) }
+  }
+}
+
+spec fn Dispatcher.has_caller_on(self, car: Size, floor: Int) -> Bool {
+  any _, booking in @bookings { booking.car == car and booking.group.from == floor }
+}
+
+// The way that a car is really going: its riders' way, or else where `heading` sends it. It's none
+// if the car is free.
+spec fn Dispatcher.course(self, number: Size, car: Car) -> Direction? {
+  car.direction() else way_to_fetch(try @target(number), car.floor)
 }
 
 // All that a rule looks at in an empty car.

@@ -13,3 +13,17 @@ pub fn is_same_in_either_order(trip: Trip, one: Group, other: Group) -> Bool {
   second.add(one)
   first == second
 }
+
+pub spec fn Trip.is_of(self, car: Car) -> Bool {
+  @floor == car.floor
+    and @lowest <= @floor <= @highest
+    and @room <= car.capacity
+    and @has_riders == not car.riders.is_empty()
+    and every rider in car.riders { @directions.has(rider.direction()) }
+}
+
+pub spec fn Trip.covers(self, caller: Group) -> Bool {
+  @directions.has(caller.direction()) and @lowest <= caller.from <= @highest
+}
+
+pub spec fn Trip.ends(self) -> [Int] { [@lowest, @highest] }
