@@ -58,16 +58,20 @@ fn Trip.turn(self, way: Direction) -> Int? {
   if @has_riders or furthest_back == @floor { none } else { furthest_back }
 }
 
-// Whether the car has room for the group, and is either free or will pass it going its way.
+// Whether the car has room for the group, and is either free or coming to it and going its way.
 pub fn Trip.can_take(self, group: Group) -> Bool {
   if group.load.spaces() > @room { return false }
   if @is_free() { return true }
 
   way = group.direction()
   if @directions.has(way.opposite()) { return false }
-  if @turn(way) is some(turn) { return way.distance(turn, group.from) >= 0 }
 
   floors_ahead = way.distance(@floor, group.from)
+  if @turn(way) is some(turn) {
+    // Until it turns, it's going the other way, and so away from its own floor.
+    return floors_ahead < 0 and way.distance(turn, group.from) >= 0
+  }
+
   if @is_leaving { floors_ahead > 0 } else { floors_ahead >= 0 }
 }
 
