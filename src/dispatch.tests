@@ -119,6 +119,13 @@ test "an empty car is given a guest whom it will pass on the way to its first pi
   expect story(run, 1) == ""
 }
 
+test "of two cars that stop at a guest's floor, they're given the one with less far to go" {
+  // Car A is three floors from the last guest, but has to go to the lobby first.
+  cars = "floors 20;car 4 floor 15;car 4 floor 5"
+  guests = "guests 1 at 0 from 5 to 20;guests 1 at 0 to 20;guests 1 at 0 from 12 to 20"
+  expect story(run_scene(:by_destination, "{cars};{guests}"), 1).contains("12 open +2 close")
+}
+
 // In these hotels everyone is bound for the same end of the shaft, and any car holds them all.
 const top = 7
 

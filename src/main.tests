@@ -399,6 +399,117 @@ test "a porter isn't given a service car that's going away from them" with scena
   expect_table(hotel, expected)
 }
 
+test "a car that has to turn counts the floors to its turn and back" with scenarios {
+  hotel = """
+    floors 20
+    car 10 floor 15
+    car 10 floor 19
+    guests 1 at 0 to 20 named Ann
+    guests 1 at 1 from 12 to 20 named Bo
+    """
+
+  expected = """
+    The hotel: 20 floors, 2 cars, 2 guests
+
+                             Nearest car  Keep sweeping  Group by destination
+    Typical wait                    0:16           0:30                  0:30
+    9 in 10 wait at most            0:30           0:47                  0:59
+    Worst wait                      0:30           0:47                  0:59
+    Typical wait and ride           0:41           1:12                  1:25
+    Worst wait and ride             1:17           1:17                  1:25
+    Last guest delivered at         1:17           1:17                  1:26
+
+    Guests passed by                   1              1                     1
+      going the other way              1              1                     1
+      car full                         0              0                     0
+      no room for bags                 0              0                     0
+      party won't split                0              0                     0
+      doors closing                    0              0                     0
+      not their car                    0              0                     0
+
+    Who waited longest
+      Nearest car: Ann (1 guest), from floor 1 to 20, waited 0:30. Never passed by.
+      Keep sweeping: Bo (1 guest), from floor 12 to 20, waited 0:47. Passed by: going the other way (2).
+      Group by destination: Bo (1 guest), from floor 12 to 20, waited 0:59. Passed by: going the other way (1).
+
+    """
+  expect_table(hotel, expected)
+}
+
+test "a car that has to turn wins a tie if it's the earlier" with scenarios {
+  hotel = """
+    floors 12
+    car 10 floor 5
+    car 10 floor 11
+    guests 1 at 0 to 9 named Ann
+    guests 1 at 0 from 4 to 8 named Bo
+    """
+
+  expected = """
+    The hotel: 12 floors, 2 cars, 2 guests
+
+                             Nearest car  Keep sweeping  Group by destination
+    Typical wait                    0:10           0:10                  0:10
+    9 in 10 wait at most            0:24           0:16                  0:16
+    Worst wait                      0:24           0:16                  0:16
+    Typical wait and ride           0:41           0:33                  0:33
+    Worst wait and ride             0:51           0:35                  0:35
+    Last guest delivered at         0:51           0:35                  0:35
+
+    Guests passed by                   1              1                     1
+      going the other way              1              1                     1
+      car full                         0              0                     0
+      no room for bags                 0              0                     0
+      party won't split                0              0                     0
+      doors closing                    0              0                     0
+      not their car                    0              0                     0
+
+    Who waited longest
+      Nearest car: Bo (1 guest), from floor 4 to 8, waited 0:24. Passed by: going the other way (1).
+      Keep sweeping: Bo (1 guest), from floor 4 to 8, waited 0:16. Passed by: going the other way (1).
+      Group by destination: Bo (1 guest), from floor 4 to 8, waited 0:16. Passed by: going the other way (1).
+
+    """
+  expect_table(hotel, expected)
+}
+
+test "a car that has to turn loses a tie if it's the later" with scenarios {
+  hotel = """
+    floors 12
+    car 10 floor 11
+    car 10 floor 5
+    guests 1 at 0 to 9 named Ann
+    guests 1 at 0 from 4 to 8 named Bo
+    """
+
+  expected = """
+    The hotel: 12 floors, 2 cars, 2 guests
+
+                             Nearest car  Keep sweeping  Group by destination
+    Typical wait                    0:10           0:10                  0:10
+    9 in 10 wait at most            0:16           0:16                  0:16
+    Worst wait                      0:16           0:16                  0:16
+    Typical wait and ride           0:33           0:33                  0:33
+    Worst wait and ride             0:35           0:35                  0:35
+    Last guest delivered at         0:35           0:35                  0:35
+
+    Guests passed by                   1              1                     1
+      going the other way              1              1                     1
+      car full                         0              0                     0
+      no room for bags                 0              0                     0
+      party won't split                0              0                     0
+      doors closing                    0              0                     0
+      not their car                    0              0                     0
+
+    Who waited longest
+      Nearest car: Bo (1 guest), from floor 4 to 8, waited 0:16. Passed by: going the other way (1).
+      Keep sweeping: Bo (1 guest), from floor 4 to 8, waited 0:16. Passed by: going the other way (1).
+      Group by destination: Bo (1 guest), from floor 4 to 8, waited 0:16. Passed by: going the other way (1).
+
+    """
+  expect_table(hotel, expected)
+}
+
 test "a porter takes a party's bags up" with scenarios {
   hotel = """
     floors 4
