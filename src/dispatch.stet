@@ -3,7 +3,7 @@
 import ./building { Action, Building, copies, has_no_namesake }
 import ./car { Car }
 import ./group { Direction, Group, toward }
-import ./trip { Trip }
+import ./trip { Trip, floors_between }
 
 part proofs/dispatch
 
@@ -193,6 +193,16 @@ fn Dispatcher.answer_buttons(edit self, building: Building, take trips: List<Tri
     (old @bookings).is_empty() and every group in building.waiting { is_refused(group, trips) }
   }
 
+  // A button calls the car with the fewest floors to travel, of those that can take its guest.
+  claim before Dispatcher.add_booking(dispatcher, guest, called, cars, choices) {
+    every other, trip in choices {
+      if trip.can_take(guest) returns true {
+        (dispatcher.floors_to(guest, called, cars[called]), called)
+          <= (dispatcher.floors_to(guest, other, cars[other]), other)
+      }
+    }
+  }
+
   var answered = Set.of(@bookings.map((_, booking) => button(booking.group)))
   for done, group in building.waiting {
     invariant @suits(building.waiting, building.cars) and @has_trips(trips, building.cars)
@@ -212,6 +222,7 @@ fn Dispatcher.answer_buttons(edit self, building: Building, take trips: List<Tri
     }
 
     car = nearest(trips, group, _ => true) else continue
+    proof counts_every_floor(self, trips, building.cars, group)
     @add_booking(group, car, building.cars, edit trips)
     answered.add(button(group))
   }
@@ -308,6 +319,15 @@ fn nearest(trips: [Trip], group: Group, suits: fn(Trip) -> Bool) -> Size? {
   claim if result is some(car) { car < trips.size and trips[car].can_take(group) }
   claim if result is none {
     every trip in trips { not (trip.can_take(group) and suits(trip)) }
+  }
+
+  claim if result is some(car) {
+    every other, trip in trips {
+      if trip.can_take(group) returns true {
+        not suits(trip)
+          or (trips[car].exact_floors_from(group), car) <= (trip.exact_floors_from(group), other)
+      }
+    }
   }
 
   var best: Size? = none

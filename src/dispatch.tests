@@ -171,7 +171,9 @@ test "a second caller is given the first one's car if it's coming their way anyw
     second == floors[busy] or passes.has(second)
   }
 
-  closest = [0, 1].min_by(car => (floors[car] - second).abs())
+  via = if turns { first } else { floors[busy] }
+  to_travel = (floors[busy] - via).abs() + (via - second).abs()
+  closest = [0, 1].min_by(car => if car == busy { to_travel } else { (floors[car] - second).abs() })
   shares = second == first or (is_coming and (rule is :by_destination or closest == busy))
 
   both = run_scene(rule, "{scene};{call(0, second, to)}")

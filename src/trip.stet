@@ -75,7 +75,12 @@ pub fn Trip.can_take(self, group: Group) -> Bool {
   if @is_leaving { floors_ahead > 0 } else { floors_ahead >= 0 }
 }
 
-pub fn Trip.floors_from(self, group: Group) -> Int { (@floor - group.from).abs() }
+// How many floors the car has to travel to pick up a group that it can take.
+pub fn Trip.floors_from(self, group: Group) -> Int {
+  claim result == @exact_floors_from(group)
+
+  (@floor - group.from).abs()
+}
 
 pub fn Trip.stops_at(self, floor: Int) -> Bool { @destinations.has(floor) }
 

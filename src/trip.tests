@@ -38,6 +38,10 @@ test "an empty car can be given those on its way to its turn, or ahead if it nee
 
   trip = fetching(floor, callers, to)
   expect trip.can_take(guest(from, to)) == is_ahead
+  if is_ahead {
+    expect trip.floors_from(guest(from, to)) == back.size + ((back.last() else floor) - from).abs()
+  }
+
   expect not trip.can_take(guest(from, 1 + top - to))
   expect not trip.can_take(Group { ..guest(from, to), load: Load { guests: 1, bags: 1 } })
 }

@@ -96,6 +96,26 @@ spec fn Dispatcher.course(self, number: Size, car: Car) -> Direction? {
   car.direction() else way_to_fetch(try @target(number), car.floor)
 }
 
+// How many floors a car travels before it can pick the group up. If it's going the other way, it
+// keeps on as far as its first pickup.
+spec fn Dispatcher.floors_to(self, group: Group, number: Size, car: Car) -> Int {
+  if @course(number, car) == group.direction().opposite() and @target(number) is some(first) {
+    floors_between(car.floor, first.from) + floors_between(first.from, group.from)
+  } else {
+    floors_between(car.floor, group.from)
+  }
+}
+
+// Under either rule, a car that can take the group counts as just as far away as it has to travel.
+proof fn counts_every_floor(dispatcher: Dispatcher, trips: [Trip], cars: [Car], group: Group) {
+  require dispatcher.has_trips(trips, cars)
+  claim every car, trip in trips {
+    if trip.can_take(group) returns true {
+      trip.exact_floors_from(group) == dispatcher.floors_to(group, car, cars[car])
+    }
+  }
+}
+
 // All that a rule looks at in an empty car.
 pub spec data EmptyCar { number: Size, capacity: Int, floor: Int }
 

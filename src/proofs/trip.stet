@@ -27,3 +27,11 @@ pub spec fn Trip.covers(self, caller: Group) -> Bool {
 }
 
 pub spec fn Trip.ends(self) -> [Int] { [@lowest, @highest] }
+
+// This is what `floors_from` returns. Claims use it because its arithmetic can't overflow.
+pub spec fn Trip.exact_floors_from(self, group: Group) -> Int {
+  start = @turn(group.direction()) else @floor
+  floors_between(@floor, start) + floors_between(start, group.from)
+}
+
+pub spec fn floors_between(one: Int, other: Int) -> Int { max(one - other, other - one) }
