@@ -79,7 +79,8 @@ pub fn Trip.can_take(self, group: Group) -> Bool {
 pub fn Trip.floors_from(self, group: Group) -> Int {
   claim result == @exact_floors_from(group)
 
-  (@floor - group.from).abs()
+  start = @turn(group.direction()) else @floor
+  (@floor - start).abs() + (start - group.from).abs()
 }
 
 pub fn Trip.stops_at(self, floor: Int) -> Bool { @destinations.has(floor) }
