@@ -281,6 +281,10 @@ test "a setting's word needs its value directly after it to count" {
   expect name_in("party 2 at 0 to 3 named {name}") == name
 }
 
+test "a line that has run into a name stays in it" {
+  expect name_in("guests 1 at 0 to 2 named Ann bus 40 at 0:30") == "Ann bus 40 at 0:30"
+}
+
 test "the hotel's name may have any words" {
   expect parse("floors 2\ncar 1\nhotel Inn named at 5 floors 9").name == "Inn named at 5 floors 9"
 }
