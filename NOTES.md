@@ -1,7 +1,11 @@
 # Notes
 
 ## Open questions about the spec
-None.
+- **Should nearest-car set room aside for everyone behind a button?** A button's caller is the first
+  group there that can be given a car, and only their room is set aside, as it always was. So if a
+  party of 4 and a lone guest share a button, which came first can decide whether a guest on another
+  floor fits that car. Rule 18 is taken to be about the callers that a car has, since counting the
+  others would also change the choice of cars that need no turn.
 
 ## Rules that must always hold
 1. Every guest is in exactly one place, and in the end that is the floor they asked for.
@@ -24,6 +28,11 @@ None.
 14. Every guest and checked bag from a bus with a block ends on a floor of that block.
 15. A block changes only where a bus's parties go. Their names, sizes, arrival times, carried bags and
     numbers of checked bags are what they would be without it.
+16. Nobody is given a busy car that's going away from them.
+17. Under nearest-car, a button calls the car that has the fewest floors to travel to it, of those that
+    can be given its guest.
+18. Whether a car can be given a guest, and how far away it counts, never depend on the order in which
+    its callers called.
 
 ## Other rules that a user would notice
 - A car's capacity is counted in spaces. A guest takes one, and so does each bag. Weight isn't modeled.

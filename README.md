@@ -64,6 +64,9 @@ and `seed` for `bus`. Only whole words in lower case count. So `named the Okafor
 mistake, "the party from 3M" is a name, and so is "the couple from 412" on a line that has its own
 `from`. The `hotel` line's title can be anything.
 
+That doesn't catch every slip. A mistyped setting after `named`, such as `bags 30,`, stays in the
+name with no warning, and so may a second line that has run into it.
+
 The exit code is 1 for a mistake in the description, 2 for a wrong command line or a file that can't
 be read, and 3 if the output can't be written.
 
@@ -81,7 +84,19 @@ be read, and 3 if the output can't be written.
   have dropped them off by its first pickup.
 
 Under the first and last rules, a busy car is only given a guest who is waiting ahead of it, and
-only if all its riders and callers are going the same way as that guest.
+only if they fit and all its riders and callers are going the same way as they are. A moving car's
+floor is the one that it's moving to.
+
+An empty car may have to travel against its callers' direction to fetch them, such as down to the
+lobby for a guest who's going up. It turns at whichever of its present callers is furthest back.
+Until it gets there, under both of those rules:
+- It can only be given a guest on a floor that it has still to reach on its way to the turn. The
+  turn's floor counts, and its own doesn't. It isn't enough that it will pass them after turning.
+- Its distance from that guest is the floors to the turn, plus the floors back to them.
+
+Wherever a rule picks the closest car, the earlier one wins a tie. Group by destination prefers a car
+that already stops at the guest's floor to a free one, however much closer that is. A guest who can't
+be given any car yet waits until they can. A call doesn't move to a closer car that comes free later.
 
 ## Porters
 
@@ -166,6 +181,19 @@ porter counts as a new group on each ride:
   out before dropping bags or calling again. These are tested against a plain model that ticks through
   generated hotels. So are which porter takes which bags, and the order of their floors and drops.
 
+**Proved of the car that's sent** (src/dispatch.stet, src/trip.stet), under nearest-car and
+group-by-destination, for guests and porters alike:
+- Nobody is given a busy car that's going away from them. It's heading toward their floor, or else
+  it's at their floor and going their way. That its doors haven't shut on its riders there is only
+  tested.
+- A car that can be given a guest counts as just as many floors away as it has to travel to pick
+  them up, with its present callers. Under nearest-car, a button calls the one with the fewest, and
+  the earlier one in a tie.
+- Whom a car can be given, and how far away it counts, come out the same whatever order its callers
+  are taken in. Under nearest-car, those are one group for each button that has called it.
+- That a car can be given everyone whom the rules above allow, and nobody beyond its turn, is only
+  tested. So is which cars group-by-destination looks among for the closest.
+
 **Proved of spare room under group-by-destination** (src/trip.stet, src/dispatch.stet):
 - Each time that the rule starts to give out cars, a car's stops are just the floors that its riders,
   and the guests who were already given it, are going to.
@@ -181,8 +209,8 @@ porter counts as a new group on each ride:
 **Only tested:**
 - That a description means what this page says, with no setting lost in a name, and who is on a bus.
 - That every `.svg` name is accepted, and that the picture doesn't replace its description.
-- That each rule chooses cars as it's described above, by hand-worked scenes, by trying callers
-  and cars on every floor of a small hotel, and by comparing who gets spare room with a plain model.
+- The rest of how each rule chooses cars, by hand-worked scenes, by trying callers and cars on every
+  floor of a small hotel, and by comparing who gets spare room with a plain model.
 - That a car doesn't dawdle between steps, and that the same description gives the same result. A
   separate model replays generated hotels of 2 to 12 floors to check these, and the record's rules.
 - That the right numbers reach the table's cells, and the wording of the report.
