@@ -102,6 +102,7 @@ pub fn Building.act(edit self, car: Size, action: Action) {
   // Nothing else changes.
   claim @is_result_of(old self, car, action)
 
+  // Whether it steps in or out, no other group has this one's id.
   proof if action is :board(place) { only_copy(@waiting, place) }
   proof if action is :alight(rider) { only_copy(@cars[car].riders, rider) }
   match action {

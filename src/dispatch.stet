@@ -166,6 +166,7 @@ fn Dispatcher.trips(self, building: Building, is_leaving: fn(Size) -> Bool) -> L
   trips
 }
 
+// Both rules make every booking here. Only the claims read `cars`.
 fn Dispatcher.add_booking(edit self, group: Group, car: Size, cars: [Car], edit trips: List<Trip>) {
   require car < trips.size
   proved require @has_trips(trips, cars) and not @has_booked(group) and trips[car].can_take(group)

@@ -339,9 +339,7 @@ fn Simulation.perform(edit self, car: Size, action: Action) {
 fn Simulation.event_for(self, car: Size, action: Action) -> Event {
   require car < @building.cars.size
   proved require @may_start(car, action)
-  claim may_follow(@hotel, @building.arrived, @events, result) by {
-    unfold may_follow(@hotel, @building.arrived, @events, result)
-  }
+  claim may_follow(@hotel, @building.arrived, @events, result)
 
   claim result.car == car and result.start == @now
   claim match action {
@@ -367,6 +365,8 @@ fn Simulation.event_for(self, car: Size, action: Action) -> Event {
   spec cab = as_cab(@building.cars[car], @controllers[car])
   spec room = @hotel.cars[car].spaces - cab.riders.sum(rider => rider.load.guests + rider.load.bags)
   spec landing = @building.waiting.filter(group => group.from == cab.floor)
+
+  // These are the parts of `may_follow`, one by one.
   prove history.is_on_time(@hotel, cab, event)
   prove history.is_safe(@hotel, cab, room, landing, what)
   prove history.is_in_turn(cab, what)
