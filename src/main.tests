@@ -75,6 +75,16 @@ test "each failure has its message and exit code" with scenarios {
   })
 }
 
+// `message` begins with the line's number.
+fn expect_mistake(hotel: Str, message: Str) {
+  with_tool(() => {
+    write_file("hotel.txt", hotel)
+    expect run_command("hotel.txt hotel.svg")
+      == CommandResult { exit_code: 1, stderr: "elevators: hotel.txt:{message}\n" }
+    expect read_file("hotel.svg") is none
+  })
+}
+
 test "a setting after `named` is a mistake in the description" with scenarios {
   (lines, word) = each(
     ("party 4 at 0 to 6 named the Okafors bags 4\nparty 2 at 0 to 4 named the Lees", "bags"),
@@ -82,15 +92,10 @@ test "a setting after `named` is a mistake in the description" with scenarios {
     ("bus 20 at 0:15 bags 12 named Alpine Tours over 2:00", "over"),
   )
 
-  with_tool(() => {
-    write_file("late", "floors 6\ncar 8\n{lines}\n")
-    expect run_command("late out.svg") == CommandResult {
-      exit_code: 1,
-      stderr: "elevators: late:3: `named` has to come last, but `{word}` follows it\n",
-    }
-
-    expect read_file("out.svg") is none
-  })
+  expect_mistake(
+    "floors 6\ncar 8\n{lines}\n",
+    "3: `named` has to come last, but `{word}` follows it",
+  )
 }
 
 test "a mistake about porters is reported with its line" with scenarios {
@@ -110,33 +115,28 @@ test "a mistake about porters is reported with its line" with scenarios {
     ),
   )
 
-  with_tool(() => {
-    write_file("hotel.txt", "floors 4\n{lines}\n")
-    expect run_command("hotel.txt hotel.svg")
-      == CommandResult { exit_code: 1, stderr: "elevators: hotel.txt:{message}\n" }
-  })
+  expect_mistake("floors 4\n{lines}\n", message)
+}
+
+test "a mistake in a block is reported with its line" with scenarios {
+  rule = "`to` has to be a whole number from 2 to 6, or two with a hyphen and the lower first"
+  (lines, message) = each(
+    ("bus 10 at 0 to 1-3", "3: {rule}, not `1-3`"),
+    ("bus 10 at 0 to 4-6\nbus 10 at 0 to 4-7", "4: {rule}, not `4-7`"),
+    ("bus 10 at 0 to 5\nbus 10 at 0 to 5-3", "4: {rule}, not `5-3`"),
+    (
+      "bus 10 at 0 to 3-4\nparty 4 at 0 to 3-4",
+      "4: `to` has to be a whole number from 1 to 6, not `3-4`",
+    ),
+  )
+
+  expect_mistake("floors 6\ncar 8\n{lines}\n", message)
 }
 
 test "porters with no bags to take don't show in the report" with scenarios {
   with_tool(() => {
     write_file("idle", "{inn}\nporters 2 trolley 3{each("", "\nservice 9")}")
     expect run_command("idle out.svg") == run_command("inn out.svg")
-  })
-}
-
-test "a mistake in a block is reported with its line" with scenarios {
-  (lines, number) = each(
-    ("bus 10 at 0 to 1-3", 3),
-    ("bus 10 at 0 to 4-6\nbus 10 at 0 to 4-7", 4),
-    ("bus 10 at 0 to 5\nbus 10 at 0 to 5-3", 4),
-    ("bus 10 at 0 to 3-4\nparty 4 at 0 to 3-4", 4),
-  )
-
-  with_tool(() => {
-    write_file("hotel.txt", "floors 6\ncar 8\n{lines}\n")
-    result = run_command("hotel.txt hotel.svg")
-    expect result.exit_code == 1 and result.stdout == "" and read_file("hotel.svg") is none
-    expect result.stderr.starts_with("elevators: hotel.txt:{number}: `to` has to be ")
   })
 }
 
