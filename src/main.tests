@@ -64,7 +64,7 @@ test "each failure has its message and exit code" with scenarios {
     expect run_command("bad out.svg")
       == CommandResult { exit_code: 1, stderr: "elevators: bad:3: `at` is missing\n" }
 
-    write_file("empty", "floors 3\ncar 4")
+    write_file("empty", each("floors 3\ncar 4", "floors 5\ncar 4\n"))
     expect run_command("empty out.svg")
       == CommandResult { exit_code: 1, stderr: "elevators: empty: no guests arrive\n" }
     expect run_command("x out.svg")
@@ -133,6 +133,13 @@ test "a mistake in a block is reported with its line" with scenarios {
   expect_mistake("floors 6\ncar 8\n{lines}\n", message)
 }
 
+test "a guest whose own bags fit no car is reported with their line" with scenarios {
+  expect_mistake(
+    "floors 5\ncar 4\nparty 2 at 0 to 3 bags 7\n",
+    "3: one guest needs 5 spaces with their bags, but the biggest car has 4",
+  )
+}
+
 test "porters with no bags to take don't show in the report" with scenarios {
   with_tool(() => {
     write_file("idle", "{inn}\nporters 2 trolley 3{each("", "\nservice 9")}")
@@ -157,6 +164,16 @@ test "the picture is animated, unless a still is asked for" with scenarios {
     expect run_command("inn out.svg --still 0:07").exit_code == 0
     expect not picture().contains("<animate") and picture().contains("At 0:07")
     expect run_command("inn out.svg {each("--still soon", "--speed 0")}").exit_code == 2
+  })
+}
+
+test "a still's moment has to be written as a time" with scenarios {
+  with_tool(() => {
+    write_file("hotel.txt", "floors 5\ncar 4\nguests 1 at 0 to 3\n")
+    expect run_command("hotel.txt hotel.svg --still 1:60") == CommandResult {
+      exit_code: 2,
+      stderr: "elevators: --still: has to be a time such as 45 or 1:30 (see --help)\n",
+    }
   })
 }
 

@@ -133,3 +133,34 @@ test "a call doesn't move to a closer car that comes free later" with scenarios 
   // Bo waits for car B to come from the top, except under keep-sweeping.
   expect report.row("Worst wait") == ["1:00", "0:16", "1:00"]
 }
+
+test "nearest-car sets room aside only for the first group behind a button" with scenarios {
+  hotel = """
+    floors 12
+    car 4
+    car 4 floor 12
+    guests 1 at 0 from 3 to 8 named Ann
+    party 4 at 0 from 3 to 8 named the Okafors
+    guests 1 at 0 from 5 to 8 named Bo
+    """
+  report = expect_report("lone-guest-first", hotel)
+
+  // Only Ann's space counts, so Bo is given car A too, and car B is called once it has left.
+  expect report.longest(:nearest_car)
+    .starts_with("the Okafors (4 guests), from floor 3 to 8, waited 0:26.")
+}
+
+test "so if a party is first, its car has no room for a guest on another floor" with scenarios {
+  hotel = """
+    floors 12
+    car 4
+    car 4 floor 12
+    party 4 at 0 from 3 to 8 named the Okafors
+    guests 1 at 0 from 3 to 8 named Ann
+    guests 1 at 0 from 5 to 8 named Bo
+    """
+  report = expect_report("party-first", hotel)
+
+  // The Okafors fill car A, so Bo is given car B, which then can't come for Ann until he's out.
+  expect report.longest(:nearest_car).starts_with("Ann (1 guest), from floor 3 to 8, waited 0:48.")
+}
