@@ -5,6 +5,7 @@ import ./group { lobby }
 import ./hotel { Hotel }
 import ./layout { Layout, Shaft, car_height, label_width, roof_height, row_depth }
 import ./simulation { Run }
+import ./stage { Stage }
 import ./track { Track }
 
 // Cars are A to Z, and then A2 and so on.
@@ -64,7 +65,15 @@ fn floor(number: Int, layout: Layout) -> Html {
 // Riders are drawn between these two. The doors are glass, so that they can still be seen.
 pub data Cars { backs: List<Html> = [], doors: List<Html> = [] }
 
-pub fn Cars.add(edit self, run: Run, shafts: [Shaft], layout: Layout, film: Film) {
+pub fn cars(stage: Stage) -> Cars {
+  Stage { outcome, layout, film, .. } = stage
+  var result = Cars {}
+  result.add(outcome.run, layout.bank(is_service: false), layout, film)
+  if outcome.service is some(run) { result.add(run, layout.bank(is_service: true), layout, film) }
+  result
+}
+
+fn Cars.add(edit self, run: Run, shafts: [Shaft], layout: Layout, film: Film) {
   for car, shaft in shafts {
     var place = Track(film.start, car_position(layout, shaft, shaft.car.floor))
     var door = Track(film.start, track.width(1.0))

@@ -1,10 +1,10 @@
 // Draws the lobby desk, with the bags that are waiting there for a porter.
 import markup
-import ./film { Film }
 import ./group { lobby }
 import ./hotel { Bag }
-import ./layout { Layout, cell_width, row_depth }
+import ./layout { cell_width, row_depth }
 import ./porter { Porter }
+import ./stage { Stage }
 import ./track { Track, absent, present }
 
 // The desk has room to show this many. The number above it counts them all.
@@ -29,10 +29,13 @@ fn piles(checked: [Bag], porters: [Porter]) -> List<Pile> {
   result
 }
 
-// The desk is in the back row of the lobby's corridor. `unseen` is how many porters aren't drawn.
-pub fn draw(checked: [Bag], porters: [Porter], unseen: Int, layout: Layout, film: Film) -> Html {
+// The desk is in the back row of the lobby's corridor. A hotel with no porters has none.
+pub fn draw(stage: Stage) -> Html {
+  Stage { hotel, layout, film, porters, .. } = stage
+  if hotel.porters.count == 0 { return "" }
+
   place = layout.floor(lobby)
-  counts = piles(checked, porters)
+  counts = piles(hotel.checked, porters)
   var at_first = Track(film.start, present)
   if counts.first() is some(first) { at_first.jump(first.at, absent) }
 
@@ -41,6 +44,7 @@ pub fn draw(checked: [Bag], porters: [Porter], unseen: Int, layout: Layout, film
     shown.push(film.during(count.at, counts.get(number + 1)?.at else film.end, pile(count.bags)))
   }
 
+  unseen = hotel.porters.count - porters.size
   others: Html = if unseen == 0 {
     ""
   } else {

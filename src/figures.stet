@@ -1,12 +1,12 @@
 // Draws the guests and their bags. Each is one shape for the whole film, which walks from the
 // landing into a car, rides with it and walks off to its room.
 import markup
-import ./crowd { Spot }
-import ./film { Film }
 import ./group { Group }
 import ./hotel { Times }
 import ./journey { Journey }
-import ./layout { Layout, Point, cell_width }
+import ./layout { Point, cell_width }
+import ./report
+import ./stage { Stage }
 import ./track { Track, hidden, visible }
 import ./history { Event }
 
@@ -39,18 +39,15 @@ pub data Figure {
   post: Point? = none,
 }
 
-// One building's guests, and what they need to find their way.
-pub data Stage { layout: Layout, film: Film, times: Times, journeys: [Journey], spots: [Spot] }
-
-// `stories` has a text for each group, which is shown when the pointer is over it.
-pub fn draw(stage: Stage, figures: [List<Figure>], stories: [Text]) -> List<Html> {
+pub fn draw(stage: Stage, figures: [List<Figure>]) -> List<Html> {
   // Those at the back of a landing are drawn first.
+  journeys = stage.outcome.journeys
   back_to_front =
-    stage.journeys.map(journey => journey.group.id).sorted_by(id => -stage.spots[id].row)
-  back_to_front.map(id => draw_group(stage, stage.journeys[id], figures[id], stories[id]))
+    journeys.map(journey => journey.group.id).sorted_by(id => -stage.spots.guests[id].row)
+  back_to_front.map(id => draw_group(stage, journeys[id], figures[id]))
 }
 
-fn draw_group(stage: Stage, journey: Journey, figures: [Figure], story: Str) -> Html {
+fn draw_group(stage: Stage, journey: Journey, figures: [Figure]) -> Html {
   film = stage.film
   arrives = journey.group.arrives
   shapes = figures.map(figure => film.follow(figure.place, match figure.kind {
@@ -62,6 +59,8 @@ fn draw_group(stage: Stage, journey: Journey, figures: [Figure], story: Str) -> 
   opacity.glide(arrives - walk_time, arrives, visible)
   opacity.glide(journey.delivered, journey.delivered + walk_time, hidden)
 
+  // The story is shown when the pointer is over the group.
+  story = report.describe_journey(stage.names[journey.group.id], journey)
   colored = film.follow(reddening(arrives).until(journey.boards), "{shapes}")
   group = film.follow(opacity, "<title>{story}</title>{party_bar(stage, journey)}{colored}")
   "{film.during(arrives - walk_time, journey.delivered + walk_time, group)}\n"
@@ -72,7 +71,7 @@ fn party_bar(stage: Stage, journey: Journey) -> Html {
   group = journey.group
   if group.load.guests == 1 { return "" }
 
-  first = stage.layout.on_landing(group.from, stage.spots[group.id], 0)
+  first = stage.layout.on_landing(group.from, stage.spots.guests[group.id], 0)
   length = (group.load.spaces() - 1) * cell_width + 4
   bar: Html = "<path class=\"party\" d=\"M{first.x + 2} {first.y + 1}h-{length}\"/>"
   stage.film.during(group.arrives, journey.boards, bar)
@@ -80,7 +79,7 @@ fn party_bar(stage: Stage, journey: Journey) -> Html {
 
 // Returns the figures of each group of guests, which have walked to their places on the landing.
 pub fn line_up(stage: Stage) -> List<List<Figure>> {
-  stage.journeys.map(journey => walk_in(stage, journey.group))
+  stage.outcome.journeys.map(journey => walk_in(stage, journey.group))
 }
 
 // Takes the figures through the rides in one run. There's a list of them for each id in it.
@@ -100,7 +99,7 @@ pub fn choreograph(edit figures: [List<Figure>], stage: Stage, events: [Event], 
         file_through(
           edit figures[group.id],
           event.start,
-          stage.times,
+          stage.hotel.times,
           (edit figure, start, end) => {
             goal = layout.in_car(shaft, group.from, figure.seat)
             if figure.post is none {
@@ -123,7 +122,7 @@ pub fn choreograph(edit figures: [List<Figure>], stage: Stage, events: [Event], 
         file_through(
           edit figures[group.id],
           event.start,
-          stage.times,
+          stage.hotel.times,
           (edit figure, start, end) => {
             goal = figure.post else layout.in_corridor(group.to, figure.seat)
             figure.pass_behind(start, end, way.car_end, way.corridor_end, goal)
@@ -147,7 +146,7 @@ fn Cabin.take_seat(edit self) -> Size {
 fn walk_in(stage: Stage, group: Group) -> List<Figure> {
   kinds = group.load.one_by_one().flat_map(one => [Kind.guest] + List.filled(one.bags, Kind.bag))
   List.filled_by(kinds.size, cell => {
-    spot = stage.layout.on_landing(group.from, stage.spots[group.id], cell)
+    spot = stage.layout.on_landing(group.from, stage.spots.guests[group.id], cell)
     start = track.position(spot.x - 2 * cell_width, spot.y)
     var figure = Figure { kind: kinds[cell], place: Track(stage.film.start, start) }
     figure.walk(group.arrives - walk_time, group.arrives, spot)

@@ -1,6 +1,7 @@
 import ./comparison
+import ./film { Film }
 import ./hotels { Sample }
-import ./layout { car_height }
+import ./layout { Layout, car_height }
 
 fn point_at(figure: Figure, time: Duration) -> Point {
   [x, y, _] = figure.place.value_at(time).numbers
@@ -10,11 +11,9 @@ fn point_at(figure: Figure, time: Duration) -> Point {
 test "riders travel inside their car, each in a cell of their own" (sample: Sample) {
   compared = comparison.compare(sample.hotel()) catch _ { return }
   layout = Layout(compared)
-  times = compared.hotel.times
   film = Film { start: -1m, end: 1000h, speed: 1, poster: 0s, is_still: false }
-  for outcome in compared.outcomes {
-    spots = crowd.spots(outcome.journeys, layout.columns, times)
-    stage = Stage { layout, film, times, journeys: outcome.journeys, spots }
+  for rule, outcome in compared.outcomes {
+    stage = Stage(compared, rule, layout, film)
     var figures = line_up(stage)
     choreograph(edit figures, stage, outcome.run.events, is_service: false)
 

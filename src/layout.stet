@@ -31,14 +31,20 @@ pub fn Point.position(self) -> track.Value { track.position(@x, @y) }
 pub data Shaft { number: Size, car: CarPlan, is_service: Bool, left: Int, width: Int, columns: Int }
 pub data Floor { top: Int, level: Int, rows: Int }  // Guests and cars stand on `level`.
 
+// Where people stand in one building, while they aren't in a car.
+pub data Spots {
+  guests: List<Spot>,  // on the landings, for each group
+  // in the corridors, for each porter before every ride and after the last
+  porters: List<List<Spot>>,
+}
+
 pub type Layout {
-  pub readonly columns: Size,
   pub readonly shafts: List<Shaft>,
   pub readonly landing_right: Int,
   pub readonly corridor_left: Int,
-  pub readonly post_columns: Size,  // for porters, in the corridor
   pub readonly width: Int,
-  floors: List<Floor>,  // from the top down
+  pub readonly spots: List<Spots>,  // for each rule's building
+  floors: List<Floor>,              // from the top down
 }
 
 pub fn Layout.new(comparison: Comparison) -> Layout {
@@ -67,20 +73,24 @@ pub fn Layout.new(comparison: Comparison) -> Layout {
   })
 
   post_columns = post_columns_for(stays)
+  spots = List.filled_by(comparison.outcomes.size, rule => Spots {
+    guests: crowd.spots(comparison.outcomes[rule].journeys, columns, comparison.hotel.times),
+    porters: posts.spots(stays[rule], post_columns),
+  })
+
   var floors = List<Floor>(), top = roof_height
-  for rows in rows_needed(comparison, columns, stays, post_columns).reversed() {
+  for rows in rows_needed(comparison, spots, stays).reversed() {
     level = top + max(min_floor_height, rows * row_depth + headroom)
     floors.push(Floor { top, level, rows })
     top = level
   }
 
   Layout {
-    columns,
     shafts,
     landing_right,
     corridor_left: right,
-    post_columns,
     width: right + post_columns * cell_width + rooms_width,
+    spots,
     floors,
   }
 }
@@ -116,25 +126,18 @@ fn post_columns_for(stays: [List<List<Stay>>]) -> Size {
   columns
 }
 
-// Returns a number for each floor, from the lobby up.
-fn rows_needed(
-  comparison: Comparison,
-  columns: Size,
-  stays: [List<List<Stay>>],
-  post_columns: Size,
-) -> List<Int> {
+// Returns a number for each floor, from the lobby up. `spots` and `stays` have each building's.
+fn rows_needed(comparison: Comparison, spots: [Spots], stays: [List<List<Stay>>]) -> List<Int> {
   var rows = List.filled(comparison.hotel.floors, 1)
-  for outcome in comparison.outcomes {
-    for id, spot in crowd.spots(outcome.journeys, columns, comparison.hotel.times) {
+  for rule, taken in spots {
+    for id, spot in taken.guests {
       edit needed = rows[comparison.guests.groups[id].from - lobby]
       needed = max(needed, spot.row + 1)
     }
-  }
 
-  for porters in stays {
-    for porter, spots in posts.spots(porters, post_columns) {
-      for at, spot in spots {
-        floor = porters[porter][at].floor
+    for porter, own in taken.porters {
+      for at, spot in own {
+        floor = stays[rule][porter][at].floor
         desk_rows = if floor == lobby { 1 } else { 0 }
         rows[floor - lobby] = max(rows[floor - lobby], spot.row + 1 + desk_rows)
       }

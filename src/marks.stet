@@ -1,12 +1,12 @@
 // Shows who is passed by, and why: a dot over each guest's head, and a caption on the landing.
 import markup
+import ./comparison { Outcome }
 import ./cutaway
-import ./figures { Stage }
 import ./journey { Journey }
 import ./layout { label_width }
 import ./passing { Reason }
+import ./stage { Stage }
 import ./track { Track }
-import ./history { Event }
 
 // None of these is red, which is kept for long waits.
 pub fn color_of(reason: Reason) -> track.Value {
@@ -29,7 +29,7 @@ pub fn dots(stage: Stage, journey: Journey) -> Html {
   group = journey.group
   var circles = List<Html>(), cell = 0
   for guest in group.load.one_by_one() {
-    feet = stage.layout.on_landing(group.from, stage.spots[group.id], cell)
+    feet = stage.layout.on_landing(group.from, stage.spots.guests[group.id], cell)
     circles.push("<circle cx=\"{feet.x + 3}\" cy=\"{feet.y - 17}\" r=\"2.6\"/>")
     cell += guest.spaces()
   }
@@ -43,9 +43,9 @@ data Caption { floor: Int, car: Size, from: Duration, until: Duration, reasons: 
 const reading_time = 2s
 const reasons_shown = 2
 
-pub fn captions(stage: Stage, events: [Event]) -> List<Html> {
+pub fn captions(stage: Stage) -> List<Html> {
   shafts = stage.layout.bank(is_service: false)
-  schedule(events, stage.journeys, reading_time * stage.film.speed).map(caption => {
+  schedule(stage.outcome, reading_time * stage.film.speed).map(caption => {
     var reasons = List<Html>()
     for position, reason in caption.reasons.first_items(reasons_shown) {
       comma = if position > 0 { ", " } else { "" }
@@ -62,19 +62,19 @@ pub fn captions(stage: Stage, events: [Event]) -> List<Html> {
 }
 
 // A landing shows one caption at a time, and the reason that holds for the most guests is first.
-fn schedule(events: [Event], journeys: [Journey], shown_for: Duration) -> List<Caption> {
+fn schedule(outcome: Outcome, shown_for: Duration) -> List<Caption> {
   var result = List<Caption>(), latest = Map<Int, Size>()
-  for event in events {
-    // A porter has no journey, and gets no caption.
-    left = event.passed.filter(passed => passed.group < journeys.size)
-    floor = journeys[(left.first() else continue).group].group.from
-    if latest.get(floor) is some(earlier) {
-      result[earlier].until = min(result[earlier].until, event.start)
+  for event in outcome.run.events {
+    var guests = Map<Reason, Int>(), landing: Int? = none
+    for passed in event.passed {
+      journey = outcome.journey_of(passed.group) else continue  // A porter gets no caption.
+      guests.get_or_insert(passed.reason, 0) += journey.group.load.guests
+      landing = journey.group.from
     }
 
-    var guests = Map<Reason, Int>()
-    for passed in left {
-      guests.get_or_insert(passed.reason, 0) += journeys[passed.group].group.load.guests
+    floor = landing else continue
+    if latest.get(floor) is some(earlier) {
+      result[earlier].until = min(result[earlier].until, event.start)
     }
 
     reasons = guests.entry_list().sorted_by(entry => -entry.value).map(entry => entry.key)

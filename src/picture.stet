@@ -4,6 +4,7 @@ import ./comparison { Comparison, Outcome }
 import ./film { Film }
 import ./layout { Layout }
 import ./scoreboard { Scoreboard }
+import ./stage { Stage }
 import ./cutaway
 import ./clock
 import ./report
@@ -12,7 +13,6 @@ import ./figures
 import ./marks
 import ./chart
 import ./desk
-import ./posts
 import ./trolleys
 
 const style: Html = embed "style.html"
@@ -136,6 +136,7 @@ fn Page.draw(self) -> Html {
 
 fn Page.panel(self, rule: Size) -> Html {
   outcome = @comparison.outcomes[rule]
+  stage = Stage(@comparison, rule, @layout, @film)
   width = @panel_width()
   finish = outcome.finish()
 
@@ -150,32 +151,22 @@ fn Page.panel(self, rule: Size) -> Html {
   """
     <text class="rule" y="14">{outcome.run.rule.title}</text>{done}
     <text class="note" y="31">{outcome.run.rule.summary}</text>
-    <g transform="translate({(width - @layout.width) / 2} {rule_heading_height})">{@building(outcome)}</g>
+    <g transform="translate({(width - @layout.width) / 2} {rule_heading_height})">{building(stage)}</g>
     <g transform="translate(0 {@chart_top()})">{waiting}</g>
     <g class="table" transform="translate(0 {@board_top()})">{@board.draw(rule, width)}</g>
     """
 }
 
-fn Page.building(self, outcome: Outcome) -> Html {
-  Outcome { run, journeys, service } = outcome
-  times = @comparison.hotel.times
-  var cars = cutaway.Cars {}
-  cars.add(run, @layout.bank(is_service: false), @layout, @film)
-  if service is some(service_run) {
-    cars.add(service_run, @layout.bank(is_service: true), @layout, @film)
-  }
-
-  spots = crowd.spots(journeys, @layout.columns, times)
-  stage = figures.Stage { layout: @layout, film: @film, times, journeys, spots }
-  plan = @comparison.hotel.porters
-  porters = posts.shown(outcome.porters_run(), plan.count)
-  posted = posts.spots(posts.stays(porters, outcome.porters_run().events), @layout.post_columns)
-  staff = trolleys.Staff { layout: @layout, film: @film, plan, porters, spots: posted }
-
-  lobby_desk: Html = if plan.count == 0 {
-    ""
-  } else {
-    desk.draw(@comparison.hotel.checked, porters, plan.count - porters.size, @layout, @film)
+// Each layer is in front of those before it.
+fn building(stage: Stage) -> Html {
+  Outcome { run, journeys, service } = stage.outcome
+  cars = cutaway.cars(stage)
+  staff = trolleys.Staff {
+    layout: stage.layout,
+    film: stage.film,
+    plan: stage.hotel.porters,
+    porters: stage.porters,
+    spots: stage.spots.porters,
   }
 
   var cast = figures.line_up(stage) + staff.line_up()
@@ -184,15 +175,13 @@ fn Page.building(self, outcome: Outcome) -> Html {
     figures.choreograph(edit cast[journeys.size..], stage, service_run.events, is_service: true)
   }
 
-  names = @comparison.guests.names
-  stories = journeys.map(journey => report.describe_journey(names[journey.group.id], journey))
   """
-    <use href="#shell"/>{lobby_desk}
+    <use href="#shell"/>{desk.draw(stage)}
     <g class="cars">{cars.backs}</g>
-    <g class="guests">{figures.draw(stage, cast, stories)}</g>
+    <g class="guests">{figures.draw(stage, cast)}</g>
     <g class="porters">{staff.draw(cast[journeys.size..])}</g>
     <g class="dots">{journeys.map(journey => marks.dots(stage, journey))}</g>
-    <g class="captions">{marks.captions(stage, run.events)}</g>
+    <g class="captions">{marks.captions(stage)}</g>
     <g class="doors">{cars.doors}</g>
     """
 }

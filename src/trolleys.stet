@@ -16,7 +16,13 @@ pub const symbols: Html = """
   """
 
 // One building's porters. `spots` has each one's place before every ride, and after the last.
-pub data Staff { layout: Layout, film: Film, plan: Porters, porters: [Porter], spots: [List<Spot>] }
+pub data Staff {
+  layout: read Layout,
+  film: Film,
+  plan: Porters,
+  porters: [Porter],
+  spots: [List<Spot>],
+}
 
 // Returns the figures of each ride as it's called, in the order of the rides' ids.
 pub fn Staff.line_up(self) -> List<List<Figure>> {
