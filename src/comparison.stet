@@ -84,8 +84,7 @@ fn try_rule(hotel: Hotel, groups: [Group], rule: Rule) -> Outcome {
 // The run that has the porters in it.
 pub fn Outcome.porters_run(self) -> read Run { @service else @run }
 
-// Returns the journey of a group in `run`. It's none for a porter's ride, since only guests have
-// one.
+// Returns the journey of a group in `run`. A porter's ride has none.
 pub fn Outcome.journey_of(self, id: Size) -> read Journey? { @journeys.get(id) }
 
 // When the last guest has stepped out.

@@ -1,11 +1,17 @@
 import ./comparison
 import ./film { Film }
+import ./group { Group }
 import ./hotels { Sample }
-import ./layout { Layout, car_height }
+import ./layout { Layout, Point, car_height }
 
-fn point_at(figure: Figure, time: Duration) -> Point {
-  [x, y, _] = figure.place.value_at(time).numbers
+fn point_at(path: Track, time: Duration) -> Point {
+  [x, y, _] = path.value_at(time).numbers
   Point { x: x.to_int() else panic("x is finite"), y: y.to_int() else panic("y is finite") }
+}
+
+fn paths_of(stage: Stage, group: Group) -> List<Track> {
+  route = stage.guests_route(group)
+  List.filled_by(route.figures.size, cell => path_of(stage, route, cell))
 }
 
 test "riders travel inside their car, each in a cell of their own" (sample: Sample) {
@@ -14,9 +20,6 @@ test "riders travel inside their car, each in a cell of their own" (sample: Samp
   film = Film { start: -1m, end: 1000h, speed: 1, poster: 0s, is_still: false }
   for rule, outcome in compared.outcomes {
     stage = Stage(compared, rule, layout, film)
-    var figures = line_up(stage)
-    choreograph(edit figures, stage, outcome.run.events, is_service: false)
-
     var riders = layout.shafts.map(_ => List<Group>())
     for event in outcome.run.events {
       match event.what {
@@ -26,7 +29,7 @@ test "riders travel inside their car, each in a cell of their own" (sample: Samp
           shaft = layout.shafts[event.car]
           level = layout.floor(to).level
           points = riders[event.car].flat_map(
-            rider => figures[rider.id].map(figure => point_at(figure, event.end - 1us))
+            rider => paths_of(stage, rider).map(path => point_at(path, event.end - 1us))
           )
           expect Set.of(points).size == riders[event.car].sum(rider => rider.load.spaces())
           for point in points {

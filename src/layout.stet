@@ -33,9 +33,8 @@ pub data Floor { top: Int, level: Int, rows: Int }  // Guests and cars stand on 
 
 // Where people stand in one building, while they aren't in a car.
 pub data Spots {
-  guests: List<Spot>,  // on the landings, for each group
-  // in the corridors, for each porter before every ride and after the last
-  porters: List<List<Spot>>,
+  guests: List<Spot>,         // on the landings, for each group
+  porters: List<List<Spot>>,  // in the corridors, before each of their rides and after the last
 }
 
 pub type Layout {

@@ -1,6 +1,6 @@
 // The whole picture: a building for each rule, side by side.
 import markup
-import ./comparison { Comparison, Outcome }
+import ./comparison { Comparison }
 import ./film { Film }
 import ./layout { Layout }
 import ./scoreboard { Scoreboard }
@@ -159,28 +159,13 @@ fn Page.panel(self, rule: Size) -> Html {
 
 // Each layer is in front of those before it.
 fn building(stage: Stage) -> Html {
-  Outcome { run, journeys, service } = stage.outcome
   cars = cutaway.cars(stage)
-  staff = trolleys.Staff {
-    layout: stage.layout,
-    film: stage.film,
-    plan: stage.hotel.porters,
-    porters: stage.porters,
-    spots: stage.spots.porters,
-  }
-
-  var cast = figures.line_up(stage) + staff.line_up()
-  figures.choreograph(edit cast, stage, run.events, is_service: false)
-  if service is some(service_run) {
-    figures.choreograph(edit cast[journeys.size..], stage, service_run.events, is_service: true)
-  }
-
   """
     <use href="#shell"/>{desk.draw(stage)}
     <g class="cars">{cars.backs}</g>
-    <g class="guests">{figures.draw(stage, cast)}</g>
-    <g class="porters">{staff.draw(cast[journeys.size..])}</g>
-    <g class="dots">{journeys.map(journey => marks.dots(stage, journey))}</g>
+    <g class="guests">{figures.draw(stage)}</g>
+    <g class="porters">{trolleys.draw(stage)}</g>
+    <g class="dots">{stage.outcome.journeys.map(journey => marks.dots(stage, journey))}</g>
     <g class="captions">{marks.captions(stage)}</g>
     <g class="doors">{cars.doors}</g>
     """
