@@ -173,18 +173,17 @@ test "every guest gets to their floor safely, under every rule" (sample: Sample)
 }
 
 test "the same holds in busy hotels" (seed: u32) {
-  for rule in Rule.all { audit(hotels.busy_sample(seed).hotel(), rule) }
+  for rule in Rule.all { audit(hotels.busy(seed), rule) }
 }
 
 test "the same holds of porters who share the cars" (sample: Sample, seed: u32) {
   for rule in Rule.all {
     audit(hotels.with_porters(sample.hotel(), seed), rule)
-    audit(hotels.with_porters(hotels.busy_sample(seed).hotel(), seed), rule)
+    audit(hotels.busy_with_porters(seed), rule)
   }
 }
 
 test "the same holds of service cars" (seed: u32) {
-  hotel =
-    hotels.with_service_cars(hotels.with_porters(hotels.busy_sample(seed).hotel(), seed), seed)
+  hotel = hotels.busy_with_service_cars(seed)
   for rule in Rule.all { audit(hotel.service_side(), rule) }
 }

@@ -1,7 +1,7 @@
-import ./load { Load }
+import ./groups { group_of }
 
-const ann = Group { id: 0, arrives: 0s, from: 1, to: 2, load: Load { guests: 1, bags: 1 } }
-const bob = Group { id: 1, arrives: 0s, from: 1, to: 3, load: Load { guests: 1, bags: 0 } }
+const ann = group_of(1, 2, bags: 1, id: 0)
+const bob = group_of(1, 3, id: 1)
 
 fn lobby_with_two_guests() -> Building {
   var building = Building([Car(2, 1), Car(2, 1)])

@@ -1,5 +1,5 @@
 import ./description
-import ./load { Load }
+import ./groups { group_of }
 import ./porter { Delivery, Loading }
 
 fn hotel_of(count: Size, bags: [(Duration, Int)]) -> Hotel {
@@ -13,10 +13,6 @@ fn Crew.floors_aboard(self) -> List<List<Int>> {
 
 fn Crew.let_out(edit self, ride: Group, end: Duration) {
   @note(Event { car: 0, start: end - 1s, end, what: :alighted(ride), passed: [] })
-}
-
-fn lone(id: Size, arrives: Duration, from: Int, to: Int, bags: Int) -> Group {
-  Group { id, arrives, from, to, load: Load { guests: 1, bags } }
 }
 
 test "bags are taken oldest first, then lowest floor first, and none is added during loading" {
@@ -33,14 +29,18 @@ test "a round visits the lowest floor first, drops the oldest bag first, and end
   hotel = hotel_of(1, [(0s, 5), (1s, 2), (2s, 5)])
   var crew = Crew(hotel, first_id: 7)
   crew.take_bags(2s)
-  expect crew.calls(7s) == [] and crew.calls(8s) == [lone(7, 8s, 1, 2, bags: 3)]
+  first = group_of(1, 2, bags: 3, id: 7, arrives: 8s)
+  second = group_of(2, 5, bags: 2, id: 8, arrives: 30s)
+  back = group_of(5, 1, id: 9, arrives: 60s)
+
+  expect crew.calls(7s) == [] and crew.calls(8s) == [first]
   expect crew.calls(9s) == [] and crew.next_moment(9s) is none
 
-  crew.let_out(lone(7, 8s, 1, 2, bags: 3), 20s)
-  expect crew.next_moment(20s) == 30s and crew.calls(30s) == [lone(8, 30s, 2, 5, bags: 2)]
-  crew.let_out(lone(8, 30s, 2, 5, bags: 2), 40s)
-  expect crew.calls(60s) == [lone(9, 60s, 5, 1, bags: 0)]
-  crew.let_out(lone(9, 60s, 5, 1, bags: 0), 70s)
+  crew.let_out(first, 20s)
+  expect crew.next_moment(20s) == 30s and crew.calls(30s) == [second]
+  crew.let_out(second, 40s)
+  expect crew.calls(60s) == [back]
+  crew.let_out(back, 70s)
 
   porter = crew.porters[0]
   expect not porter.is_free(69s) and porter.is_free(70s)

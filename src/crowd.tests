@@ -1,11 +1,10 @@
 import ./dispatch { Rule }
-import ./group { Group }
+import ./groups { group_of }
 import ./hotels { Sample }
-import ./load { Load }
 import ./simulation
 
 fn stay(guests: Int, arrives: Duration, boards: Duration) -> Journey {
-  group = Group { id: 0, arrives, from: 1, to: 2, load: Load { guests, bags: 0 } }
+  group = group_of(1, 2, guests, arrives: arrives)
   Journey { group, passes: [], boards, delivered: 1h }
 }
 

@@ -56,7 +56,7 @@ pub fn Sample.hotel(self) -> Hotel {
 
 // Generated samples lean toward the ends of each range. This one is drawn evenly, and its guests
 // come close together, so that cars compete for them.
-pub fn busy_sample(seed: Int) -> Sample {
+pub fn busy(seed: Int) -> Hotel {
   var rng = random.new(seed)
   floors = 2 + rng.below(11)
   span = 1 + rng.below(60)
@@ -76,7 +76,13 @@ pub fn busy_sample(seed: Int) -> Sample {
     })
   }
 
-  sample
+  sample.hotel()
+}
+
+pub fn busy_with_porters(seed: Int) -> Hotel { with_porters(busy(seed), seed) }
+
+pub fn busy_with_service_cars(seed: Int) -> Hotel {
+  with_service_cars(busy_with_porters(seed), seed)
 }
 
 // Gives a hotel some porters, and has its guests in the lobby check some bags. All the times are

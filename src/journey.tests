@@ -1,10 +1,10 @@
-import ./load { Load }
+import ./groups { group_of }
 
 type Guests = Int where 1 <= it <= 5
 type Percent = Int where 1 <= it <= 100
 
 fn waited(guests: Int, seconds: Int) -> Journey {
-  group = Group { id: 0, arrives: 7s, from: 1, to: 2, load: Load { guests, bags: 0 } }
+  group = group_of(1, 2, guests, arrives: 7s)
   Journey { group, passes: [], boards: 7s + 1s * seconds, delivered: 1h }
 }
 

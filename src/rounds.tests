@@ -84,8 +84,7 @@ fn check_rounds(hotel: Hotel, run: Run) {
 }
 
 test "porters who share the guests' cars do their rounds as described" (sample: Sample, seed: u32) {
-  for plain in [sample.hotel(), hotels.busy_sample(seed).hotel()] {
-    hotel = hotels.with_porters(plain, seed)
+  for hotel in [hotels.with_porters(sample.hotel(), seed), hotels.busy_with_porters(seed)] {
     for rule in Rule.all {
       check_rounds(hotel, simulation.run(hotel, hotel.guest_list().groups, rule))
     }
@@ -93,8 +92,7 @@ test "porters who share the guests' cars do their rounds as described" (sample: 
 }
 
 test "so do porters who have service cars" (seed: u32) {
-  hotel =
-    hotels.with_service_cars(hotels.with_porters(hotels.busy_sample(seed).hotel(), seed), seed)
+  hotel = hotels.busy_with_service_cars(seed)
   for outcome in (comparison.compare(hotel) catch _ { return }).outcomes {
     service = outcome.service else panic("it has service cars")
     expect service.rule == outcome.run.rule

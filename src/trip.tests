@@ -1,18 +1,14 @@
-import ./load { Load }
+import ./groups { group_of }
 
 // Everyone here is bound for the same end of the shaft.
 const top = 7
 
 type Landing = Int where 1 < it < top
 
-fn guest(from: Int, to: Int) -> Group {
-  Group { id: 0, arrives: 0s, from, to, load: Load { guests: 1, bags: 0 } }
-}
-
 // An empty car that has room for just one more than its callers.
 fn fetching(floor: Int, callers: [Int], to: Int) -> Trip {
   var trip = Trip(0, Car(callers.size + 1, floor), is_leaving: false)
-  for from in callers { trip.add(guest(from, to)) }
+  for from in callers { trip.add(group_of(from, to)) }
   trip
 }
 
@@ -37,11 +33,12 @@ test "an empty car can be given those on its way to its turn, or ahead if it nee
   is_ahead = if back.is_empty() { (from - to).abs() <= (floor - to).abs() } else { back.has(from) }
 
   trip = fetching(floor, callers, to)
-  expect trip.can_take(guest(from, to)) == is_ahead
+  expect trip.can_take(group_of(from, to)) == is_ahead
   if is_ahead {
-    expect trip.floors_from(guest(from, to)) == back.size + ((back.last() else floor) - from).abs()
+    expect trip.floors_from(group_of(from, to))
+      == back.size + ((back.last() else floor) - from).abs()
   }
 
-  expect not trip.can_take(guest(from, 1 + top - to))
-  expect not trip.can_take(Group { ..guest(from, to), load: Load { guests: 1, bags: 1 } })
+  expect not trip.can_take(group_of(from, 1 + top - to))
+  expect not trip.can_take(group_of(from, to, bags: 1))
 }
