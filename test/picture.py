@@ -15,7 +15,9 @@ from collections import Counter, namedtuple
 
 SVG = "{http://www.w3.org/2000/svg}"
 EXAMPLE = pathlib.Path(__file__).resolve().parent.parent / "examples" / "grand-meridian.txt"
+EXAMPLE_GUESTS, EXAMPLE_BAGS = 83, 59  # the sums of its lines
 LEAD_IN = 3000  # The film starts this long before the first guest arrives.
+REASONS = ["going the other way", "car full", "no room for bags", "party won't split", "doors closing", "not their car"]
 
 # `figures` counts each (name, time, from, to, "#guest" or "#bag"). It's none if a seed picks them.
 Hotel = namedtuple("Hotel", "text times cars first_arrival figures speed staff", defaults=[None])
@@ -209,7 +211,7 @@ def check_guests(picture, panel):
         assert all(sum(start <= now < end for start, end in stay) <= spaces for now, _ in stay)
 
     if hotel.figures is None:
-        assert seen.total() == 83 + 59
+        assert seen.total() == EXAMPLE_GUESTS + EXAMPLE_BAGS
     else:
         assert seen == hotel.figures
 
@@ -418,15 +420,23 @@ def check_table(picture, panel, column):
     assert drawn == [text for row in printed.items() for text in row]
     bag_rows = watch_bags(picture, panel)
     assert printed == watch_times(picture, panel) | count_dots(picture, panel) | bag_rows
-    assert named(panel, "rule")[0].text == rows[3 if bag_rows else 2][column]
+
+    # The report begins with a title, a line about porters if any bag is checked, and a blank line.
+    _title, *below = rows
+    if bag_rows:
+        porters_line, *below = below
+        assert porters_line[0] in [note.text for note in named(picture.root, "note")]
+    _blank, rule_names, *_ = below
+    assert named(panel, "rule")[0].text == rule_names[column]
     who = "Guests" if bag_rows else "All"
     assert named(panel, "cell done")[0].text == f"{who} delivered at {printed['Last guest delivered at']}"
-    assert not bag_rows or rows[1][0] in [note.text for note in named(picture.root, "note")]
 
-    # The six reasons have no best cell, and nor has a row in which the rules are all tied.
+    # The reasons have no best cell, and nor has a row in which the rules are all tied.
     values = [[[int(part) for part in cell.split(":")] for cell in row[1:]] for row in rows if len(row) == 4]
     ranks = [[(len(value), value) for value in row] for row in values]
-    best = [at not in range(7, 13) and min(row) == row[column] != max(row) for at, row in enumerate(ranks)]
+    best = [
+        label not in REASONS and min(row) == row[column] != max(row) for label, row in zip(printed, ranks, strict=True)
+    ]
     cells = list(named(panel, "table")[0].iter(SVG + "text"))[1::2]
     assert [cell.get("class") == "cell best" for cell in cells] == best
 
