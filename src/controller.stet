@@ -26,7 +26,8 @@ pub fn Controller.next_action(
   now: Duration,
 ) -> Action? {
   require @car < building.cars.size
-  proved require dispatcher.suits(building.waiting, building.cars) and @suits(building.cars[@car])
+  proved require dispatcher.is_sound(building.waiting, building.cars)
+    and @agrees_with(building.cars[@car])
   claim @follows_plan(old self, building, dispatcher)
   claim if result is none { @is_at_rest(building, dispatcher, now) }
   claim if result is some(action) { building.allows(@car, action) }

@@ -73,7 +73,7 @@ pub fn Dispatcher.admits(self, car: Size, group: Group) -> Bool {
 // Which way an empty car goes next, or none if it has nothing to do.
 pub fn Dispatcher.heading(self, building: Building, car: Size, previous: Direction?) -> Direction? {
   require car < building.cars.size
-  proved require @suits(building.waiting, building.cars)
+  proved require @is_sound(building.waiting, building.cars)
   claim result == @plan(building.waiting, empty_car(building, car), previous)
   claim if result is none { @leaves_idle(building, car) }
 
@@ -91,8 +91,8 @@ pub fn Dispatcher.heading(self, building: Building, car: Size, previous: Directi
 // Books cars for whoever the rule can serve now. `is_leaving` says whether a car has shut its doors
 // for good on this floor.
 pub fn Dispatcher.book(edit self, building: Building, is_leaving: fn(Size) -> Bool) {
-  proved require @suits(building.waiting, building.cars)
-  claim @suits(building.waiting, building.cars) and @overlooks_nobody(building)
+  proved require @is_sound(building.waiting, building.cars)
+  claim @is_sound(building.waiting, building.cars) and @overlooks_nobody(building)
   claim @has_only_added_to(old self)
 
   match @rule {
@@ -137,8 +137,7 @@ fn Dispatcher.trips(self, building: Building, is_leaving: fn(Size) -> Bool) -> L
     }
   }
 
-  var trips =
-    List.filled_by(building.cars.size, car => Trip(car, building.cars[car], is_leaving(car)))
+  var trips = List.filled_by(building.cars.size, car => Trip(building.cars[car], is_leaving(car)))
   for _, booking in @bookings {
     invariant trips.size == building.cars.size
     invariant every number, trip in trips {
@@ -188,8 +187,8 @@ fn button(group: Group) -> (Int, Direction) { (group.from, group.direction()) }
 
 // Sends one car for each button, however many guests are standing behind it.
 fn Dispatcher.answer_buttons(edit self, building: Building, take trips: List<Trip>) {
-  proved require @suits(building.waiting, building.cars) and @has_trips(trips, building.cars)
-  claim @suits(building.waiting, building.cars) and @has_only_added_to(old self)
+  proved require @is_sound(building.waiting, building.cars) and @has_trips(trips, building.cars)
+  claim @is_sound(building.waiting, building.cars) and @has_only_added_to(old self)
   claim if @bookings.is_empty() {
     (old @bookings).is_empty() and every group in building.waiting { is_refused(group, trips) }
   }
@@ -206,7 +205,7 @@ fn Dispatcher.answer_buttons(edit self, building: Building, take trips: List<Tri
 
   var answered = Set.of(@bookings.map((_, booking) => button(booking.group)))
   for done, group in building.waiting {
-    invariant @suits(building.waiting, building.cars) and @has_trips(trips, building.cars)
+    invariant @is_sound(building.waiting, building.cars) and @has_trips(trips, building.cars)
     invariant @rule == old @rule and @has_only_added_to(old self)
     invariant if @bookings.is_empty() {
       (old @bookings).is_empty()
@@ -233,15 +232,15 @@ fn Dispatcher.answer_buttons(edit self, building: Building, take trips: List<Tri
 // they came. Any room that's left goes to those whose floors are closest to a car's stops.
 fn Dispatcher.group_by_destination(edit self, building: Building, take trips: List<Trip>) {
   proved require @rule is :by_destination
-  proved require @suits(building.waiting, building.cars) and @has_trips(trips, building.cars)
-  claim @suits(building.waiting, building.cars) and @has_only_added_to(old self)
+  proved require @is_sound(building.waiting, building.cars) and @has_trips(trips, building.cars)
+  claim @is_sound(building.waiting, building.cars) and @has_only_added_to(old self)
   claim if @bookings.is_empty() {
     (old @bookings).is_empty() and every group in building.waiting { is_refused(group, trips) }
   }
 
   var left_over = List<Group>()
   for done, group in building.waiting {
-    invariant @suits(building.waiting, building.cars) and @has_trips(trips, building.cars)
+    invariant @is_sound(building.waiting, building.cars) and @has_trips(trips, building.cars)
     invariant @rule == old @rule and @has_only_added_to(old self)
     invariant if @bookings.is_empty() {
       (old @bookings).is_empty()
@@ -265,7 +264,7 @@ fn Dispatcher.group_by_destination(edit self, building: Building, take trips: Li
   }
 
   while closest_match(left_over, trips) is some(found) {
-    invariant @suits(building.waiting, building.cars) and @has_trips(trips, building.cars)
+    invariant @is_sound(building.waiting, building.cars) and @has_trips(trips, building.cars)
     invariant @rule == old @rule and @has_only_added_to(old self)
     invariant if @bookings.is_empty() {
       (old @bookings).is_empty()
@@ -315,17 +314,17 @@ fn closest_match(groups: [Group], trips: [Trip]) -> Match? {
   best
 }
 
-// Returns the nearest of the suitable cars that can take the group. The first car wins a tie.
-fn nearest(trips: [Trip], group: Group, suits: fn(Trip) -> Bool) -> Size? {
+// Returns the nearest of the wanted cars that can take the group. The first car wins a tie.
+fn nearest(trips: [Trip], group: Group, is_wanted: fn(Trip) -> Bool) -> Size? {
   claim if result is some(car) { car < trips.size and trips[car].can_take(group) }
   claim if result is none {
-    every trip in trips { not (trip.can_take(group) and suits(trip)) }
+    every trip in trips { not (trip.can_take(group) and is_wanted(trip)) }
   }
 
   claim if result is some(car) {
     every other, trip in trips {
       if trip.can_take(group) returns true {
-        not suits(trip)
+        not is_wanted(trip)
           or (trips[car].exact_floors_from(group), car) <= (trip.exact_floors_from(group), other)
       }
     }
@@ -333,7 +332,7 @@ fn nearest(trips: [Trip], group: Group, suits: fn(Trip) -> Bool) -> Size? {
 
   var best: Size? = none
   for car, trip in trips {
-    if not trip.can_take(group) or not suits(trip) { continue }
+    if not trip.can_take(group) or not is_wanted(trip) { continue }
     if best is some(other) and trips[other].floors_from(group) <= trip.floors_from(group) {
       continue
     }
@@ -355,12 +354,12 @@ fn Dispatcher.first_pickup(self, car: Size) -> Group? {
 
 // Keeps going for as long as there's anyone ahead who would fit, and only then turns around.
 fn sweep(car: Car, waiting: [Group], previous: Direction?) -> Direction? {
-  fits = waiting.filter(group => group.load.spaces() <= car.capacity)
-  if previous is some(direction) and fits.any(group => is_ahead(group, car.floor, direction)) {
+  fitting = waiting.filter(group => group.load.spaces() <= car.capacity)
+  if previous is some(direction) and fitting.any(group => is_ahead(group, car.floor, direction)) {
     return direction
   }
 
-  first = try (fits.first_where(group => group.from == car.floor) else fits.first())
+  first = try (fitting.first_where(group => group.from == car.floor) else fitting.first())
   way_to_fetch(first, car.floor)
 }
 

@@ -15,7 +15,7 @@ pub spec data State {
 
 pub spec fn State.is_sound(self) -> Bool {
   @controllers.size == @building.cars.size
-    and @dispatcher.suits(@building.waiting, @building.cars)
+    and @dispatcher.is_sound(@building.waiting, @building.cars)
     and every number, controller in @controllers { controller.car == number }
 }
 
@@ -134,7 +134,7 @@ pub spec fn State.is_after(self, before: State, number: Size, action: Action) ->
 
   (car, controller) = (before.building.cars[number], before.controllers[number])
   @building.is_result_of(before.building, number, action)
-    and controller.suits(car)
+    and controller.agrees_with(car)
     and controller.has_reason_to(action, before.building, before.dispatcher)
     and lobby <= @building.cars[number].floor <= @floors
     and @controllers[number].heading == controller.heading

@@ -82,8 +82,8 @@ type Simulation {
   // A car stays between the lobby and the top floor.
   claim every car in @building.cars { lobby <= car.floor <= @hotel.floors }
 
-  claim @dispatcher.suits(@building.waiting, @building.cars)
-  claim every car, controller in @controllers { controller.suits(@building.cars[car]) }
+  claim @dispatcher.is_sound(@building.waiting, @building.cars)
+  claim every car, controller in @controllers { controller.agrees_with(@building.cars[car]) }
 
   // The events keep the rules, and replaying them gives this very building.
   claim is_lawful(@hotel, @building.arrived, @events)
@@ -325,7 +325,14 @@ fn Simulation.perform(edit self, car: Size, action: Action) {
   @building.act(car, action)
   if action is :move(direction) { @dispatcher.note_departure(car, floor, direction) }
   if event.what is :boarded(group) { @dispatcher.note_boarding(group) }
-  proof dispatch.still_suits(old @dispatcher, @dispatcher, old @building, @building, car, action)
+  proof dispatch.bookings_stay_sound(
+    old @dispatcher,
+    @dispatcher,
+    old @building,
+    @building,
+    car,
+    action,
+  )
 
   edit controller = @controllers[car]
   controller.busy_until = event.end

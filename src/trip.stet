@@ -5,7 +5,6 @@ import ./group { Direction, Group }
 part proofs/trip
 
 pub type Trip {
-  pub readonly car: Size,
   floor: Int,
   has_riders: Bool,
   is_leaving: Bool,        // Its doors have shut on its riders, and won't open again on this floor.
@@ -18,13 +17,12 @@ pub type Trip {
   highest: Int,
 }
 
-pub fn Trip.new(number: Size, car: Car, is_leaving: Bool) -> Trip {
+pub fn Trip.new(car: Car, is_leaving: Bool) -> Trip {
   claim every floor: Int {
     result.stops_at(floor) == any rider in car.riders { rider.to == floor }
   }
 
   Trip {
-    car: number,
     floor: car.floor,
     has_riders: not car.riders.is_empty(),
     is_leaving,

@@ -7,7 +7,7 @@ type Landing = Int where 1 < it < top
 
 // An empty car that has room for just one more than its callers.
 fn fetching(floor: Int, callers: [Int], to: Int) -> Trip {
-  var trip = Trip(0, Car(callers.size + 1, floor), is_leaving: false)
+  var trip = Trip(Car(callers.size + 1, floor), is_leaving: false)
   for from in callers { trip.add(group_of(from, to)) }
   trip
 }

@@ -34,7 +34,7 @@ spec fn has_no_arrivals(car: Car) -> Bool {
 }
 
 // A car that's leaving is shut, and has riders who are all going on.
-pub spec fn Controller.suits(self, car: Car) -> Bool {
+pub spec fn Controller.agrees_with(self, car: Car) -> Bool {
   not @is_leaving() or (not car.is_open and not car.riders.is_empty() and has_no_arrivals(car))
 }
 

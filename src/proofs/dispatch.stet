@@ -2,11 +2,11 @@
 part of dispatch
 
 // Whoever is booked is still waiting, and is booked on a car that can hold them.
-pub spec fn Dispatcher.suits(self, waiting: [Group], cars: [Car]) -> Bool {
+pub spec fn Dispatcher.is_sound(self, waiting: [Group], cars: [Car]) -> Bool {
   every _, booking in @bookings {
     waiting.has(booking.group)
       and booking.car < cars.size
-      and fits(booking.group, cars[booking.car])
+      and fits(booking.group, cars[booking.car].capacity)
   }
 }
 
@@ -16,7 +16,7 @@ pub spec fn Dispatcher.has_only_bookings_of(self, before: Dispatcher) -> Bool {
   @rule == before.rule and every id, booking in @bookings { before.bookings.get(id) == booking }
 }
 
-pub proof fn still_suits(
+pub proof fn bookings_stay_sound(
   was: Dispatcher,
   now: Dispatcher,
   before: Building,
@@ -24,22 +24,20 @@ pub proof fn still_suits(
   car: Size,
   action: Action,
 ) {
-  require was.suits(before.waiting, before.cars), after.is_result_of(before, car, action)
+  require was.is_sound(before.waiting, before.cars), after.is_result_of(before, car, action)
   require now.has_only_bookings_of(was)
   require if action is :board(place) { not now.has_booked(before.waiting[place]) }
-  claim now.suits(after.waiting, after.cars)
+  claim now.is_sound(after.waiting, after.cars)
 }
 
-pub spec fn fits(group: Group, car: Car) -> Bool {
-  group.load.guests + group.load.bags <= car.capacity
-}
+spec fn fits(group: Group, spaces: Int) -> Bool { group.load.guests + group.load.bags <= spaces }
 
 // The rule has no errand for this car.
 pub spec fn Dispatcher.leaves_idle(self, building: Building, car: Size) -> Bool {
   require car < building.cars.size
 
   if @rule is :keep_sweeping {
-    every group in building.waiting { not fits(group, building.cars[car]) }
+    every group in building.waiting { not fits(group, building.cars[car].capacity) }
   } else {
     every _, booking in @bookings { booking.car != car }
   }
@@ -51,7 +49,7 @@ pub spec fn Dispatcher.overlooks_nobody(self, building: Building) -> Bool {
     or not @bookings.is_empty()
     or any car in building.cars { not car.riders.is_empty() }
     or every group in building.waiting {
-      every car in building.cars { not fits(group, car) }
+      every car in building.cars { not fits(group, car.capacity) }
     }
 }
 
@@ -61,26 +59,24 @@ pub proof fn rests_only_when_done(
   group: Group,
   car: Size,
 ) {
-  require dispatcher.suits(building.waiting, building.cars), dispatcher.overlooks_nobody(building)
+  require dispatcher.is_sound(building.waiting, building.cars),
+    dispatcher.overlooks_nobody(building)
   require every number, each in building.cars {
     each.riders.is_empty() and dispatcher.leaves_idle(building, number)
   }
 
   require car < building.cars.size, building.waiting.has(group)
-  claim not fits(group, building.cars[car])
+  claim not fits(group, building.cars[car].capacity)
 }
 
 spec fn is_refused(group: Group, trips: [Trip]) -> Bool {
-  every trip in trips {
-    not trip.is_free() or group.load.guests + group.load.bags > trip.room
-  }
+  every trip in trips { not trip.is_free() or not fits(group, trip.room) }
 }
 
 // Each car has its trip, which covers all its callers and reaches no further.
 spec fn Dispatcher.has_trips(self, trips: [Trip], cars: [Car]) -> Bool {
   trips.size == cars.size and every car, trip in trips {
-    trip.car == car
-      and trip.is_of(cars[car])
+    trip.is_of(cars[car])
       and every _, booking in @bookings { booking.car != car or trip.covers(booking.group) }
       and every end in trip.ends() { end == cars[car].floor or @has_caller_on(car, end) }
   }
@@ -125,12 +121,8 @@ pub spec fn empty_car(building: Building, number: Size) -> EmptyCar {
   EmptyCar { number, capacity: building.cars[number].capacity, floor: building.cars[number].floor }
 }
 
-pub spec fn EmptyCar.holds(self, group: Group) -> Bool {
-  group.load.guests + group.load.bags <= @capacity
-}
-
 pub spec fn EmptyCar.meets(self, group: Group, way: Direction) -> Bool {
-  group.from == @floor and group.direction() == way and @holds(group)
+  group.from == @floor and group.direction() == way and fits(group, @capacity)
 }
 
 spec fn EmptyCar.way_to(self, group: Group) -> Direction {
@@ -158,11 +150,11 @@ pub spec fn Dispatcher.plan(
   if @rule is not :keep_sweeping { return car.way_to(try @target(car.number)) }
 
   if previous is some(way)
-      and any group in waiting { car.holds(group) and car.way_to(group) == way } {
+      and any group in waiting { fits(group, car.capacity) and car.way_to(group) == way } {
     return way
   }
 
-  held = waiting.filter(group => car.holds(group))
+  held = waiting.filter(group => fits(group, car.capacity))
   car.way_to(try (held.first_where(group => group.from == car.floor) else held.first()))
 }
 
@@ -200,7 +192,7 @@ pub proof fn plan_is_steady(
 
 // No rule dithers. Until an empty car reaches someone whom it has to stop for, it keeps going.
 pub proof fn keeps_going(dispatcher: Dispatcher, building: Building, number: Size, way: Direction) {
-  require number < building.cars.size, dispatcher.suits(building.waiting, building.cars)
+  require number < building.cars.size, dispatcher.is_sound(building.waiting, building.cars)
 
   spec car = empty_car(building, number)
   spec moved = EmptyCar { ..car, floor: car.floor + way.step }
@@ -220,7 +212,7 @@ pub spec fn Dispatcher.has_only_added_to(self, before: Dispatcher) -> Bool {
 }
 
 pub proof fn books_nobody_twice(dispatcher: Dispatcher, building: Building) {
-  require dispatcher.suits(building.waiting, building.cars)
+  require dispatcher.is_sound(building.waiting, building.cars)
   claim dispatcher.booking_count() <= building.waiting.size
 
   pigeonhole(dispatcher.bookings.entry_list(), entry => entry.value.group, building.waiting)
