@@ -32,17 +32,14 @@ pub type Dispatcher {
 
 pub fn Dispatcher.new(rule: Rule) -> Dispatcher { Dispatcher { rule, bookings: Map() } }
 
-fn Dispatcher.is_booked_on(self, car: Size, group: Group) -> Bool {
-  @bookings.get(group.id)?.car == car
-}
-
 fn Dispatcher.is_other_car_coming(self, car: Size, group: Group) -> Bool {
   @bookings.any((_, booking) => booking.car != car and button(booking.group) == button(group))
 }
 
-// A group with no car may take one that will have dropped it off by that car's first pickup.
-fn Dispatcher.can_ride_along(self, car: Size, group: Group) -> Bool {
-  if @bookings.has(group.id) { return false }
+// Under group-by-destination, a group takes the car that it was given. If it has none, it may ride
+// along in one that will have dropped it off by that car's first pickup.
+fn Dispatcher.is_their_car(self, car: Size, group: Group) -> Bool {
+  if @bookings.get(group.id) is some(booking) { return booking.car == car }
   @first_pickup(car) is some(first) and group.direction().distance(group.to, first.from) >= 0
 }
 
@@ -56,7 +53,7 @@ pub fn Dispatcher.stops_for(self, car: Size, group: Group) -> Bool {
   match @rule {
     :nearest_car => not @is_other_car_coming(car, group)
     :keep_sweeping => true
-    :by_destination => @is_booked_on(car, group) or @can_ride_along(car, group)
+    :by_destination => @is_their_car(car, group)
   }
 }
 
@@ -66,7 +63,7 @@ pub fn Dispatcher.admits(self, car: Size, group: Group) -> Bool {
 
   match @rule {
     :nearest_car | :keep_sweeping => true
-    :by_destination => @is_booked_on(car, group) or @can_ride_along(car, group)
+    :by_destination => @is_their_car(car, group)
   }
 }
 
@@ -185,13 +182,11 @@ fn Dispatcher.add_booking(edit self, group: Group, car: Size, cars: [Car], edit 
 // A landing has one button for each direction.
 fn button(group: Group) -> (Int, Direction) { (group.from, group.direction()) }
 
-// Sends one car for each button, however many guests are standing behind it.
+// Sends one car for each button, however many guests are standing behind it. Room is set aside
+// only for the first group there that can be given a car.
 fn Dispatcher.answer_buttons(edit self, building: Building, take trips: List<Trip>) {
   proved require @is_sound(building.waiting, building.cars) and @has_trips(trips, building.cars)
-  claim @is_sound(building.waiting, building.cars) and @has_only_added_to(old self)
-  claim if @bookings.is_empty() {
-    (old @bookings).is_empty() and every group in building.waiting { is_refused(group, trips) }
-  }
+  claim @has_tried(building.waiting, building, old self, trips)
 
   // A button calls the car with the fewest floors to travel, of those that can take its guest.
   claim before Dispatcher.add_booking(dispatcher, guest, called, cars, choices) {
@@ -205,14 +200,8 @@ fn Dispatcher.answer_buttons(edit self, building: Building, take trips: List<Tri
 
   var answered = Set.of(@bookings.map((_, booking) => button(booking.group)))
   for done, group in building.waiting {
-    invariant @is_sound(building.waiting, building.cars) and @has_trips(trips, building.cars)
-    invariant @rule == old @rule and @has_only_added_to(old self)
-    invariant if @bookings.is_empty() {
-      (old @bookings).is_empty()
-        and identical(trips, old trips)
-        and every earlier in building.waiting[..done] { is_refused(earlier, trips) }
-    }
-
+    invariant @has_tried(building.waiting[..done], building, old self, old trips)
+    invariant @has_kept_up(trips, building.cars, old trips)
     invariant if @bookings.is_empty() { answered.is_empty() }
     invariant every _, booking in @bookings { answered.has(button(booking.group)) }
 
@@ -233,21 +222,12 @@ fn Dispatcher.answer_buttons(edit self, building: Building, take trips: List<Tri
 fn Dispatcher.group_by_destination(edit self, building: Building, take trips: List<Trip>) {
   proved require @rule is :by_destination
   proved require @is_sound(building.waiting, building.cars) and @has_trips(trips, building.cars)
-  claim @is_sound(building.waiting, building.cars) and @has_only_added_to(old self)
-  claim if @bookings.is_empty() {
-    (old @bookings).is_empty() and every group in building.waiting { is_refused(group, trips) }
-  }
+  claim @has_tried(building.waiting, building, old self, trips)
 
   var left_over = List<Group>()
   for done, group in building.waiting {
-    invariant @is_sound(building.waiting, building.cars) and @has_trips(trips, building.cars)
-    invariant @rule == old @rule and @has_only_added_to(old self)
-    invariant if @bookings.is_empty() {
-      (old @bookings).is_empty()
-        and identical(trips, old trips)
-        and every earlier in building.waiting[..done] { is_refused(earlier, trips) }
-    }
-
+    invariant @has_tried(building.waiting[..done], building, old self, old trips)
+    invariant @has_kept_up(trips, building.cars, old trips)
     invariant every each in left_over { not @has_booked(each) }
     invariant every id: Int {
       copies(left_over, id) <= copies(building.waiting[..done], id)
@@ -264,13 +244,8 @@ fn Dispatcher.group_by_destination(edit self, building: Building, take trips: Li
   }
 
   while closest_match(left_over, trips) is some(found) {
-    invariant @is_sound(building.waiting, building.cars) and @has_trips(trips, building.cars)
-    invariant @rule == old @rule and @has_only_added_to(old self)
-    invariant if @bookings.is_empty() {
-      (old @bookings).is_empty()
-        and every group in building.waiting { is_refused(group, old trips) }
-    }
-
+    invariant @has_tried(building.waiting, building, old self, old trips)
+    invariant @has_trips(trips, building.cars)
     invariant every group in left_over { building.waiting.has(group) }
     invariant every each in left_over { not @has_booked(each) }
     invariant every id: Int { copies(left_over, id) <= 1 }
@@ -343,7 +318,9 @@ fn nearest(trips: [Trip], group: Group, is_wanted: fn(Trip) -> Bool) -> Size? {
   best
 }
 
-// A car starts with the booked group that's furthest back, so that the others are on its way.
+// A car starts with the caller who is furthest back, so that the others are on its way. This is
+// where it's really sent. `Trip.turn` foresees the same floor while cars are being given out, so
+// change the two together. `counts_every_floor` proves that they agree.
 fn Dispatcher.first_pickup(self, car: Size) -> Group? {
   claim result == @target(car)
 

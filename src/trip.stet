@@ -50,7 +50,8 @@ pub fn Trip.add(edit self, group: Group) {
 pub fn Trip.is_free(self) -> Bool { @directions.is_empty() }
 
 // An empty car may have to go back for callers who are going this way. It then turns at whichever
-// of them is furthest back.
+// of them is furthest back, which is the caller that `Dispatcher.first_pickup` sends it to. This is
+// asked for every car and waiting guest, so it reads the two ends and doesn't search the callers.
 fn Trip.turn(self, way: Direction) -> Int? {
   furthest_back = if way is :up { @lowest } else { @highest }
   if @has_riders or furthest_back == @floor { none } else { furthest_back }

@@ -82,6 +82,27 @@ spec fn Dispatcher.has_trips(self, trips: [Trip], cars: [Car]) -> Bool {
   }
 }
 
+// The rule has tried to give these groups cars, and has done nothing else since `before`, when the
+// cars had `first_trips`. If there's still no booking at all, no free car could hold any of them.
+spec fn Dispatcher.has_tried(
+  self,
+  groups: [Group],
+  building: Building,
+  before: Dispatcher,
+  first_trips: [Trip],
+) -> Bool {
+  @is_sound(building.waiting, building.cars)
+    and @rule == before.rule
+    and @has_only_added_to(before)
+    and (not @bookings.is_empty()
+      or (before.bookings.is_empty() and every group in groups { is_refused(group, first_trips) }))
+}
+
+// The trips are still the cars' own, and only a booking has changed them.
+spec fn Dispatcher.has_kept_up(self, trips: [Trip], cars: [Car], first_trips: [Trip]) -> Bool {
+  @has_trips(trips, cars) and (not @bookings.is_empty() or identical(trips, first_trips))
+}
+
 spec fn Dispatcher.has_caller_on(self, car: Size, floor: Int) -> Bool {
   any _, booking in @bookings { booking.car == car and booking.group.from == floor }
 }
@@ -103,6 +124,7 @@ spec fn Dispatcher.floors_to(self, group: Group, number: Size, car: Car) -> Int 
 }
 
 // Under either rule, a car that can take the group counts as just as far away as it has to travel.
+// So wherever `Trip.turn` counts a turn, `Dispatcher.first_pickup` makes it.
 proof fn counts_every_floor(dispatcher: Dispatcher, trips: [Trip], cars: [Car], group: Group) {
   require dispatcher.has_trips(trips, cars)
   claim every car, trip in trips {
