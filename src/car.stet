@@ -1,5 +1,5 @@
 // One elevator car. Only this module can change a car, so its claims hold under any dispatch rule.
-import ./group { Direction, Group }
+import ./group { Direction, Group, spaces_taken }
 
 pub type Car {
   pub readonly capacity: Size,
@@ -9,7 +9,7 @@ pub type Car {
   pub readonly riders: List<Group>,
 }
   // A car never holds more than its capacity.
-  claim @riders.sum(rider => rider.load.guests + rider.load.bags) <= @capacity
+  claim spaces_taken(@riders) <= @capacity
 
   // It only moves while its doors are shut, and guests only come and go while they're open.
   claim every method {
@@ -64,7 +64,7 @@ pub spec fn Car.can_move(self, direction: Direction) -> Bool {
 pub spec fn Car.can_board(self, group: Group) -> Bool {
   @is_open
     and group.from == @floor
-    and (@riders + [group]).sum(rider => rider.load.guests + rider.load.bags) <= @capacity
+    and spaces_taken(@riders + [group]) <= @capacity
     and every rider in @riders { rider.direction() == group.direction() }
 }
 

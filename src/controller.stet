@@ -2,7 +2,7 @@
 import ./building { Action, Building }
 import ./car { Car }
 import ./dispatch { Dispatcher, empty_car }
-import ./group { Direction, Group }
+import ./group { Direction, Group, spaces_taken }
 import ./passing { Passed }
 
 part proofs/controller

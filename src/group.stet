@@ -31,3 +31,5 @@ pub fn Group.direction(self) -> Direction { toward(@from, @to) }
 pub spec fn all_but(groups: [Group], gone: Group) -> [Group] {
   groups.filter(group => group.id != gone.id)
 }
+
+pub spec fn spaces_taken(riders: [Group]) -> Int { riders.sum(rider => rider.load.exact_spaces()) }

@@ -1,6 +1,6 @@
 // The record of a run, from which the table and the picture are made, and the rules that it keeps.
 // The rules read nothing but the description and the events, so they don't rely on the simulation.
-import ./group { Group, all_but, lobby }
+import ./group { Group, all_but, lobby, spaces_taken }
 import ./hotel { Hotel }
 import ./passing { Passed, Reason }
 
@@ -69,7 +69,7 @@ pub spec fn may_follow(hotel: Hotel, groups: [Group], before: [Event], event: Ev
 
   plan = hotel.cars.get(event.car) else return false
   cab = cab_after(before, event.car, plan.floor)
-  room = plan.spaces - cab.riders.sum(rider => rider.load.guests + rider.load.bags)
+  room = plan.spaces - spaces_taken(cab.riders)
   landing = waiting_at(groups, before, event.start).filter(group => group.from == cab.floor)
   every earlier in before { earlier.start <= event.start }
     and is_on_time(hotel, cab, event)
@@ -112,8 +112,7 @@ pub spec fn is_safe(hotel: Hotel, cab: Cab, room: Int, landing: [Group], what: H
       and (to == cab.floor + 1 or to == cab.floor - 1)
       and lobby <= to <= hotel.floors
       and every rider in cab.riders { cab.floor < to <= rider.to or rider.to <= to < cab.floor }
-    :boarded(group) =>
-      cab.is_open and landing.has(group) and group.load.guests + group.load.bags <= room
+    :boarded(group) => cab.is_open and landing.has(group) and group.load.exact_spaces() <= room
     :alighted(group) => cab.is_open and cab.riders.has(group) and group.to == cab.floor
   }
 }
@@ -142,11 +141,10 @@ pub spec fn tells_who_is_passed(cab: Cab, room: Int, landing: [Group], event: Ev
 
 // "Not their car" is what remains, since the events don't say what the dispatch rule allowed.
 pub spec fn is_first_reason(reason: Reason, cab: Cab, room: Int, to: Int, group: Group) -> Bool {
-  (guests, bags) = (group.load.guests, group.load.bags)
   if (group.to > cab.floor) != (to > cab.floor) { return reason is :other_way }
   if room == 0 { return reason is :full }
-  if guests <= room < guests + bags { return reason is :bags }
-  if room < guests { return reason is :party }
+  if group.load.guests <= room < group.load.exact_spaces() { return reason is :bags }
+  if room < group.load.guests { return reason is :party }
   if cab.shut_at is some(time) and time < group.arrives { return reason is :just_missed }
   reason is :not_their_car
 }

@@ -99,7 +99,7 @@ pub spec fn Hotel.has_sound_service(self) -> Bool {
 pub spec fn Hotel.can_serve(self, from: Int, to: Int, load: Load) -> Bool {
   lobby <= from <= @floors
     and lobby <= to <= @floors
-    and any car in @cars { load.guests + load.bags <= car.spaces }
+    and any car in @cars { load.exact_spaces() <= car.spaces }
 }
 
 pub fn biggest_car(cars: [CarPlan]) -> Size {
@@ -137,9 +137,7 @@ spec fn Arrival.tickets(self, room: Size) -> [Ticket] {
   @loads(room).map(load => Ticket { name: @name, at: @at, from: @from, to: @to, load })
 }
 
-spec fn Arrival.is_too_large(self, room: Size) -> Bool {
-  @is_party and @load.guests + @load.bags > room
-}
+spec fn Arrival.is_too_large(self, room: Size) -> Bool { @is_party and @load.exact_spaces() > room }
 
 spec fn rides_whole(party: Arrival, groups: [Group]) -> Bool {
   any group in groups {
@@ -151,7 +149,7 @@ spec fn rides_whole(party: Arrival, groups: [Group]) -> Bool {
 }
 
 spec fn is_kept_or_reported(party: Arrival, room: Int, list: GuestList) -> Bool {
-  if party.load.guests + party.load.bags <= room {
+  if party.load.exact_spaces() <= room {
     rides_whole(party, list.groups)
   } else {
     any split in list.splits { split.party == party }
@@ -235,7 +233,7 @@ pub fn Hotel.guest_list(self) -> GuestList {
 spec fn is_part_of(group: Group, arrival: Arrival, room: Size) -> Bool {
   group.from == arrival.from
     and group.to == arrival.to
-    and group.load.guests + group.load.bags <= max(room, 1 + arrival.load.first_guest().bags)
+    and group.load.exact_spaces() <= max(room, 1 + arrival.load.first_guest().bags)
 }
 
 fn GuestList.add(edit self, arrival: Arrival, room: Size) {

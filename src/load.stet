@@ -6,6 +6,10 @@ pub data Load { guests: Int, bags: Int } where guests >= 1, bags >= 0
 // The room that a load takes in a car: one space for each guest, and one for each bag.
 pub fn Load.spaces(self) -> Int { @guests + @bags }
 
+// Claims use this in place of `spaces`, whose sum could overflow. A claim that called that would
+// say nothing of such a load, and the prover couldn't add it up over a list.
+pub spec fn Load.exact_spaces(self) -> Int { @guests + @bags }
+
 // The guest who carries the most, with their bags.
 pub fn Load.first_guest(self) -> Load { Load { guests: 1, bags: @bags.ceil_div(@guests) } }
 
@@ -46,11 +50,11 @@ pub fn Load.carloads(self, room: Size) -> List<Load> {
   require @first_guest().spaces() <= room
 
   // A party that fits stays together.
-  claim if @guests + @bags <= room { result == [self] }
+  claim if @exact_spaces() <= room { result == [self] }
 
   // No guest or bag is lost or made up, and nobody is left in a load that no car could take.
   claim result.sum(load => load.guests) == @guests and result.sum(load => load.bags) == @bags
-  claim every load in result { load.guests + load.bags <= room }
+  claim every load in result { load.exact_spaces() <= room }
 
   // Nobody has more or fewer bags than a guest of this party does.
   claim every load in result { load.is_some_of(self) }
@@ -61,8 +65,8 @@ pub fn Load.carloads(self, room: Size) -> List<Load> {
     invariant loads.sum(load => load.guests) + rest.guests == @guests
     invariant loads.sum(load => load.bags) + rest.bags == @bags
     invariant rest.is_some_of(self)
-    invariant every load in loads { load.is_some_of(self) and load.guests + load.bags <= room }
-    invariant if @guests + @bags <= room { loads.is_empty() and rest == self }
+    invariant every load in loads { load.is_some_of(self) and load.exact_spaces() <= room }
+    invariant if @exact_spaces() <= room { loads.is_empty() and rest == self }
     decreases rest.guests
 
     first = rest.fullest_carload(room, cars_after: cars - loads.size - 1)
@@ -104,7 +108,7 @@ fn Load.most_bags(self, guests: Int, room: Size) -> Int {
 // Fills a car as far as it can, so that those who are left still fit in `cars_after` more. The
 // fewest guests win a tie.
 fn Load.fullest_carload(self, room: Size, cars_after: Int) -> Load {
-  claim result.guests < @guests and result.bags <= @bags and result.guests + result.bags <= room
+  claim result.guests < @guests and result.bags <= @bags and result.exact_spaces() <= room
   claim result.is_some_of(self) and @without(result).is_some_of(self)
 
   var choices = List<Load>()

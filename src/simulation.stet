@@ -4,7 +4,7 @@ import ./car { Car }
 import ./controller { Controller }
 import ./crew { Crew, has_ride, have_delivered }
 import ./dispatch { Dispatcher, Rule }
-import ./group { Group, lobby }
+import ./group { Group, lobby, spaces_taken }
 import ./hotel { Hotel, Times, is_in_order }
 import ./history {
   Cab, Event, Happening, alightings, boardings, cab_after, is_complete, is_lawful, may_follow,
@@ -370,7 +370,7 @@ fn Simulation.event_for(self, car: Size, action: Action) -> Event {
 
   event = Event { car, start: @now, end: @now + time_taken(what, @hotel.times), what, passed }
   spec cab = as_cab(@building.cars[car], @controllers[car])
-  spec room = @hotel.cars[car].spaces - cab.riders.sum(rider => rider.load.guests + rider.load.bags)
+  spec room = @hotel.cars[car].spaces - spaces_taken(cab.riders)
   spec landing = @building.waiting.filter(group => group.from == cab.floor)
 
   // These are the parts of `may_follow`, one by one.

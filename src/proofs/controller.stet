@@ -82,9 +82,8 @@ pub spec fn Controller.may_take(
   dispatcher: Dispatcher,
 ) -> Bool {
   car = building.cars.get(@car) else return false
-  taken = car.riders.sum(rider => rider.load.guests + rider.load.bags)
   group.from == car.floor
     and (@heading is none or @heading == group.direction())
-    and taken + group.load.guests + group.load.bags <= car.capacity
+    and spaces_taken(car.riders) + group.load.exact_spaces() <= car.capacity
     and dispatcher.lets_in(@car, group)
 }

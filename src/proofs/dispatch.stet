@@ -30,7 +30,7 @@ pub proof fn bookings_stay_sound(
   claim now.is_sound(after.waiting, after.cars)
 }
 
-spec fn fits(group: Group, spaces: Int) -> Bool { group.load.guests + group.load.bags <= spaces }
+spec fn fits(group: Group, spaces: Int) -> Bool { group.load.exact_spaces() <= spaces }
 
 // The rule has no errand for this car.
 pub spec fn Dispatcher.leaves_idle(self, building: Building, car: Size) -> Bool {

@@ -43,7 +43,7 @@ proof fn nobody_is_stranded(simulation: Simulation) {
   claim building.waiting.is_empty()
 
   if building.waiting.first() is some(group) {
-    if simulation.hotel.cars.find_where(plan => group.load.guests + group.load.bags <= plan.spaces)
+    if simulation.hotel.cars.find_where(plan => group.load.exact_spaces() <= plan.spaces)
         is some(car) {
       dispatch.rests_only_when_done(simulation.dispatcher, building, group, car)
     }
