@@ -20,11 +20,6 @@ pub spec fn is_lawful(hotel: Hotel, groups: [Group], events: [Event]) -> Bool {
   every at, event in events { may_follow(hotel, groups, events[..at], event) }
 }
 
-// Each group steps into a car once, and out of one once.
-pub spec fn is_complete(groups: [Group], events: [Event]) -> Bool {
-  every id in 0..groups.size { boardings(events, id) == 1 and alightings(events, id) == 1 }
-}
-
 pub spec fn boardings(events: [Event], id: Int) -> Int {
   events.count(event => event.what is :boarded(group) and group.id == id)
 }

@@ -2,6 +2,8 @@
 import ./group { Group, lobby }
 import ./load { Load }
 
+part proofs/hotel
+
 pub data Times {
   travel: Duration = 2s,  // to move by one floor
   open: Duration = 2s,
@@ -139,23 +141,6 @@ spec fn Arrival.tickets(self, room: Size) -> [Ticket] {
 
 spec fn Arrival.is_too_large(self, room: Size) -> Bool { @is_party and @load.exact_spaces() > room }
 
-spec fn rides_whole(party: Arrival, groups: [Group]) -> Bool {
-  any group in groups {
-    group.load == party.load
-      and group.arrives == party.at
-      and group.from == party.from
-      and group.to == party.to
-  }
-}
-
-spec fn is_kept_or_reported(party: Arrival, room: Int, list: GuestList) -> Bool {
-  if party.load.exact_spaces() <= room {
-    rides_whole(party, list.groups)
-  } else {
-    any split in list.splits { split.party == party }
-  }
-}
-
 fn in_order_of_time(arrivals: [Arrival]) -> List<Arrival> {
   claim is_permutation(result, arrivals)
   claim every late in 0..result.size {
@@ -192,12 +177,12 @@ pub fn Hotel.guest_list(self) -> GuestList {
     == by_time.filter(arrival => arrival.is_too_large(biggest))
   claim every split in result.splits { split.loads == split.party.loads(biggest) }
 
-  // A party is one group if any car can hold it. If none can, it's reported.
+  // It follows that a party is one group if any car can hold it, and is reported if none can.
   claim every party in @arrivals {
     if party.is_party { is_kept_or_reported(party, biggest_car(@cars), result) }
   }
 
-  // The list has as many guests and bags as the description.
+  // It also follows that the list has as many guests and bags as the description.
   claim result.groups.sum(group => group.load.guests) == @arrivals.sum(each => each.load.guests)
   claim result.groups.sum(group => group.load.bags) == @arrivals.sum(each => each.load.bags)
 
@@ -215,18 +200,13 @@ pub fn Hotel.guest_list(self) -> GuestList {
     invariant list.splits.map(split => split.party)
       == in_order[..done].filter(each => each.is_too_large(room))
     invariant every split in list.splits { split.loads == split.party.loads(room) }
-    invariant every party in in_order[..done] {
-      if party.is_party { is_kept_or_reported(party, room, list) }
-    }
-
-    invariant list.groups.sum(group => group.load.guests)
-      == in_order[..done].sum(each => each.load.guests)
-    invariant list.groups.sum(group => group.load.bags)
-      == in_order[..done].sum(each => each.load.bags)
+    invariant every each in in_order[..done] { each.is_divided(room) }
 
     list.add(arrival, room)
   }
 
+  proof keeps_parties_whole(list, in_order, room)
+  proof loses_nobody(list, in_order, room)
   list
 }
 
@@ -242,6 +222,7 @@ fn GuestList.add(edit self, arrival: Arrival, room: Size) {
   claim @names.size == @groups.size and is_in_order(@groups)
   claim every group in @groups { group.arrives <= arrival.at }
   claim every group in @groups { (old @groups).has(group) or is_part_of(group, arrival, room) }
+  claim arrival.is_divided(room)
   claim @tickets() == (old self).tickets() + arrival.tickets(room)
   claim if arrival.is_too_large(room) {
     @splits.size == old @splits.size + 1
@@ -253,24 +234,11 @@ fn GuestList.add(edit self, arrival: Arrival, room: Size) {
     @splits == old @splits
   }
 
-  claim if arrival.is_party { is_kept_or_reported(arrival, room, self) }
-  claim every group in old @groups { @groups.has(group) }
-  claim every split in old @splits { @splits.has(split) }
-  claim @groups.sum(group => group.load.guests)
-    == (old @groups).sum(group => group.load.guests) + arrival.load.guests
-  claim @groups.sum(group => group.load.bags)
-    == (old @groups).sum(group => group.load.bags) + arrival.load.bags
-
   Arrival { name, at, from, to, load, is_party } = arrival
   loads = if is_party { load.carloads(room) } else { load.one_by_one() }
   if is_party and load.spaces() > room { @splits.push(Split { party: arrival, loads }) }
   for done, part in loads {
     invariant @tickets() == (old self).tickets() + arrival.tickets(room)[..done]
-    invariant @groups.sum(group => group.load.guests)
-      == (old @groups).sum(group => group.load.guests) + loads[..done].sum(each => each.guests)
-    invariant @groups.sum(group => group.load.bags)
-      == (old @groups).sum(group => group.load.bags) + loads[..done].sum(each => each.bags)
-    invariant if done > 0 and loads == [load] { rides_whole(arrival, @groups) }
 
     @groups.push(Group { id: @groups.size, arrives: at, from, to, load: part })
     @names.push(name)

@@ -7,8 +7,8 @@ import ./dispatch { Dispatcher, Rule }
 import ./group { Group, lobby, spaces_taken }
 import ./hotel { Hotel, Times, is_in_order }
 import ./history {
-  Cab, Event, Happening, alightings, boardings, cab_after, is_complete, is_lawful, may_follow,
-  waiting_at, yet_to_board,
+  Cab, Event, Happening, alightings, boardings, cab_after, is_lawful, may_follow, waiting_at,
+  yet_to_board,
 }
 import ./porter { Porter }
 import ./progress { State }
@@ -25,7 +25,6 @@ pub data Run {
 
 pub spec fn Run.is_run_of(self, hotel: Hotel, groups: [Group]) -> Bool {
   is_lawful(hotel, @callers, @events)
-    and is_complete(groups, @events)
     and are_callers(@callers, groups, @porters, first_ride: groups.size)
     and is_by_time(@callers)
     and ride_once(@callers, @events)

@@ -143,8 +143,7 @@ proof fn awaits_nobody(simulation: Simulation, groups: [Group], guests_in: Int, 
 proof fn has_whole_rides(simulation: Simulation, groups: [Group], crew: Crew) {
   require simulation.is_finished(), simulation.is_in_step(groups, groups.size, crew)
 
-  spec callers = simulation.building.arrived
-  claim is_complete(groups, simulation.events) and ride_once(callers, simulation.events)
+  claim ride_once(simulation.building.arrived, simulation.events)
 
   all_have_ridden(simulation)
 }
