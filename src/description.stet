@@ -1,8 +1,8 @@
 // Reads the manager's description of a hotel. README.md gives the format.
 import ./bus { Block, Bus }
 import ./group { lobby }
-import ./hotel { Arrival, Bag, CarPlan, Hotel, Porters, ServiceCar, Times }
-import ./line { Line, Mistake }
+import ./hotel { Arrival, Bag, CarPlan, Hotel, Porters, ServiceCar, Times, biggest_car }
+import ./line { Line, Mistake, Setting }
 import ./load { Load }
 
 // These are far beyond any hotel, and only keep the simulation's sums from overflowing.
@@ -82,65 +82,66 @@ fn read_into(edit hotel: Hotel, keyword: Keyword, edit line: Line) {
   }
 
   match keyword {
-    :hotel => hotel.name = line.text("hotel") else fail line.missing("hotel")
-    :floors => hotel.floors = own_count(edit line, 2)
+    :hotel => {
+      title = line.setting("hotel")
+      hotel.name = title.text else fail title.missing()
+    }
+    :floors => hotel.floors = needed_count(line.setting("floors"), 2)
     :times => hotel.times = read_times(edit line)
     :porters => hotel.porters = read_porters(edit line)
     :car => hotel.cars.push(read_car(edit line, hotel.floors))
     :service => hotel.service_cars.push(read_service_car(edit line, hotel))
     :guests | :party => {
-      arrival = read_arrival(edit line, hotel, is_party: keyword is :party)
-      checked = read_checked(edit line, hotel, arrival.from)
+      (arrival, checked) = read_arrival(edit line, hotel, is_party: keyword is :party)
       hotel.checked.grow_by(checked, Bag { at: arrival.at, to: arrival.to })
       hotel.arrivals.push(arrival)
     }
     :bus => {
-      coach = read_bus(edit line, hotel)
-      parties = coach.unload(hotel.floors, read_block(edit line, hotel.floors))
+      (coach, rooms) = read_bus(edit line, hotel)
+      parties = coach.unload(hotel.floors, rooms)
       hotel.checked.append(coach.checked_bags(parties))
       hotel.arrivals.append(parties)
     }
   }
 }
 
-// Reads the number that follows the line's keyword.
-fn own_count(edit line: Line, low: Int) -> Int {
-  line.count(line.keyword, low, max_count) else fail line.missing(line.keyword)
+fn needed_count(setting: Setting, low: Int) -> Int {
+  setting.count(low, max_count) else fail setting.missing()
 }
 
 fn read_times(edit line: Line) -> Times {
   usual = Times {}
   Times {
-    travel: time_above_zero(edit line, "travel") else usual.travel,
-    open: line.time("open", max_step_time) else usual.open,
-    hold: line.time("hold", max_step_time) else usual.hold,
-    close: line.time("close", max_step_time) else usual.close,
-    guest: line.time("guest", max_step_time) else usual.guest,
-    bag: line.time("bag", max_step_time) else usual.bag,
+    travel: time_above_zero(line.setting("travel")) else usual.travel,
+    open: line.setting("open").time(max_step_time) else usual.open,
+    hold: line.setting("hold").time(max_step_time) else usual.hold,
+    close: line.setting("close").time(max_step_time) else usual.close,
+    guest: line.setting("guest").time(max_step_time) else usual.guest,
+    bag: line.setting("bag").time(max_step_time) else usual.bag,
   }
 }
 
-fn time_above_zero(edit line: Line, name: Str) -> Duration? {
-  time = try line.time(name, max_step_time)
-  if time <= 0s { fail line.mistake("`{name}` has to be more than 0") }
+fn time_above_zero(setting: Setting) -> Duration? {
+  time = try setting.time(max_step_time)
+  if time <= 0s { fail setting.mistake("has to be more than 0") }
   time
 }
 
 fn read_porters(edit line: Line) -> Porters {
   usual = Porters {}
   Porters {
-    count: own_count(edit line, 1),
-    trolley: line.count("trolley", 1, max_count) else usual.trolley,
-    load: time_above_zero(edit line, "load") else usual.load,
-    drop: time_above_zero(edit line, "drop") else usual.drop,
+    count: needed_count(line.setting("porters"), 1),
+    trolley: line.setting("trolley").count(1, max_count) else usual.trolley,
+    load: time_above_zero(line.setting("load")) else usual.load,
+    drop: time_above_zero(line.setting("drop")) else usual.drop,
   }
 }
 
-fn expect_trolley_fits(building: Hotel, line: Line) {
-  needed = 1 + building.porters.trolley
-  room = hotel.biggest_car(building.cars_for_porters())
+fn expect_trolley_fits(hotel: Hotel, line: Line) {
+  needed = 1 + hotel.porters.trolley
+  room = biggest_car(hotel.cars_for_porters())
   if needed > room {
-    kind = if building.service_cars.is_empty() { "car" } else { "service car" }
+    kind = if hotel.service_cars.is_empty() { "car" } else { "service car" }
     fail line.mistake(
       "a porter needs {needed} spaces with a full trolley, but the biggest {kind} has {room}"
     )
@@ -148,53 +149,76 @@ fn expect_trolley_fits(building: Hotel, line: Line) {
 }
 
 fn read_car(edit line: Line, floors: Int) -> CarPlan {
-  CarPlan { spaces: own_count(edit line, 1), floor: line.count("floor", lobby, floors) else lobby }
+  CarPlan {
+    spaces: needed_count(line.setting(line.keyword), 1),
+    floor: line.setting("floor").count(lobby, floors) else lobby,
+  }
 }
 
-fn read_service_car(edit line: Line, building: Hotel) -> ServiceCar {
-  if building.porters.count == 0 { fail line.mistake("a service car needs a `porters` line") }
+fn read_service_car(edit line: Line, hotel: Hotel) -> ServiceCar {
+  if hotel.porters.count == 0 { fail line.mistake("a service car needs a `porters` line") }
   ServiceCar {
-    plan: read_car(edit line, building.floors),
-    shaft: building.cars.size + building.service_cars.size,
+    plan: read_car(edit line, hotel.floors),
+    shaft: hotel.cars.size + hotel.service_cars.size,
   }
 }
 
-fn read_arrival(edit line: Line, building: Hotel, is_party: Bool) -> Arrival {
-  line.expect_name_last(["at", "from", "to", "bags", "checked"])
-  load = read_load(edit line, building)
-  at = line.time("at", max_clock_time) else fail line.missing("at")
-  from = line.count("from", lobby, building.floors) else lobby
-  to = line.count("to", lobby, building.floors) else fail line.missing("to")
-  if from == to { fail line.mistake("these guests are already on floor {to}") }
+// Returns the guests, and how many bags they check. A setting that's lost in their name is reported
+// before any other mistake, so all the settings are taken before any is read.
+fn read_arrival(edit line: Line, hotel: Hotel, is_party: Bool) -> (Arrival, Int) {
+  guests = line.setting(line.keyword)
+  bags = line.setting("bags")
+  at = line.setting("at")
+  from = line.setting("from")
+  to = line.setting("to")
+  named = line.setting("named")
+  checked = line.setting("checked")
+  line.expect_name_last(named)
 
-  name =
-    line.text("named") else "{if is_party { "the party" } else { "a guest" }} on line {line.number}"
-  Arrival { name, at, from, to, load, is_party }
-}
-
-fn read_bus(edit line: Line, building: Hotel) -> Bus {
-  line.expect_name_last(["at", "over", "to", "bags", "checked", "parties", "seed"], ranges: ["to"])
-  Bus {
-    load: read_load(edit line, building),
-    at: line.time("at", max_clock_time) else fail line.missing("at"),
-    over: line.time("over", max_clock_time) else 30s,
-    largest_party: line.count("parties", 1, max_count) else 4,
-    seed: line.count("seed", 0, max_count) else 1,
-    checked: read_checked(edit line, building, lobby),
-    name: line.text("named") else "the bus on line {line.number}",
+  load = read_load(line, hotel, guests, bags)
+  time = at.time(max_clock_time) else fail at.missing()
+  start = from.count(lobby, hotel.floors) else lobby
+  goal = to.count(lobby, hotel.floors) else fail to.missing()
+  if start == goal {
+    fail line.mistake("these guests are already on floor {goal}")
   }
+
+  name = named.text else "{if is_party { "the party" } else { "a guest" }} on line {line.number}"
+  arrival = Arrival { name, at: time, from: start, to: goal, load, is_party }
+  (arrival, read_checked(line, hotel, checked, from: start))
 }
 
-fn read_block(edit line: Line, floors: Int) -> Block? {
-  (lowest, highest) = try line.range("to", lobby + 1, floors)
-  Block { lowest, highest }
+// Returns the bus, and the block that its rooms are in, if it has one.
+fn read_bus(edit line: Line, hotel: Hotel) -> (Bus, Block?) {
+  guests = line.setting("bus")
+  bags = line.setting("bags")
+  at = line.setting("at")
+  over = line.setting("over")
+  parties = line.setting("parties")
+  seed = line.setting("seed")
+  checked = line.setting("checked")
+  named = line.setting("named")
+  to = line.setting("to", takes_range: true)
+  line.expect_name_last(named)
+
+  coach = Bus {
+    load: read_load(line, hotel, guests, bags),
+    at: at.time(max_clock_time) else fail at.missing(),
+    over: over.time(max_clock_time) else 30s,
+    largest_party: parties.count(1, max_count) else 4,
+    seed: seed.count(0, max_count) else 1,
+    checked: read_checked(line, hotel, checked, from: lobby),
+    name: named.text else "the bus on line {line.number}",
+  }
+
+  (coach, to.range(lobby + 1, hotel.floors).map(((lowest, highest)) => Block { lowest, highest }))
 }
 
 // `from` is the floor that the line's guests are on.
-fn read_checked(edit line: Line, building: Hotel, from: Int) -> Int {
-  bags = line.count("checked", 0, max_count) else 0
+fn read_checked(line: Line, hotel: Hotel, checked: Setting, from: Int) -> Int {
+  bags = checked.count(0, max_count) else 0
   if bags == 0 { return 0 }
-  if building.porters.count == 0 { fail line.mistake("checked bags need a `porters` line") }
+  if hotel.porters.count == 0 { fail line.mistake("checked bags need a `porters` line") }
   if from != lobby {
     fail line.mistake("bags can only be checked in the lobby, not on floor {from}")
   }
@@ -202,10 +226,10 @@ fn read_checked(edit line: Line, building: Hotel, from: Int) -> Int {
   bags
 }
 
-fn read_load(edit line: Line, building: Hotel) -> Load {
-  load = Load { guests: own_count(edit line, 1), bags: line.count("bags", 0, max_count) else 0 }
+fn read_load(line: Line, hotel: Hotel, guests: Setting, bags: Setting) -> Load {
+  load = Load { guests: needed_count(guests, 1), bags: bags.count(0, max_count) else 0 }
   needed = load.first_guest().spaces()
-  room = hotel.biggest_car(building.cars)
+  room = biggest_car(hotel.cars)
   if needed > room {
     fail line.mistake(
       "one guest needs {needed} spaces with their bags, but the biggest car has {room}"

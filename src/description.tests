@@ -121,6 +121,12 @@ test "a mistake is refused, with its line" {
   expect mistake_in("party 2 at 0 to 3 bgs 1") == "a `party` line has no `bgs`"
 }
 
+test "of several mistakes on a line, a setting in the name is reported first" {
+  keyword = each("guests", "party", "bus")
+  expect mistake_in("{keyword} 0 at soon foo 1 named Ann checked 1 bags 2") == misplaced("checked")
+  expect mistake_in("{keyword} 2 foo 1 to 9 at soon").starts_with("`at` has to be a time")
+}
+
 test "a block has to be above the lobby, in the hotel and in order" {
   (first, last) = (each(0..=6), each(0..=6))
   expect (mistake_in("bus 2 at 0 to {first}-{last}") == "nothing") == (2 <= first <= last <= 5)

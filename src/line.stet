@@ -6,7 +6,16 @@ pub data Mistake { line: Int?, message: Text }
 
 // After its keyword, a line has pairs of a name and a value. Each is removed as it's read, so
 // whatever is left at the end is a word that the line shouldn't have.
-pub type Line { pub readonly number: Int, pub readonly keyword: Text, unread: Map<Text, Text> }
+pub type Line {
+  pub readonly number: Int,
+  pub readonly keyword: Text,
+  unread: Map<Text, Text>,
+  left_out: List<Setting> = [],  // those that were asked for, and weren't there
+  is_name_checked: Bool = false,
+}
+
+// One of those pairs. `text` is none if the line doesn't give it.
+pub type Setting { line: Int, name: Text, pub readonly text: Text?, takes_range: Bool }
 
 // Returns none for a blank line or a comment.
 pub fn parse(number: Int, text: Str) -> Line? {
@@ -31,61 +40,76 @@ pub fn parse(number: Int, text: Str) -> Line? {
 
 pub fn Line.mistake(self, message: Str) -> Mistake { Mistake { line: @number, message } }
 
-pub fn Line.missing(self, name: Str) -> Mistake { @mistake("`{name}` is missing") }
+pub fn Line.setting(edit self, name: Str, takes_range: Bool = false) -> Setting {
+  require not @is_name_checked
 
-pub fn Line.text(edit self, name: Str) -> Text? { @unread.swap_remove(name) }
-
-pub fn Line.count(edit self, name: Str, low: Int, high: Int) -> Int? {
-  text = try @text(name)
-  if text.to_int() is some(number) and low <= number <= high { return number }
-  fail @mistake("`{name}` has to be a whole number from {low} to {high}, not `{text}`")
+  result = Setting { line: @number, name, text: @unread.swap_remove(name), takes_range }
+  if result.text is none { @left_out.push(result) }
+  result
 }
 
-// Returns the two ends of a range such as 5-7. A single number is both.
-pub fn Line.range(edit self, name: Str, low: Int, high: Int) -> (Int, Int)? {
-  text = try @text(name)
-  (before, after) = text.cut('-')
-  if before.to_int() is some(first)
-      and (after else before).to_int() is some(last)
-      and low <= first <= last <= high {
-    return (first, last)
-  }
-
-  fail @mistake(
-    "`{name}` has to be a whole number from {low} to {high}, or two with a hyphen and the lower first, not `{text}`"
-  )
-}
-
-pub fn Line.time(edit self, name: Str, longest: Duration) -> Duration? {
-  text = try @text(name)
-  if clock.parse(text) is some(time) and time <= longest { return time }
-  fail @mistake(
-    "`{name}` has to be a time such as 2.5 or 1:30, up to {clock.show(longest)}, not `{text}`"
-  )
-}
-
-// A name takes the rest of its line, so it would swallow any of these settings that came after it.
-// Call this before they're read, while the line still knows which ones it gave. `ranges` are
-// those of them that also take a range.
-pub fn Line.expect_name_last(self, settings: [Text], ranges: [Text] = []) {
-  name = @unread.get("named") else return
+// A name takes the rest of its line, so it would swallow any setting that came after it. This looks
+// for those that were asked for and left out, so no more can be asked for afterward.
+pub fn Line.expect_name_last(edit self, named: Setting) {
+  @is_name_checked = true
+  name = named.text else return
   words = name.words().list()
   for at in 1..words.size {
     word = words[at - 1]
-    if not settings.has(word) or @unread.has(word) { continue }
-    if is_value(words[at]) or (ranges.has(word) and is_range(words[at])) {
+    if @left_out.any(setting => setting.name == word and setting.could_be(words[at])) {
       fail @mistake("`named` has to come last, but `{word}` follows it")
     }
   }
 }
 
-// Whether the word is written as a whole number or a time, in range or not.
-fn is_value(word: Str) -> Bool { is_whole_number(word) or clock.is_time(word) }
+pub fn Line.expect_end(self) {
+  if @unread.keys().first() is some(name) { fail @mistake("a `{@keyword}` line has no `{name}`") }
+}
 
-// Whether the word is two whole numbers with a hyphen between them, of any size and in any order.
-fn is_range(word: Str) -> Bool {
-  hyphen = 1 + (word.bytes[1..].find('-') else return false)  // One at the start is a sign.
-  is_whole_number(word[..hyphen]) and is_whole_number(word[hyphen + 1..])
+// `fault` follows the setting's name, as in "is missing".
+pub fn Setting.mistake(self, fault: Str) -> Mistake {
+  Mistake { line: @line, message: "`{@name}` {fault}" }
+}
+
+pub fn Setting.missing(self) -> Mistake { @mistake("is missing") }
+
+pub fn Setting.count(self, low: Int, high: Int) -> Int? {
+  text = try @text
+  if text.to_int() is some(number) and low <= number <= high { return number }
+  fail @mistake("has to be a whole number from {low} to {high}, not `{text}`")
+}
+
+pub fn Setting.range(self, low: Int, high: Int) -> (Int, Int)? {
+  require @takes_range
+
+  text = try @text
+  (start, end) = ends_of(text)
+  if start.to_int() is some(first) and end.to_int() is some(last) and low <= first <= last <= high {
+    return (first, last)
+  }
+
+  fail @mistake(
+    "has to be a whole number from {low} to {high}, or two with a hyphen and the lower first, not `{text}`"
+  )
+}
+
+pub fn Setting.time(self, longest: Duration) -> Duration? {
+  text = try @text
+  if clock.parse(text) is some(time) and time <= longest { return time }
+  fail @mistake("has to be a time such as 2.5 or 1:30, up to {clock.show(longest)}, not `{text}`")
+}
+
+// Whether the word is written as a value, even one that's too large or in the wrong order.
+fn Setting.could_be(self, word: Str) -> Bool {
+  if is_whole_number(word) or clock.is_time(word) { return true }
+  (start, end) = ends_of(word)
+  @takes_range and is_whole_number(start) and is_whole_number(end)
+}
+
+// Returns the two ends of a range such as 5-7. A single number is both.
+fn ends_of(word: Str) -> (Str, Str) {
+  hyphen = 1 + (word.bytes[1..].find('-') else return (word, word))  // One at the start is a sign.
+  (word[..hyphen], word[hyphen + 1..])
 }
 
 fn is_whole_number(word: Str) -> Bool {
@@ -93,16 +117,12 @@ fn is_whole_number(word: Str) -> Bool {
   true
 }
 
-pub fn Line.expect_end(self) {
-  if @unread.keys().first() is some(name) { fail @mistake("a `{@keyword}` line has no `{name}`") }
-}
-
 test "a name runs to the end of its line" {
   var line = parse(1, "  party 4\tto 6 named The  Okafors to 9") else panic("it isn't blank")
-  expect line.count("party", 1, 9) == 4 and line.count("to", 1, 9) == 6
-  expect line.count("bags", 0, 9) is none
+  expect line.setting("party").count(1, 9) == 4 and line.setting("to").count(1, 9) == 6
+  expect line.setting("bags").count(0, 9) is none
   expect line.expect_end() fails Mistake { line: 1, message: "a `party` line has no `named`" }
-  expect line.text("named") == "The Okafors to 9"
+  expect line.setting("named").text == "The Okafors to 9"
   line.expect_end()
 }
 
