@@ -26,7 +26,7 @@ expect compare(description.parse("floors 2\ncar 1")) fails Mistake {
 
 test "with a service car, guests fare exactly as if there were no porters" (seed: u32) {
   staffed = hotels.busy_with_porters(seed)
-  plain = compare(Hotel { ..staffed, porters: hotel.Porters {}, checked: [] }) catch _ { return }
+  plain = compare(Hotel { ..staffed, porters: none, checked: [] }) catch _ { return }
   served = compare(hotels.with_service_cars(staffed, seed))
   expect served.guests == plain.guests
   expect served.outcomes.map(outcome => Outcome { ..outcome, service: none }) == plain.outcomes

@@ -24,13 +24,14 @@ pub type Crew {
   claim every bag in @bags {
     lobby < bag.to <= @hotel.floors and not @hotel.checked.is_empty()
   }
-  claim @porters.size <= @hotel.porters.count
+  claim @porters.size <= @hotel.porter_count()
   claim every porter in @porters { is_within(porter, @hotel) }
 
 spec fn is_within(porter: Porter, hotel: Hotel) -> Bool {
   not hotel.checked.is_empty()
     and lobby <= porter.floor() <= hotel.floors
-    and porter.trolley.size <= hotel.porters.trolley
+    and hotel.porters is some(plan)
+    and porter.trolley.size <= plan.trolley
     and every bag in porter.trolley { lobby < bag.to <= hotel.floors }
 }
 
@@ -65,7 +66,7 @@ pub spec fn Crew.has_no_calls(self, now: Duration) -> Bool {
 // No bag is left at the desk while a porter is free.
 pub spec fn Crew.leaves_no_bags(self, now: Duration) -> Bool {
   not (@bags.get(@taken) is some(bag) and bag.at <= now)
-    or (@porters.size == @hotel.porters.count
+    or (@porters.size == @hotel.porter_count()
       and every porter in @porters { not porter.is_free(now) })
 }
 
@@ -89,7 +90,8 @@ pub fn Crew.take_bags(edit self, now: Duration) {
   claim @has_no_calls(now) and @leaves_no_bags(now) and @has_same_rides(old self)
   claim every id: Int { not @awaits(id) or (old self).awaits(id) }
 
-  for number in 0..@hotel.porters.count {
+  plan = @hotel.porters else return
+  for number in 0..plan.count {
     invariant number <= @porters.size
       and every porter in @porters[..number] { not porter.is_free(now) }
 
@@ -97,9 +99,9 @@ pub fn Crew.take_bags(edit self, now: Duration) {
     if number == @porters.size { @porters.push(Porter()) }
     if not @porters[number].is_free(now) { continue }
 
-    next = @bags[@taken..].first_items(@hotel.porters.trolley)
+    next = @bags[@taken..].first_items(plan.trolley)
     count = next.find_where(bag => bag.at > now) else next.size
-    @porters[number].load(next[..count], now, @hotel.porters.load)
+    @porters[number].load(next[..count], now, plan.load)
     @taken += count
   }
 }
@@ -150,6 +152,7 @@ pub fn Crew.note(edit self, event: Event) {
   }
 
   :alighted(ride) = event.what else return
+  plan = @hotel.porters else return
   for done, edit porter in @porters {
     invariant @porters.size == old @porters.size
     invariant every at, was in old @porters {
@@ -163,7 +166,7 @@ pub fn Crew.note(edit self, event: Event) {
       }
     }
 
-    if porter.is_on(ride) { porter.step_out(event.end, @hotel.porters.drop) }
+    if porter.is_on(ride) { porter.step_out(event.end, plan.drop) }
   }
 }
 

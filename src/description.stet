@@ -35,7 +35,7 @@ pub fn parse(text: Str) -> Hotel {
   for done, edit (keyword, each_line) in lines {
     invariant is_sound_so_far(result) and (result.floors > 0) == seen.has(:floors)
     invariant seen.has(:floors) or any later in lines[done..] { later.0 is :floors }
-    invariant result.porters.count == 0 or any earlier in lines[..done] { earlier.0 is :porters }
+    invariant result.porters is none or any earlier in lines[..done] { earlier.0 is :porters }
 
     if keyword is :hotel | :floors | :times | :porters and seen.has(keyword) {
       fail each_line.mistake("there's already a `{keyword.name}` line")
@@ -128,9 +128,10 @@ fn time_above_zero(setting: Setting) -> Duration? {
 }
 
 fn read_porters(edit line: Line) -> Porters {
-  usual = Porters {}
+  count = needed_count(line.setting("porters"), 1)
+  usual = Porters { count }
   Porters {
-    count: needed_count(line.setting("porters"), 1),
+    count,
     trolley: line.setting("trolley").count(1, max_count) else usual.trolley,
     load: time_above_zero(line.setting("load")) else usual.load,
     drop: time_above_zero(line.setting("drop")) else usual.drop,
@@ -138,7 +139,8 @@ fn read_porters(edit line: Line) -> Porters {
 }
 
 fn expect_trolley_fits(hotel: Hotel, line: Line) {
-  needed = 1 + hotel.porters.trolley
+  plan = hotel.porters else return
+  needed = 1 + plan.trolley
   room = biggest_car(hotel.cars_for_porters())
   if needed > room {
     kind = if hotel.service_cars.is_empty() { "car" } else { "service car" }
@@ -156,7 +158,7 @@ fn read_car(edit line: Line, floors: Int) -> CarPlan {
 }
 
 fn read_service_car(edit line: Line, hotel: Hotel) -> ServiceCar {
-  if hotel.porters.count == 0 { fail line.mistake("a service car needs a `porters` line") }
+  if hotel.porters is none { fail line.mistake("a service car needs a `porters` line") }
   ServiceCar {
     plan: read_car(edit line, hotel.floors),
     shaft: hotel.cars.size + hotel.service_cars.size,
@@ -218,7 +220,7 @@ fn read_bus(edit line: Line, hotel: Hotel) -> (Bus, Block?) {
 fn read_checked(line: Line, hotel: Hotel, checked: Setting, from: Int) -> Int {
   bags = checked.count(0, max_count) else 0
   if bags == 0 { return 0 }
-  if hotel.porters.count == 0 { fail line.mistake("checked bags need a `porters` line") }
+  if hotel.porters is none { fail line.mistake("checked bags need a `porters` line") }
   if from != lobby {
     fail line.mistake("bags can only be checked in the lobby, not on floor {from}")
   }

@@ -32,8 +32,7 @@ fn piles(checked: [Bag], porters: [Porter]) -> List<Pile> {
 // The desk is in the back row of the lobby's corridor. A hotel with no porters has none.
 pub fn draw(stage: Stage) -> Html {
   Stage { hotel, layout, film, porters, .. } = stage
-  if hotel.porters.count == 0 { return "" }
-
+  plan = hotel.porters else return ""
   place = layout.floor(lobby)
   counts = piles(hotel.checked, porters)
   var at_first = Track(film.start, present)
@@ -44,7 +43,7 @@ pub fn draw(stage: Stage) -> Html {
     shown.push(film.during(count.at, counts.get(number + 1)?.at else film.end, pile(count.bags)))
   }
 
-  unseen = hotel.porters.count - porters.size
+  unseen = plan.count - porters.size
   others: Html = if unseen == 0 {
     ""
   } else {

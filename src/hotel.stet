@@ -23,11 +23,11 @@ pub data CarPlan { spaces: Size, floor: Int }
 pub data ServiceCar { plan: CarPlan, shaft: Size }
 
 pub data Porters {
-  count: Size = 0,
+  count: Size,
   trolley: Size = 6,    // the most bags that each takes
   load: Duration = 3s,  // for one bag
   drop: Duration = 20s,
-} where trolley >= 1, load > 0s, drop > 0s
+} where count >= 1, trolley >= 1, load > 0s, drop > 0s
 
 // A checked bag: when it reaches the lobby desk, and its owner's floor.
 pub data Bag { at: Duration, to: Int }
@@ -49,12 +49,14 @@ pub data Hotel {
   times: Times,
   arrivals: List<Arrival>,
   service_cars: List<ServiceCar> = [],
-  porters: Porters = Porters {},
+  porters: Porters? = none,
   checked: List<Bag> = [],
 }
 
+pub fn Hotel.porter_count(self) -> Size { @porters?.count else 0 }
+
 pub fn Hotel.without_porters(self) -> Hotel {
-  claim result == Hotel { ..self, service_cars: [], porters: Porters {}, checked: [] }
+  claim result == Hotel { ..self, service_cars: [], porters: none, checked: [] }
 
   Hotel { name: @name, floors: @floors, cars: @cars, times: @times, arrivals: @arrivals }
 }
@@ -80,22 +82,23 @@ pub spec fn Hotel.is_sound(self) -> Bool {
   }
 }
 
-// Its service cars and checked bags are for its own floors. If a bag is checked, there's a porter,
-// and a car that they may use holds them with a full trolley.
+// Its service cars and checked bags are for its own floors, and it has porters if a bag is checked.
+pub spec fn Hotel.has_sound_service(self) -> Bool {
+  every car in @service_cars { lobby <= car.plan.floor <= @floors }
+    and every bag in @checked { lobby < bag.to <= @floors and @porters is not none }
+}
+
+// Its service is sound, and if a bag is checked, a car that porters may use holds one of them with
+// a full trolley.
 pub spec fn Hotel.is_staffed(self) -> Bool {
   @has_sound_service()
     and (@checked.is_empty()
-      or if @service_cars.is_empty() {
-        any car in @cars { @porters.trolley < car.spaces }
-      } else {
-        any car in @service_cars { @porters.trolley < car.plan.spaces }
-      })
-}
-
-// This is all of that but the trolley's fit.
-pub spec fn Hotel.has_sound_service(self) -> Bool {
-  every car in @service_cars { lobby <= car.plan.floor <= @floors }
-    and every bag in @checked { lobby < bag.to <= @floors and @porters.count >= 1 }
+      or (@porters is some(plan)
+        and if @service_cars.is_empty() {
+          any car in @cars { plan.trolley < car.spaces }
+        } else {
+          any car in @service_cars { plan.trolley < car.plan.spaces }
+        }))
 }
 
 pub spec fn Hotel.can_serve(self, from: Int, to: Int, load: Load) -> Bool {

@@ -1,6 +1,6 @@
 // Small, crowded hotels for tests with generated inputs.
 import random
-import ./hotel { Arrival, Bag, CarPlan, Hotel, Porters, ServiceCar, Times }
+import ./hotel { Arrival, Bag, CarPlan, Hotel, Porters, ServiceCar, Times, biggest_car }
 import ./load { Load }
 
 type Floors = Int where 2 <= it <= 12
@@ -34,7 +34,7 @@ pub fn Sample.hotel(self) -> Hotel {
     floor: car.floor % @floors + 1,
   })
 
-  room = hotel.biggest_car(cars)
+  room = biggest_car(cars)
   arrivals = @arrivals.map(sample => {
     // A description is refused if one guest's bags fit no car.
     bags = sample.bags % (sample.guests * (room - 1) + 1)
@@ -87,35 +87,36 @@ pub fn busy_with_service_cars(seed: Int) -> Hotel {
 
 // Gives a hotel some porters, and has its guests in the lobby check some bags. All the times are
 // in half seconds, so that many things happen at the same moment.
-pub fn with_porters(take building: Hotel, seed: Int) -> Hotel {
+pub fn with_porters(take hotel: Hotel, seed: Int) -> Hotel {
   var rng = random.new(seed)
-  building.cars[0].spaces = max(building.cars[0].spaces, 2)
-  building.porters = Porters {
+  hotel.cars[0].spaces = max(hotel.cars[0].spaces, 2)
+  hotel.porters = Porters {
     count: 1 + rng.below(4),
-    trolley: 1 + rng.below(hotel.biggest_car(building.cars) - 1),
+    trolley: 1 + rng.below(biggest_car(hotel.cars) - 1),
     load: 500ms * (1 + rng.below(3)),
     drop: 500ms * (1 + rng.below(6)),
   }
 
-  for edit arrival in building.arrivals {
+  for edit arrival in hotel.arrivals {
     if arrival.to != 1 and rng.below(2) == 0 { arrival.from = 1 }
     if arrival.from != 1 { continue }
-    building.checked.grow_by(rng.below(6), Bag { at: arrival.at, to: arrival.to })
+    hotel.checked.grow_by(rng.below(6), Bag { at: arrival.at, to: arrival.to })
   }
 
-  building
+  hotel
 }
 
 // Adds a service car that just holds a full trolley, and perhaps others of any size.
-pub fn with_service_cars(take building: Hotel, seed: Int) -> Hotel {
+pub fn with_service_cars(take hotel: Hotel, seed: Int) -> Hotel {
+  porters = hotel.porters else panic("service cars need porters")
   var rng = random.new(seed), shaft = 0
   for car in 0..1 + rng.below(3) {
-    spaces = if car == 0 { 1 + building.porters.trolley } else { 1 + rng.below(12) }
-    plan = CarPlan { spaces, floor: 1 + rng.below(building.floors) }
-    shaft += rng.below(building.cars.size + car - shaft + 1)
-    building.service_cars.push(ServiceCar { plan, shaft })
+    spaces = if car == 0 { 1 + porters.trolley } else { 1 + rng.below(12) }
+    plan = CarPlan { spaces, floor: 1 + rng.below(hotel.floors) }
+    shaft += rng.below(hotel.cars.size + car - shaft + 1)
+    hotel.service_cars.push(ServiceCar { plan, shaft })
     shaft += 1
   }
 
-  building
+  hotel
 }

@@ -68,7 +68,7 @@ pub fn Layout.new(comparison: Comparison) -> Layout {
 
   stays = comparison.outcomes.map(outcome => {
     run = outcome.porters_run()
-    posts.stays(posts.shown(run, comparison.hotel.porters.count), run.events)
+    posts.stays(posts.shown(run, comparison.hotel.porter_count()), run.events)
   })
 
   post_columns = post_columns_for(stays)

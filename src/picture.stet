@@ -128,7 +128,7 @@ fn Page.draw(self) -> Html {
     <rect class="paper" width="{right + margin}" height="{bottom + margin}"/>
     <text class="title" x="{margin}" y="42">{hotel.name}</text>
     <text class="note" x="{margin}" y="{subtitle_level}">{report.overview(@comparison)}. {pace}.</text>{porters_line}
-    <g transform="translate({margin} {legend_level})">{scoreboard.legend(has_porters: hotel.porters.count > 0)}</g>
+    <g transform="translate({margin} {legend_level})">{scoreboard.legend(has_porters: hotel.porters is not none)}</g>
     {parts}</svg>
 
     """

@@ -18,7 +18,7 @@ test "so can any hotel with porters" (sample: Sample, seed: u32, has_service: Bo
   hotel = if has_service { hotels.with_service_cars(staffed, seed) } else { staffed }
   compared = comparison.compare(hotel) catch _ { return }
   picture = svg(compared, Options { speed: 5, still: moment.map(seconds => 1s * seconds) })
-  expect picture.count(`<use href="#porter"/>`) == 3 * hotel.porters.count
+  expect picture.count(`<use href="#porter"/>`) == 3 * hotel.porter_count()
   if moment is none {
     expect picture.count(`<use href="#checked"/>`) == 3 * hotel.checked.size
   }

@@ -41,7 +41,7 @@ pub fn overview(comparison: Comparison) -> Text {
 // Returns none if no bag is checked.
 pub fn porters_overview(hotel: Hotel) -> Text? {
   if hotel.checked.is_empty() { return none }
-  porters = hotel.porters.count.with_noun("porter", "porters")
+  porters = hotel.porter_count().with_noun("porter", "porters")
   bags = hotel.checked.size.with_noun("checked bag", "checked bags")
   "{porters}, {bags}, {hotel.service_cars.size.with_noun("service car", "service cars")}"
 }

@@ -2,7 +2,7 @@
 // second. All that it takes from the run is when each ride ended.
 import ./comparison
 import ./dispatch { Rule }
-import ./hotel { Bag, Hotel }
+import ./hotel { Bag, Hotel, Porters }
 import ./hotels { Sample }
 import ./simulation { Run }
 
@@ -22,6 +22,8 @@ fn out_at(run: Run, porter: Size, ride: Size) -> Duration {
   event.end
 }
 
+fn plan_of(hotel: Hotel) -> Porters { hotel.porters else panic("it has porters") }
+
 fn Worker.do_round(
   edit self,
   number: Size,
@@ -30,15 +32,16 @@ fn Worker.do_round(
   hotel: Hotel,
   run: Run,
 ) {
+  plan = plan_of(hotel)
   @takes.push(now)
-  var time = now + hotel.porters.load * bags.size, here = 1
+  var time = now + plan.load * bags.size, here = 1
   for floor in List.filled_by(hotel.floors - 1, above => 2 + above) + [1] {
     if floor != 1 and not bags.any(bag => bag.to == floor) { continue }
     @calls.push(Call { at: time, from: here, to: floor, spaces: 1 + bags.size })
     time = out_at(run, number, @calls.size - 1)
     here = floor
     while bags.find_min_by(bag => (bag.to, bag.at)) is some(place) and bags[place].to == floor {
-      time += hotel.porters.drop
+      time += plan.drop
       @drops.push((bags.remove(place), time))
     }
   }
@@ -47,13 +50,13 @@ fn Worker.do_round(
 }
 
 fn model(hotel: Hotel, run: Run) -> List<Worker> {
-  var workers = List.filled(hotel.porters.count, Worker {}), desk = List<Bag>(), now = 0s
+  plan = plan_of(hotel)
+  var workers = List.filled(plan.count, Worker {}), desk = List<Bag>(), now = 0s
   while not desk.is_empty() or hotel.checked.any(bag => bag.at >= now) {
     desk.append(hotel.checked.filter(bag => bag.at == now))
     while not desk.is_empty() and workers.find_where(each => each.free_at <= now) is some(number) {
       var bags = List<Bag>()
-      while bags.size < hotel.porters.trolley
-          and desk.find_min_by(bag => (bag.at, bag.to)) is some(place) {
+      while bags.size < plan.trolley and desk.find_min_by(bag => (bag.at, bag.to)) is some(place) {
         bags.push(desk.remove(place))
       }
 

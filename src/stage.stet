@@ -30,7 +30,7 @@ pub fn Stage.new(comparison: Comparison, rule: Size, layout: Layout, film: Film)
     outcome,
     layout,
     film,
-    porters: posts.shown(outcome.porters_run(), comparison.hotel.porters.count),
+    porters: posts.shown(outcome.porters_run(), comparison.hotel.porter_count()),
     spots: layout.spots[rule],
     routes: route.all_in(outcome.run.events, layout.bank(is_service: false), times),
     service_routes: outcome.service.map(

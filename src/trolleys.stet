@@ -2,6 +2,7 @@
 // joined up from the rides that it takes.
 import markup
 import ./group { lobby }
+import ./hotel { Porters }
 import ./stage { Stage }
 import ./track { Track, faint, visible }
 
@@ -11,10 +12,12 @@ pub const symbols: Html = """
   """
 
 pub fn draw(stage: Stage) -> List<Html> {
+  plan = stage.hotel.porters else return []
   List.filled_by(stage.porters.size, number => {
     rides = List.filled_by(stage.porters[number].rides.size, at => paths_on_ride(stage, number, at))
     porter = draw_porter(stage, number, rides)
-    "<g><title>Porter {number + 1}</title>{porter}{draw_bags(stage, number, rides)}</g>\n"
+    bags = draw_bags(stage, plan, number, rides)
+    "<g><title>Porter {number + 1}</title>{porter}{bags}</g>\n"
   })
 }
 
@@ -43,10 +46,9 @@ fn draw_porter(stage: Stage, number: Size, rides: [List<Track>]) -> Html {
 }
 
 // A bag is faint until it has been loaded, and goes to the room's door as it's dropped.
-fn draw_bags(stage: Stage, number: Size, rides: [List<Track>]) -> List<Html> {
+fn draw_bags(stage: Stage, plan: Porters, number: Size, rides: [List<Track>]) -> List<Html> {
   Stage { layout, film, .. } = stage
   porter = stage.porters[number]
-  plan = stage.hotel.porters
   var shapes = List<Html>(), rides_done = 0
   for loading in porter.loadings {
     for cell in reverse 1..=loading.bags {
