@@ -161,7 +161,7 @@ fn read_service_car(edit line: Line, hotel: Hotel) -> ServiceCar {
   if hotel.porters is none { fail line.mistake("a service car needs a `porters` line") }
   ServiceCar {
     plan: read_car(edit line, hotel.floors),
-    shaft: hotel.cars.size + hotel.service_cars.size,
+    cars_before: hotel.cars.size + hotel.service_cars.size,
   }
 }
 

@@ -78,8 +78,8 @@ test "porters, service cars and checked bags are read" {
   expect hotel.porters == Porters { count: 2, trolley: 11, load: 500ms, drop: 15s }
   expect hotel.cars == [CarPlan { spaces: 4, floor: 1 }]
   expect hotel.service_cars == [
-    ServiceCar { plan: CarPlan { spaces: 12, floor: 3 }, shaft: 0 },
-    ServiceCar { plan: CarPlan { spaces: 2, floor: 1 }, shaft: 2 },
+    ServiceCar { plan: CarPlan { spaces: 12, floor: 3 }, cars_before: 0 },
+    ServiceCar { plan: CarPlan { spaces: 2, floor: 1 }, cars_before: 2 },
   ]
 
   expect hotel.arrivals.map(arrival => arrival.load.bags) == [1, 0, 0]

@@ -19,8 +19,16 @@ pub fn Times.to_step_through(self, load: Load) -> Duration {
 
 pub data CarPlan { spaces: Size, floor: Int }
 
-// `shaft` is its position among the cars of both kinds, which gives it its letter.
-pub data ServiceCar { plan: CarPlan, shaft: Size }
+// Cars of both kinds are lettered together, in the description's order. They're kept in two lists,
+// so a service car remembers how many cars of either kind came before it.
+pub data ServiceCar { plan: CarPlan, cars_before: Size }
+
+// Returns every car, from A on, and whether it's a service car.
+pub fn Hotel.cars_by_letter(self) -> List<(CarPlan, Bool)> {
+  var cars = @cars.map(car => (car, false))
+  for car in @service_cars { cars.insert(car.cars_before, (car.plan, true)) }
+  cars
+}
 
 pub data Porters {
   count: Size,

@@ -109,13 +109,13 @@ pub fn with_porters(take hotel: Hotel, seed: Int) -> Hotel {
 // Adds a service car that just holds a full trolley, and perhaps others of any size.
 pub fn with_service_cars(take hotel: Hotel, seed: Int) -> Hotel {
   porters = hotel.porters else panic("service cars need porters")
-  var rng = random.new(seed), shaft = 0
+  var rng = random.new(seed), cars_before = 0
   for car in 0..1 + rng.below(3) {
     spaces = if car == 0 { 1 + porters.trolley } else { 1 + rng.below(12) }
     plan = CarPlan { spaces, floor: 1 + rng.below(hotel.floors) }
-    shaft += rng.below(hotel.cars.size + car - shaft + 1)
-    hotel.service_cars.push(ServiceCar { plan, shaft })
-    shaft += 1
+    cars_before += rng.below(hotel.cars.size + car - cars_before + 1)
+    hotel.service_cars.push(ServiceCar { plan, cars_before })
+    cars_before += 1
   }
 
   hotel

@@ -5,7 +5,7 @@
 import ./comparison { Comparison }
 import ./crowd { Spot, Stay }
 import ./group { lobby }
-import ./hotel { CarPlan, Hotel }
+import ./hotel { CarPlan }
 import ./posts
 import ./track
 
@@ -51,7 +51,7 @@ pub fn Layout.new(comparison: Comparison) -> Layout {
   landing_right = label_width + (columns + 1) * cell_width
 
   var shafts = List<Shaft>(), right = landing_right
-  for number, (car, is_service) in in_order_of_letter(comparison.hotel) {
+  for number, (car, is_service) in comparison.hotel.cars_by_letter() {
     car_columns = car.spaces.ceil_div(2)  // Riders stand in two rows.
     width = max(car_columns, 2) * cell_width + 10
     shafts.push(Shaft {
@@ -92,13 +92,6 @@ pub fn Layout.new(comparison: Comparison) -> Layout {
     spots,
     floors,
   }
-}
-
-// Returns every car, and whether it's a service car.
-fn in_order_of_letter(hotel: Hotel) -> List<(CarPlan, Bool)> {
-  var cars = hotel.cars.map(car => (car, false))
-  for car in hotel.service_cars { cars.insert(car.shaft, (car.plan, true)) }
-  cars
 }
 
 // A landing is wide enough for any group, and grows with the crowd so that it isn't too deep.
