@@ -96,16 +96,19 @@ pub data Cell { text: Text, is_best: Bool }
 
 pub fn Comparison.time_rows(self) -> List<Row> {
   [
-    @time_row("Typical wait", each => percentile(each.journeys, 50, trip => trip.wait())),
-    @time_row("9 in 10 wait at most", each => percentile(each.journeys, 90, trip => trip.wait())),
-    @time_row("Worst wait", each => percentile(each.journeys, 100, trip => trip.wait())),
+    @time_row("Typical wait", each => percentile(each.journeys, 50, journey => journey.wait())),
+    @time_row(
+      "9 in 10 wait at most",
+      each => percentile(each.journeys, 90, journey => journey.wait()),
+    ),
+    @time_row("Worst wait", each => percentile(each.journeys, 100, journey => journey.wait())),
     @time_row(
       "Typical wait and ride",
-      each => percentile(each.journeys, 50, trip => trip.total_time()),
+      each => percentile(each.journeys, 50, journey => journey.total_time()),
     ),
     @time_row(
       "Worst wait and ride",
-      each => percentile(each.journeys, 100, trip => trip.total_time()),
+      each => percentile(each.journeys, 100, journey => journey.total_time()),
     ),
     @time_row("Last guest delivered at", each => each.finish()),
   ]
@@ -137,7 +140,7 @@ pub fn Comparison.bag_rows(self) -> List<Row> {
 // Returns the shortest time that this share of the checked bags didn't exceed.
 fn Outcome.bag_percentile(self, percent: Int, time_of: fn(Delivery) -> Duration) -> Duration {
   times = @porters_run().porters.flat_map(porter => porter.deliveries.map(time_of))
-  journey.nth_shortest(times, (times.size * percent).ceil_div(100))
+  journey.covering(times, percent)
 }
 
 fn Comparison.time_row(self, label: Str, measure: fn(Outcome) -> Duration) -> Row {

@@ -129,16 +129,18 @@ pub fn percentile(journeys: [Journey], percent: Int, time_of: fn(Journey) -> Dur
     times.append(List.filled(journey.group.load.guests, time_of(journey)))
   }
 
-  nth_shortest(times, (times.size * percent).ceil_div(100))
+  covering(times, percent)
 }
 
 spec fn guests_in(journeys: [Journey]) -> Int { journeys.sum(journey => journey.group.load.guests) }
 
-pub fn nth_shortest(times: [Duration], n: Size) -> Duration {
-  require 1 <= n <= times.size
-  claim times.count(time => time < result) < n <= times.count(time => time <= result)
+// Returns the shortest of these times that this share of them don't exceed.
+pub fn covering(times: [Duration], percent: Int) -> Duration {
+  require not times.is_empty(), 1 <= percent <= 100
+  claim 100 * times.count(time => time <= result) >= percent * times.size
+  claim 100 * times.count(time => time < result) < percent * times.size
 
-  times.sorted()[n - 1]
+  times.sorted()[(times.size * percent).ceil_div(100) - 1]
 }
 
 pub fn count_guests(journeys: [Journey], counts: fn(Journey) -> Bool) -> Int {
