@@ -152,7 +152,7 @@ fn audit(hotel: Hotel, rule: Rule) {
 
   // At the same moment, guests come before porters, and porters by number.
   groups = (guests + run.porters.flat_map(porter => porter.rides)).sorted_by(group => group.arrives)
-  expect run.callers == groups
+  expect run.arrived == groups
   expect groups.map(group => group.id).sorted() == List.filled_by(groups.size, id => id)
   expect run.events.map(event => event.start).is_sorted()
 

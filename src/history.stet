@@ -155,7 +155,7 @@ pub proof fn add_event(hotel: Hotel, groups: [Group], events: [Event], event: Ev
 }
 
 // Someone who arrives after all the events has no bearing on them.
-pub proof fn add_caller(hotel: Hotel, groups: [Group], events: [Event], group: Group) {
+pub proof fn add_arrival(hotel: Hotel, groups: [Group], events: [Event], group: Group) {
   require is_lawful(hotel, groups, events), every event in events { event.start < group.arrives }
   claim is_lawful(hotel, groups + [group], events)
 }

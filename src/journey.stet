@@ -49,8 +49,8 @@ spec fn has_times_of(journey: Journey, id: Int, events: [Event]) -> Bool {
 
 // Returns a journey for each group of guests, in the same order. Porters have none.
 pub fn all_of(run: Run, groups: [Group]) -> List<Journey> {
-  proved require is_in_order(groups) and ride_once(run.callers, run.events)
-  proved require every group in groups { run.callers.has(group) }
+  proved require is_in_order(groups) and ride_once(run.arrived, run.events)
+  proved require every group in groups { run.arrived.has(group) }
   claim agree_with(result, groups, run.events)
 
   var journeys = groups.map(group => Journey { group, passes: [], boards: 0s, delivered: 0s })

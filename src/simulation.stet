@@ -18,43 +18,43 @@ part proofs/simulation
 // Guests keep their ids from the guest list, and the porters' rides are numbered after them.
 pub data Run {
   rule: Rule,
-  callers: List<Group>,   // the guests and the porters' rides, in the order that they arrive
+  arrived: List<Group>,   // the guests and the porters' rides, in the order that they arrive
   events: List<Event>,    // in the order that they start
   porters: List<Porter>,  // those who had any work, by number
 }
 
 pub spec fn Run.is_run_of(self, hotel: Hotel, groups: [Group]) -> Bool {
-  is_lawful(hotel, @callers, @events)
-    and are_callers(@callers, groups, @porters, first_ride: groups.size)
-    and is_by_time(@callers)
-    and ride_once(@callers, @events)
+  is_lawful(hotel, @arrived, @events)
+    and are_guests_and_rides(@arrived, groups, @porters, first_ride_id: groups.size)
+    and is_by_time(@arrived)
+    and ride_once(@arrived, @events)
     and have_delivered(@porters, hotel.checked)
 }
 
-pub spec fn is_by_time(callers: [Group]) -> Bool {
-  every late, caller in callers {
-    every early in 0..late { callers[early].arrives <= caller.arrives }
+pub spec fn is_by_time(arrived: [Group]) -> Bool {
+  every late, group in arrived {
+    every early in 0..late { arrived[early].arrives <= group.arrives }
   }
 }
 
 // Each has an id of its own, steps into a car once, and out of one once.
-pub spec fn ride_once(callers: [Group], events: [Event]) -> Bool {
-  every caller in callers {
-    copies(callers, caller.id) == 1
-      and boardings(events, caller.id) == 1
-      and alightings(events, caller.id) == 1
+pub spec fn ride_once(arrived: [Group], events: [Event]) -> Bool {
+  every group in arrived {
+    copies(arrived, group.id) == 1
+      and boardings(events, group.id) == 1
+      and alightings(events, group.id) == 1
   }
 }
 
-// The callers are these guests, in their order, and the porters' rides. There are no others.
-pub spec fn are_callers(
-  callers: [Group],
+// Just these guests have arrived, in their order, along with the porters' rides.
+pub spec fn are_guests_and_rides(
+  arrived: [Group],
   guests: [Group],
   porters: [Porter],
-  first_ride: Int,
+  first_ride_id: Int,
 ) -> Bool {
-  callers.filter(caller => caller.id < first_ride) == guests and every group: Group {
-    (callers.has(group) and group.id >= first_ride) == has_ride(porters, group)
+  arrived.filter(each => each.id < first_ride_id) == guests and every group: Group {
+    (arrived.has(group) and group.id >= first_ride_id) == has_ride(porters, group)
   }
 }
 
@@ -140,7 +140,7 @@ pub fn run(hotel: Hotel, groups: [Group], rule: Rule) -> Run {
   proof has_whole_rides(simulation, groups, crew)
   Run {
     rule,
-    callers: simulation.building.arrived,
+    arrived: simulation.building.arrived,
     events: simulation.events,
     porters: crew.porters,
   }
@@ -207,7 +207,7 @@ fn Simulation.let_porters_in(edit self, groups: [Group], guests_in: Size, edit c
     and @is_in_step(groups, guests_in, crew)
     and crew.has_no_calls(@now)
 
-  proof only_callers_step_out(self)
+  proof only_arrivals_step_out(self)
   rides = crew.calls(@now)
   for done, ride in rides {
     invariant @has_only_let_in(old self)
@@ -245,7 +245,7 @@ fn Simulation.let_in(edit self, group: Group) {
   claim @has_only_let_in(old self) and @building.arrived == old @building.arrived + [group]
 
   // A late call can't make an earlier move wrong about whom it passed by.
-  proof history.add_caller(@hotel, @building.arrived, @events, group)
+  proof history.add_arrival(@hotel, @building.arrived, @events, group)
   @building.arrive(group)
 }
 

@@ -96,7 +96,7 @@ spec fn Simulation.has_only_let_in(self, before: Simulation) -> Bool {
 // No car has started anything at this time or later, and nobody has arrived after it.
 spec fn Simulation.has_not_begun(self, time: Duration) -> Bool {
   every event in @events { event.start < time }
-    and every caller in @building.arrived { caller.arrives <= time }
+    and every group in @building.arrived { group.arrives <= time }
 }
 
 // The building has had the first guests and all the porters' calls, and the porters know of every
@@ -105,7 +105,7 @@ spec fn Simulation.is_in_step(self, groups: [Group], guests_in: Int, crew: Crew)
   crew.hotel == @hotel
     and 0 <= guests_in <= groups.size <= crew.next_id
     and has_ids(@building.arrived, guests_in, groups.size, crew.next_id)
-    and are_callers(@building.arrived, groups[..guests_in], crew.porters, groups.size)
+    and are_guests_and_rides(@building.arrived, groups[..guests_in], crew.porters, groups.size)
     and every id: Int {
       if crew.awaits(id) {
         groups.size <= id < crew.next_id and alightings(@events, id) == 0
@@ -113,13 +113,14 @@ spec fn Simulation.is_in_step(self, groups: [Group], guests_in: Int, crew: Crew)
     }
 }
 
-spec fn has_ids(callers: [Group], guests_in: Int, first_ride: Int, next_ride: Int) -> Bool {
+spec fn has_ids(arrived: [Group], guests_in: Int, first_ride_id: Int, next_ride_id: Int) -> Bool {
   every id: Int {
-    copies(callers, id) == if 0 <= id < guests_in or first_ride <= id < next_ride { 1 } else { 0 }
+    copies(arrived, id)
+      == if 0 <= id < guests_in or first_ride_id <= id < next_ride_id { 1 } else { 0 }
   }
 }
 
-proof fn only_callers_step_out(simulation: Simulation) {
+proof fn only_arrivals_step_out(simulation: Simulation) {
   claim every id: Int {
     alightings(simulation.events, id) <= copies(simulation.building.arrived, id)
   }
