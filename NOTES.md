@@ -66,11 +66,6 @@
   them, even if stepping out took no time.
 
 ### The table and the picture
-- A "typical" wait is the median over guests, from reaching the landing to starting to step into a
-  car. With an even number of guests, it's the lower of the middle two.
-- Times are shown to the nearest second.
-- A guest is passed by whenever a car leaves or goes past their floor while they wait. If several
-  reasons apply, the first in the table is given. The table counts a guest once under each reason.
 - "No room for bags" means that the guests would fit without them, and "party won't split" that they
   wouldn't. "Doors closing" means that they came after the doors began to shut on riders, whichever
   car the rule would have given them.

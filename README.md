@@ -1,10 +1,69 @@
 # Tour Group Meets the Elevators
 
-Runs three elevator dispatch rules on the same hotel and the same guests. It saves an animated SVG
-of the three buildings side by side, and prints a table of typical and worst waits.
+Every time a tour bus arrives, a hotel's lobby jams, and the manager wants to know whether the
+elevators could be run better. This command reads a description of the hotel and its guests, and runs
+the same guests under three rules for sending cars. It prints a table of how long they waited, and
+saves an animation of the three buildings side by side, which shows who is passed by and why.
+
+## An example
+
+In examples/grand-meridian.txt, a bus of 46 pulls up just as the residents are coming down for dinner.
+Build the command and run it from this folder:
 
     stet build
     tmp/main examples/grand-meridian.txt tmp/hotel.svg
+
+It saves the picture as tmp/hotel.svg, and prints this:
+
+    The Grand Meridian: 9 floors, 3 cars, 83 guests with 59 bags
+
+                             Nearest car  Keep sweeping  Group by destination
+    Typical wait                    1:01           0:58                  1:05
+    9 in 10 wait at most            3:15           3:00                  2:43
+    Worst wait                      4:02           3:05                  3:15
+    Typical wait and ride           2:02           1:33                  1:43
+    Worst wait and ride             4:39           3:42                  3:52
+    Last guest delivered at         5:44           4:47                  4:57
+
+    Guests passed by                  65             54                    55
+      going the other way              5              9                     9
+      car full                        36             47                    48
+      no room for bags                11              4                    10
+      party won't split               54             38                    40
+      doors closing                    0              1                     0
+      not their car                    2              0                     0
+
+    Who waited longest
+      Nearest car: the Bergen Youth Choir (8 guests with 6 bags), from floor 1 to 5, waited 4:02. Passed by: car full (4), party won't split (4).
+      Keep sweeping: the Bergen Youth Choir (8 guests with 6 bags), from floor 1 to 5, waited 3:05. Passed by: car full (4), party won't split (3).
+      Group by destination: the Bergen Youth Choir (8 guests with 6 bags), from floor 1 to 5, waited 3:15. Passed by: car full (3), no room for bags (1), party won't split (3).
+
+    Parties too large for any car
+      the Bergen Youth Choir (12 guests with 6 bags) would need 18 spaces, and had to split into 8 + 4.
+
+Each column is one rule, and less is better in every row. Here keep-sweeping has the shortest typical
+and worst waits, and is the first to deliver everyone. Group-by-destination does best by another
+measure, since 9 in 10 of its guests wait no more than 2:43.
+
+A wait lasts from reaching the landing to starting to step into a car. The typical wait is the median
+over guests, or the lower of the middle two. Times are shown to the nearest second.
+
+A guest is passed by whenever a car leaves or goes past their floor while they wait. If several reasons
+apply, the first in the table is given. A guest counts once under each reason that they were ever
+given, so the reasons can add up to more than the total. Under "Who waited longest", the numbers after
+the reasons count cars. The last line tells the manager that the choir had to split, since the biggest
+car has only 14 spaces.
+
+## The picture
+
+Open the picture in a browser, where it loops at five times life. Guests redden as they wait. When a
+car leaves without someone, a caption and a dot over their head say why. Point at a guest for their
+story. Porters, their bags and service cars are green, and the lobby desk shows how many checked bags
+are waiting. The film lasts until the porters are back. A viewer that can't animate shows the most
+crowded moment.
+
+These commands play it at another speed, draw just one moment, and try the same evening with porters:
+
     tmp/main examples/grand-meridian.txt tmp/hotel.svg --speed 10
     tmp/main examples/grand-meridian.txt tmp/jam.svg --still 1:30
     tmp/main examples/grand-meridian-porters.txt tmp/porters.svg
@@ -13,13 +72,9 @@ The picture's name has to end in `.svg`, in any mix of capitals. If it's a symbo
 name of the file that it leads to. Any other name is a wrong command line, and no file is made or
 changed. An existing `.svg` file is replaced, unless it's the description.
 
-Open the picture in a browser, where it loops at five times life unless you give `--speed`. Guests
-redden as they wait. When a car leaves without someone, a caption and a dot over their head say why.
-Point at a guest for their story. A viewer that can't animate shows the most crowded moment, and
-`--still` draws any other. Porters, their bags and service cars are green, and the lobby desk shows
-how many checked bags are waiting. The film lasts until the porters are back.
-
 ## Describing a hotel
+
+A description is a text file. This one has every kind of line:
 
     # A line that begins with # is a comment. Lines can come in any order.
     hotel The Seaview
@@ -72,6 +127,12 @@ be read, and 3 if the output can't be written.
 
 ## The rules
 
+Guests ride in groups. A group is a lone guest, a party, or one part of a party that had to split.
+
+Under every rule, riders step out before anyone steps in, and nobody boards a car that's going the
+other way. Of those who fit and whom the rule lets in, whoever has waited longest boards first, and
+the doors wait for them all. Doors that have started to close on riders don't open again on that floor.
+
 - **Nearest car.** Each up or down button calls one car: the closest that has room, and is free or
   coming that way. A car also stops on its way for a button that no car has answered. Anyone going
   its way may board, and so may anyone at all if it's open with nowhere to go. Whoever doesn't fit
@@ -114,111 +175,76 @@ If any bag is checked, the report gains a line below its title and three rows. A
 reaching the desk until its drop ends, and the typical wait is the median, or the lower of two. The
 rest of the report, and the chart, count only guests, the bags that they carry and `car` lines.
 
-## What's proved, and what's tested
+## What's proved
 
-A description is read into a guest list of groups. A group is a lone guest, a party, or one part of a
-party that had to split. Each rule's run leaves a record of every move, door and boarding, and the
-table and the picture are made from that record.
+`stet prove` checks these for every input. They cover the steps from the hotel as it was read to each
+guest's times. Each run leaves a record of every move, door and boarding, from which the table and the
+picture are made.
 
-The proofs cover the steps from the hotel as it was read to each guest's times. Reading the lines,
-adding their guests and checked bags to the hotel, and drawing the results are only tested.
+- **The guests** (src/hotel.stet, src/description.stet). Each `guests` or `party` line, and each party
+  on a bus, becomes groups of its own, which keep its name, time and floors. No guest or bag is lost or
+  made up. A party that fits the biggest car is one group, and just the others are listed for the
+  report, once each, with the parts that they ride in. An accepted hotel uses only floors that exist,
+  and every group fits some car. If a bag is checked, there's a porter, who fits with a full trolley in
+  a car that porters may use.
+- **A bus** (src/bus.stet). Its checked bags reach the desk as it arrives, are shared among its parties
+  by size, and are bound for those parties' floors. Its parties take a block's floors in turn, from the
+  lowest up, and the block changes nothing else about them.
+- **Every ride, by a guest or a porter** (src/history.stet). A group steps in once, on its own floor
+  and not before it arrives, and steps out once, on the floor that it asked for. No car is over its
+  capacity, moves with open doors or lets anyone through shut ones. It stays between the lobby and the
+  top, and moves a floor at a time, always nearer to each rider's floor. It does one thing at a time,
+  each for the described time, and holds its doors at least as long as described.
+- **Boarding** (src/history.stet, src/controller.stet). Riders step out first, and nobody joins riders
+  who are going the other way. Of those who may board, the longest wait goes first, and the doors wait
+  for them all. Doors that have shut on riders don't open again before the car moves. Just those left
+  on the landing are recorded as passed by, each with the first reason that's true, where "not their
+  car" only means that no other is.
+- **The comparison** (src/simulation.stet, src/comparison.stet). All three runs get the same hotel and
+  guests, and each group's times and passes are those in its run's record. The time that's picked for a
+  share of the guests, such as 9 in 10, is the shortest that covers them. A run ends with everyone
+  delivered, even if doors and guests take no time. That doesn't say how soon, and doesn't rule out
+  running out of memory, or an overflow in floors, spaces, porters' times or the count of their rides,
+  which is checked as the program runs.
+- **Porters** (src/porter.stet, src/crew.stet). Every checked bag is in exactly one place, and is
+  delivered once, on its owner's floor, by a porter who has a ride there. A porter's rides are in the
+  record, join up from the lobby and back, and number at most two for each bag. No trolley is over its
+  limit, and no more porters work than there are. Only porters ride service cars, and the guests' run is
+  then the very one that they'd have with no porters, service cars or checked bags.
+- **The car that's sent,** under nearest-car and group-by-destination (src/dispatch.stet,
+  src/trip.stet). A busy car is only given someone if it's heading toward their floor, or is there and
+  going their way. A car that can be given someone counts as just as many floors away as it has to
+  travel to them, with its present callers, and a nearest-car button calls the one with the fewest, or
+  the earlier in a tie. Neither whom it can be given nor that count depends on the order of its callers,
+  who under nearest-car are one group for each button.
+- **Spare room,** under group-by-destination. As the rule starts to give out cars, a car's stops are
+  just its riders' and callers' destinations. Among the guests that it looks at, the search finds
+  the one whose floor is closest, above or below, to a stop of a car that could take them.
+- **The command** (src/main.stet). It only writes under a name that ends in `.svg`. If that's a link,
+  the file that it leads to has such a name too, unless the link is changed in the instant before saving.
 
-**Proved of the guest list** (src/hotel.stet, src/description.stet):
-- Each `guests` or `party` line, and each party on a bus, becomes groups of its own, which keep its
-  name, its time and its two floors. There are no other groups, and no guest or bag is lost.
-- A party that fits the biggest car is one group. Just those that don't are listed for the report,
-  once each, with the very parts that they ride in. That there are as few parts as there could be is
-  only tested.
-- If a description is accepted, its cars, service cars, guests and checked bags only use floors that
-  exist, and every group fits some car. If any bag is checked, there's a porter, who fits with a full
-  trolley in a car that porters may use.
+## What's only tested
 
-**Proved of a bus** (src/bus.stet):
-- All its checked bags reach the desk as it arrives. They're shared among its parties by size, and
-  each is bound for its party's floor.
-- With a block, its parties take the block's floors in turn, from the lowest up. So every guest and
-  checked bag is bound for a floor of the block.
-- Its parties' names, sizes, arrival times, carried bags and numbers of checked bags are what they
-  would be without the block.
-- That the block on the bus's line is the one that's used, for both guests and bags, is only tested.
+`stet test --scripts` checks the rest, on examples and generated hotels.
 
-**Proved of the record of each run** (src/history.stet). Service cars have runs of their own, and a
-porter counts as a new group on each ride:
-- Every group steps into one car, once, on its own floor and not before it arrives. It steps out
-  once, on the floor that it asked for.
-- No car holds more than its capacity, counting bags.
-- A car moves only with its doors shut, and guests come and go only while they're open.
-- A car moves a floor at a time, and stays between the lobby and the top floor. Every move takes each
-  rider nearer to their floor.
-- A car does one thing at a time. Each move, door and boarding takes the described time, and the
-  doors are held for at least the described time.
-- Riders step out before anyone steps in, nobody joins riders who are going the other way, and doors
-  that have shut on riders don't open again before the car moves.
-- Whenever a car leaves or goes past a floor, just those left waiting there are recorded as passed by,
-  each with the first reason in the table that's true. "Not their car" only means that no other
-  reason is true, and not that the rule was right to give them another car.
-
-**Proved of the runs themselves** (src/simulation.stet, src/controller.stet, src/comparison.stet):
-- A run ends, with everyone delivered, even if doors and guests take no time. The proof doesn't say
-  how soon, and it doesn't cover running out of memory. Nor does it rule out an overflow in the
-  arithmetic on floors and spaces, or in porters' times and the count of their rides, which is
-  checked as the program runs.
-- Of those who fit, are going the car's way and are let in by the rule, whoever has waited longest
-  boards first. The doors don't close while one of them is waiting.
-- All three runs get the same hotel and the same guests. Each group's boarding time, delivery time
-  and passes are those in its run's record.
-- The time that's picked for a share of the guests, such as 9 in 10, is the shortest that covers them.
-
-**Proved of porters** (src/porter.stet, src/crew.stet, src/simulation.stet, src/comparison.stet):
-- Every checked bag is in exactly one place: not yet taken, on one trolley, or delivered. In the end
-  each has been delivered once, on its owner's floor, by a porter who has a ride to that floor.
-- A porter's rides are in the run's record. The first begins in the lobby, each other begins where
-  the one before ended, and the last ends in the lobby. They take at most two rides for each bag.
-- No trolley holds more than its limit, and no more porters work than there are.
-- With a service car, the guests' run is the very one that the hotel would have with no porters,
-  service cars or checked bags, and only porters ride the service cars.
-- The porters' timing isn't proved, so neither are the waits for bags, nor that a porter has stepped
-  out before dropping bags or calling again. These are tested against a plain model that ticks through
-  generated hotels. So are which porter takes which bags, and the order of their floors and drops.
-
-**Proved of the car that's sent** (src/dispatch.stet, src/trip.stet), under nearest-car and
-group-by-destination, for guests and porters alike:
-- Nobody is given a busy car that's going away from them. It's heading toward their floor, or else
-  it's at their floor and going their way. That its doors haven't shut on its riders there is only
-  tested.
-- A car that can be given a guest counts as just as many floors away as it has to travel to pick
-  them up, with its present callers. Under nearest-car, a button calls the one with the fewest, and
-  the earlier one in a tie.
-- Whom a car can be given, and how far away it counts, come out the same whatever order its callers
-  are taken in. Under nearest-car, those are one group for each button that has called it.
-- That a car can be given everyone whom the rules above allow, and nobody beyond its turn, is only
-  tested. So is which cars group-by-destination looks among for the closest.
-
-**Proved of spare room under group-by-destination** (src/trip.stet, src/dispatch.stet):
-- Each time that the rule starts to give out cars, a car's stops are just the floors that its riders,
-  and the guests who were already given it, are going to.
-- The search for who gets spare room finds the guest whose floor is closest, above or below, to a stop
-  of a car that could take them.
-- The rest is only tested: which guests are searched, which cars could take them, who wins a tie, and
-  that a guest who is chosen gets that car and adds their floor to its stops.
-
-**Proved of the command** (src/main.stet):
-- It only writes under a name that ends in `.svg`. If that name is a link, the file that it leads to
-  has such a name too, unless the link is changed in the instant before saving.
-
-**Only tested:**
-- That a description means what this page says, with no setting lost in a name, and who is on a bus.
-- That every `.svg` name is accepted, and that the picture doesn't replace its description.
-- The rest of how each rule chooses cars, by hand-worked scenes, by trying callers and cars on every
-  floor of a small hotel, and by comparing who gets spare room with a plain model.
-- That a car doesn't dawdle between steps, and that the same description gives the same result. A
-  separate model replays generated hotels of 2 to 12 floors to check these, and the record's rules.
-- That the right numbers reach the table's cells, and the wording of the report.
-- The picture. test/picture.py reads the saved SVG of the first example and of 270 made-up hotels,
-  120 of them with porters and 20 of those with blocks. It checks the cars, doors, guests, porters,
-  bags, desk, colors, dots, captions and charts against the description and each other, and that
-  nobody who steps out is seen in a shaft. It works out the printed table again from their motion. No
-  test opens it in a browser.
+- **Reading a description.** Tests check that it means what this page says, that no setting is lost in
+  a name, and that each line's guests and checked bags reach the hotel. They also check who is on a
+  bus, that the block on its line is the one that's used, and that a party splits into the fewest parts.
+- **The rest of how cars are chosen.** This includes that a car can be given everyone whom the rules
+  allow, and nobody beyond its turn or behind doors that have shut on riders. Under
+  group-by-destination, it includes which cars and guests are looked among, who wins a tie, and that a
+  guest who wins spare room gets that car and adds a stop to it. The tests use hand-worked scenes, every
+  floor of a small hotel, and a plain model of who gets spare room.
+- **Porters' timing.** A plain model checks the waits for bags, which porter takes which, the order of
+  floors and drops, and that a porter has stepped out before dropping bags or calling again.
+- **Whole runs.** A separate model replays hotels of 2 to 12 floors, to check that no car dawdles, that
+  the same description gives the same result, and the record's rules once more.
+- **The report and the command.** Tests check the table's numbers and the report's words, that every
+  `.svg` name is accepted, and that the picture doesn't replace its description.
+- **The picture.** test/picture.py reads the SVG of the first example and of 270 made-up hotels, 120 of
+  them with porters and 20 of those with blocks. It checks what's drawn against the description, and
+  that nobody who steps out is seen in a shaft, and it works out the table again from the figures'
+  motion. No test opens the picture in a browser.
 
 ## Size
 

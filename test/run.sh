@@ -45,3 +45,8 @@ done
 ln -s linked.svg latest.svg
 expect_exit 0 "$PROGRAM" hotel.txt latest.svg
 expect_text linked.svg '</svg>'
+
+# README.md shows the whole of what its example prints, as an indented block.
+project=$(dirname "$0")/..
+expect_exit 0 "$PROGRAM" "$project/examples/grand-meridian.txt" hotel.svg
+sed -n '/^    The Grand Meridian: /,/had to split/{s/^    //;p;}' "$project/README.md" | diff - out
