@@ -139,6 +139,8 @@ fn read_porters(edit line: Line) -> Porters {
 }
 
 fn expect_trolley_fits(hotel: Hotel, line: Line) {
+  claim if succeeds and hotel.has_sound_service() { hotel.is_staffed() }
+
   plan = hotel.porters else return
   needed = 1 + plan.trolley
   room = biggest_car(hotel.cars_for_porters())

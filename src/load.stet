@@ -66,6 +66,8 @@ pub fn Load.carloads(self, room: Size) -> List<Load> {
     invariant loads.sum(load => load.bags) + rest.bags == @bags
     invariant rest.is_some_of(self)
     invariant every load in loads { load.is_some_of(self) and load.exact_spaces() <= room }
+
+    // A party that fits never enters the loop.
     invariant if @exact_spaces() <= room { loads.is_empty() and rest == self }
     decreases rest.guests
 
