@@ -255,5 +255,5 @@ to show 1,000 guests and 20 for 2,000, and hadn't shown 6,000 after two minutes.
 opened at once.
 
 A checked bag adds about 5 KB too. With four porters, 100,000 take 9 seconds, and a `--still` of a
-million takes 23 seconds and 5 GB. Porters who wait at once are a crowd like any other: 5,000 of
+million takes 15 seconds and 3 GB. Porters who wait at once are a crowd like any other: 5,000 of
 them take half a minute.
